@@ -1,0 +1,49 @@
+# Notes
+
+## Open questions
+
+The brief is silent on these. Each says what the app does until the owner decides otherwise.
+
+- **Who may know that a runner needs shoes?** Only coaches. These are school students, and having no spikes can be embarrassing, so teammates and supporters see sizes and never names.
+- **Does an agreement carry over when a chain is replaced?** No. Everyone is asked again, even if their own step looks the same.
+- **Does changing a request lose the runner's place?** No, since feet grow while you wait. Withdrawing it does.
+- **What happens to the last pair if the last runner has one?** The coach keeps it on the team's shelf, where it can start another chain.
+- **Does the kind of spike matter?** No. Pairs are matched by size alone, and a runner can say no to one that doesn't suit their event.
+
+## Rules that always hold
+
+### Chains
+
+1. Nobody gives up a pair without receiving one in the size that they asked for.
+2. Every runner in a chain moves up: the pair that they pass on is smaller than the one that they take. Someone who has no pair can only come last.
+3. A spare pair starts the longest chain that the free runners allow. Of equally long chains, it starts the one whose runner has waited longest at the first step where they differ.
+4. A chain completes only if every runner in it has agreed, and nobody can agree for someone else.
+5. Only a coach confirms a handover.
+6. A chain completes all at once. Every request in it is met and its spare pair is used up, or nothing changes.
+7. No runner and no pair is in two open chains.
+8. A chain's steps never change, so what a runner agreed to is what happens. One that has ended stays as it ended.
+9. Nobody jumps the line, or changes what another runner asked for.
+
+### Who may see and do what
+
+| Person | Sees | Does |
+|-|-|-|
+| Visitor | The sign-in page | Joins |
+| Newcomer | Their own name | Waits for a coach to let them in |
+| Supporter | The team's totals, the sizes that are wanted or on the shelf, their own offers, and the sizes in the chains that those started | Offers a spare pair, and takes it back |
+| Runner | The same, and their own request, place in line and chains. They see the description of the pair that they'd take, and only the sizes of the others | The same. Lists, changes or withdraws one request, and says yes or no to their own step |
+| Coach | Everything, with names | Offers a pair, lets people in as runners or supporters, disables them, sets a handover's time, goes on without a runner, removes a request or a spare pair, and confirms handovers |
+| Head coach | The same as a coach | The same, and appoints or removes coaches |
+
+## Other rules
+
+- Sizes are US unisex, from 1 to 16 in halves, and have to match exactly.
+- A chain is looked for whenever something changes, so a pair that nobody needs today waits on the shelf for someone who does. If several pairs could start one, the pair that was offered first goes first.
+- A runner in an open chain isn't free for another, even a longer one. Someone who lists a request later doesn't join an open chain.
+- A runner can say no until the handover, even after saying yes. That calls the chain off, everyone keeps their place, and the app looks again.
+- A runner isn't offered a pair again once they've said no to it, or a coach has gone on without them, unless they ask to reconsider.
+- Changing or withdrawing a request, or taking back a pair, calls off the chain that it's in.
+- A chain has no deadline. If a runner doesn't answer, a coach can go on without them.
+- A handover's time is optional, and can't be set in the past.
+- Someone who is disabled loses their request and their offers. Someone who stops being a runner loses their request.
+- Runners get an email when they have a step to answer, and coaches when everyone has agreed. A chain's runners and its donor get one when its handover's time is set.
