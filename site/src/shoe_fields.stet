@@ -1,0 +1,41 @@
+// The fields that describe a pair, and a runner's request.
+import editing { Draft }
+import ../../share/shoes { Model, Note, ShoeSize, all_sizes, size_text }
+import ../../src/requests { Wish }
+import ./layout { Field }
+
+view SizeField(label: Str, edit size: Draft<ShoeSize>) {
+  <div>
+    <label>
+      {label}
+      <select value={edit @size} required>
+        <option value="">"Choose…"</option>
+        for choice in all_sizes { <option value="{choice}">{size_text(choice)}</option> }
+      </select>
+    </label>
+  </div>
+}
+
+pub view ShoesFields(edit size: Draft<ShoeSize>, edit model: Draft<Model>, edit note: Draft<Note>) {
+  <div class="size-and-model">
+    <SizeField label="Size" size={edit @size}/>
+    <Field label="Make or model" value={edit @model} placeholder="Nike Zoom Rival" required/>
+  </div>
+  <Field label="Note (optional)" value={edit @note} placeholder="Sprint spikes, one season"/>
+}
+
+pub view WishFields(edit wish: Draft<Wish>) {
+  <SizeField label="Size you need" size={edit @wish.needs}/>
+  <p class="muted">"Sizes are US unisex. From a women's size, take off 1½."</p>
+  <label>
+    <input type="checkbox" checked={edit @wish.outgrown}/>
+    "I have a pair that I've outgrown"
+  </label>
+  if @wish.outgrown.is_on() {
+    <ShoesFields
+      size={edit @wish.outgrown.size}
+      model={edit @wish.outgrown.model}
+      note={edit @wish.outgrown.note}
+    />
+  }
+}

@@ -1,0 +1,17 @@
+// The changes that people make to requests.
+part of state
+
+pub fn State.add_request(edit self, edit tx: Tx, needs: ShoeSize, outgrown: Shoes?) {
+  if @requests.has(tx.user_id) { fail calls.invalid("You're already in line for a pair.") }
+  has = pair_to_pass_on(tx.new_id(), outgrown, needs)
+  @requests.insert(tx.user_id, Request { runner_id: tx.user_id, needs, has, since: tx.now })
+}
+
+fn pair_to_pass_on(id: Str, outgrown: Shoes?, needs: ShoeSize) -> Pair? {
+  old_shoes = try outgrown
+  if old_shoes.size >= needs {
+    fail calls.invalid("The size you need has to be larger than the pair you've outgrown.")
+  }
+
+  Pair { id, shoes: old_shoes }
+}

@@ -1,0 +1,21 @@
+// A runner's own request. The page calls these as Server.requests.ask and so on.
+import server/backend { Tx, User }
+import ../share/shoes { Shoes, ShoeSize }
+import ./state { State }
+
+// What a runner fills in.
+pub data Wish { needs: ShoeSize, outgrown: Shoes? }
+
+pub data OwnRequest { wish: Wish, since: Moment }
+
+export query mine(user: User, db: State) -> OwnRequest? {
+  request = try db.own_request(user)
+  OwnRequest {
+    wish: Wish { needs: request.needs, outgrown: request.has?.shoes },
+    since: request.since,
+  }
+}
+
+export mutation ask(edit db: State, edit tx: Tx, wish: Wish) {
+  db.add_request(edit tx, wish.needs, wish.outgrown)
+}
