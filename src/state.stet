@@ -9,7 +9,7 @@ import server/saved_state
 import server/store
 import ../share/shoes { Shoes, ShoeSize }
 import ./records { Pair, Request }
-import ./roles { Role }
+import ../share/roles { Role }
 
 pub type UserName = Text
   where not it.is_blank() and it.char_count() <= 100, "Enter a name of up to 100 characters."
@@ -28,14 +28,14 @@ pub const store_options: saved_state.Options = saved_state.Options {
   members: members.Options {
     token_transport: :cookie,
     names: :confirmed_emails,
-    top_role: Role.admin.rank(),  // So that an admin who leaves can be removed by another.
+    top_role: Role.head_coach.rank,  // So that a head coach who leaves can be removed by another.
   },
 }
 
 pub State is saved_state.Stored {
   keeps_members = true
   keeps_jobs = true
-  staff_role = Role.staff.rank()  // The lowest rank for an export that takes `Staff`.
+  staff_role = Role.coach.rank  // The lowest rank for an export that takes `Staff`.
 
   // This runs after every change, whichever mutation, job or sign-up made it. If a rule is broken,
   // nothing is saved. rules.stet says what each one means.
@@ -43,8 +43,9 @@ pub State is saved_state.Stored {
     // A new table won't compile until it's listed here.
     State { names: _, requests: _ } = after
 
-    tx.guard_rule("only staff can set someone else's name", names_are_own(before, after, tx))
+    tx.guard_rule("only a coach can set someone else's name", names_are_own(before, after, tx))
     tx.guard_rule("only its runner can change a request", requests_are_own(before, after, tx))
+    tx.guard_rule("only a runner gets in line", only_runners_ask(before, after, tx))
     tx.guard_rule("nobody jumps the line", places_are_kept(before, after, tx))
   }
 }

@@ -17,29 +17,35 @@ fn sample_state() -> State {
 // Returns the name of the first rule that this edit breaks, if any.
 fn broken_rule(user_id: Str, role: Role, make_edit: fn(edit State)) -> Text? {
   before = sample_state()
-  var after = copy before, tx = saved_state.fake_tx(user_id, now, role.rank())
+  var after = copy before, tx = saved_state.fake_tx(user_id, now, role.rank)
   make_edit(edit after)
   saved_state.run_rules(before, after, edit tx)
   tx.broken_rule.map(rule => "{rule.text()}")
 }
 
-test "only staff can set someone else's name" {
-  expect broken_rule("ann", :member, db => db.names.put("ann", "Ann")) is none
-  expect broken_rule("bo", :staff, db => db.names.put("ann", "Ann")) is none
-  expect broken_rule("bo", :member, db => db.names.put("ann", "Ann"))
-    == "only staff can set someone else's name"
+test "only a coach can set someone else's name" {
+  expect broken_rule("ann", :runner, db => db.names.put("ann", "Ann")) is none
+  expect broken_rule("bo", :coach, db => db.names.put("ann", "Ann")) is none
+  expect broken_rule("bo", :runner, db => db.names.put("ann", "Ann"))
+    == "only a coach can set someone else's name"
 }
 
 test "only its runner can change a request" {
   rule = "only its runner can change a request"
-  expect broken_rule("bo", :member, db => db.requests.put("bo", request_by("bo"))) is none
-  expect broken_rule("bo", :member, db => db.requests.put("cy", request_by("cy"))) == rule
-  expect broken_rule("bo", :member, db => db.requests.remove("ann")) == rule
+  expect broken_rule("bo", :runner, db => db.requests.put("bo", request_by("bo"))) is none
+  expect broken_rule("bo", :runner, db => db.requests.put("cy", request_by("cy"))) == rule
+  expect broken_rule("bo", :runner, db => db.requests.remove("ann")) == rule
+}
+
+test "only a runner gets in line" {
+  role = each(Role.newcomer, Role.supporter, Role.coach)
+  expect broken_rule("bo", role, db => db.requests.put("bo", request_by("bo")))
+    == "only a runner gets in line"
 }
 
 test "nobody jumps the line" {
   user_id = each("ann", "bo")
   early = request_by(user_id, since: now - 25h)
-  expect broken_rule(user_id, :member, db => db.requests.put(user_id, early))
+  expect broken_rule(user_id, :runner, db => db.requests.put(user_id, early))
     == "nobody jumps the line"
 }

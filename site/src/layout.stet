@@ -1,4 +1,10 @@
 // What the screens share.
+import avatar { Avatar }
+import icons { Icon }
+import router
+import widgets/dialog
+import widgets/toasts
+import ../../src/account
 import ./sign_in { SignInAgain }
 
 // Goes around every screen.
@@ -6,13 +12,51 @@ pub view Layout(children: view()) {
   <title>"Spikes Down the Line"</title>
   if Server.session_ended { <SignInAgain/> }
 
-  // Put any header in here too. An invisible screen keeps its typing and its scroll position.
+  // An invisible screen keeps its typing and its scroll position.
   <div class.signed-out={Server.session_ended}>
-    <main class="flow narrow">children()</main>
+    children()
+    <dialog.ConfirmDialog/>
+    <toasts.ToastList/>
   </div>
 
   // The last title wins, and the screen's may be private.
   if Server.session_ended { <title>"Sign in again"</title> }
+}
+
+// Goes around the screens that don't need an account.
+pub view Plain(children: view()) in Layout { <main class="flow narrow">children()</main> }
+
+// Goes around the screens that need an account.
+pub view Shell(children: view()) in Layout {
+  live me = await Server.account.me()
+
+  // Shows what the rest of the team has done meanwhile.
+  task live { await Server.follow_changes() }
+
+  <div class="shell">
+    <header>
+      <a class="brand" href="/">"Spikes Down the Line"</a>
+      <nav>
+        if @me.role is :runner {
+          <NavLink to="spikes" icon={icons.footprints} label="My spikes"/>
+        }
+        if @me.role.is_coach() { <NavLink to="people" icon={icons.users} label="People"/> }
+      </nav>
+      <div class="row">
+        <a href="/account" class="me" aria-label="Your account"><Avatar name={@me.name}/></a>
+        // This waits for unfinished saves itself, and holds even if the tab is closed meanwhile.
+        <button class="ghost small" on.click={Server.sign_out("/")}>"Sign out"</button>
+      </div>
+    </header>
+    <main class="flow">children()</main>
+  </div>
+}
+
+view NavLink(to: Str, icon: icons.Drawing, label: Str) {
+  <a href="/{to}" aria-current={if router.segments().first() == to { "page" }}>
+    <Icon name={icon}/>
+    {label}
+  </a>
 }
 
 // An input and its label. If what's typed is refused, Stet puts the reason after the label, inside

@@ -2,15 +2,14 @@
 import editing { Draft }
 import ../../share/shoes { size_text }
 import ../../src/requests { Wish }
-import ./layout { Layout }
+import ./layout { Shell }
 import ./shoe_fields { WishFields }
 
-view RunnerScreen() at "/" in Layout {
+view RunnerScreen() at "/spikes" in Shell {
   live request = await Server.requests.mine()
 
   <header>
     <h1>"My spikes"</h1>
-    <button on.click={Server.sign_out("/")}>"Sign out"</button>
   </header>
   if @request is some(request) {
     <h2>"You're in line for a size {size_text(request.wish.needs)}"</h2>
