@@ -1,9 +1,11 @@
 // Shoe sizes and descriptions, which the server and the page both use.
 
-// A US unisex size, counted in halves so that it's a whole number. Size 8½ is 17.
-pub type ShoeSize = Int where 2 <= it <= 32, "Choose a size from 1 to 16."
+pub const largest_size = 32
 
-pub const all_sizes: List<ShoeSize> = List.filled_by(31, i => ShoeSize(i + 2))
+// A US unisex size, counted in halves so that it's a whole number. Size 8½ is 17.
+pub type ShoeSize = Int where 2 <= it <= largest_size, "Choose a size from 1 to 16."
+
+pub const all_sizes: List<ShoeSize> = List.filled_by(largest_size - 1, i => ShoeSize(i + 2))
 
 pub fn size_text(size: ShoeSize) -> Text {
   if size % 2 == 0 { "{size / 2}" } else { "{size / 2}½" }
