@@ -4,6 +4,17 @@ part of state
 
 // ## Roles
 
+// Someone who has been let in. Only this module can make one, so a query can't skip the check, or
+// ask as someone else.
+pub check Viewer { id: Text, rank: Int }
+
+pub fn viewer(user: User) -> Viewer {
+  check_let_in(user.role)
+  Viewer { id: user.id, rank: user.role }
+}
+
+fn Viewer.is_coach(self) -> Bool { @rank >= Role.coach.rank }
+
 fn check_let_in(rank: Int) {
   if rank < Role.supporter.rank { fail calls.forbidden("A coach hasn't let you in yet.") }
 }
@@ -19,9 +30,52 @@ pub fn check_head_coach(rank: Int) {
   }
 }
 
-// ## Requests
+// ## A person's own rows
 
-pub fn State.own_request(self, user: User) -> Request? {
-  check_runner(user.role)
-  @requests.get(user.id)
+pub fn State.own_request(self, viewer: Viewer) -> Request? {
+  check_runner(viewer.rank)
+  @requests.get(viewer.id)
+}
+
+pub fn State.own_open_chain(self, viewer: Viewer) -> ShownChain? {
+  @open_chain_of_runner(viewer.id).map(saved => @show_chain(viewer, saved))
+}
+
+// Oldest first.
+pub fn State.own_spares(self, viewer: Viewer) -> List<Spare> {
+  @spares.all().values().filter(spare => spare.donor_id == viewer.id)
+}
+
+pub fn State.chain_of_spare(self, viewer: Viewer, pair_id: Str) -> ShownChain? {
+  saved = try @open_chain_of_spare(pair_id)
+  if not viewer.is_coach() and saved.chain.spare.donor_id != viewer.id { return none }
+  @show_chain(viewer, saved)
+}
+
+// ## What a chain shows
+// Only coaches learn who is in a chain. Anyone else sees sizes, and the pairs that they handle.
+
+fn State.show_chain(self, viewer: Viewer, saved: SavedChain) -> ShownChain {
+  SavedChain { id, chain } = saved
+  steps = chain.steps.map(step => ShownStep {
+    runner: @show_runner(viewer, step.runner_id),
+    is_mine: step.runner_id == viewer.id,
+    takes: show_pair(viewer, chain, step.takes),
+    gives: step.gives.map(pair => show_pair(viewer, chain, pair)),
+  })
+
+  ShownChain { id, steps, proposed: chain.proposed }
+}
+
+fn State.show_runner(self, viewer: Viewer, id: Str) -> Runner? {
+  if not viewer.is_coach() and id != viewer.id { return none }
+  Runner { id, name: @names.get(id) else "" }
+}
+
+fn show_pair(viewer: Viewer, chain: Chain, pair: Pair) -> ShownPair {
+  is_own_spare = chain.spare.donor_id == viewer.id and chain.spare.pair == pair
+  is_in_own_step =
+    chain.step_of(viewer.id) is some(step) and (step.takes == pair or step.gives == pair)
+  may_see = viewer.is_coach() or is_own_spare or is_in_own_step
+  ShownPair { size: pair.shoes.size, shoes: if may_see { pair.shoes } else { none } }
 }

@@ -4,8 +4,10 @@ import server/two_worlds
 import ../share/shoes { Model, Shoes }
 import ./requests { Wish }
 import ./account { joined, signed_in }
+import ./helpers { in_line, offer, size, spikes }
 import ./main { play }
-import ./people { invited }
+import ./people { invited, runner, supporter }
+import ./offers
 
 // This fails if a user can see or change what's another's, or use what's only for coaches. It
 // finds each export by itself. What the app is meant to share is listed here.
@@ -14,12 +16,53 @@ test "each route keeps users apart" with scenarios {
   access_test.run(play, set_up_users, [
     :shared("/_calls/account/join"),
     :shared("/_calls/reset/*"),
+
+    // A chain's sizes come from other people's requests. The tests below check that no more does.
+    :shared_reply("/_calls/offers/mine"),
+    :shared_reply("/_calls/requests/mine"),
   ])
 }
 
-// The test above lets a `:shared` route send anything. This one plays a scene twice, changing only
-// a secret, and fails if any route then sends an outsider something different. Copy it for each
-// thing that your app hides, such as a private title or a bid.
+// The test above lets a shared route send anything. Each of these plays a scene twice, changing
+// only a secret, and fails if any route then sends an outsider something different.
+test "only a coach can tell which runner has asked for a pair" with scenarios {
+  set_time_limit(5m)
+  two_worlds.run(play, worlds => {
+    (ann, amy, sam) = (runner("ann"), runner("amy"), supporter("sam"))
+    bo = in_line("bo", needs: 10.0, has: 9.0)
+    asking = Server.requests.ask(Wish { needs: size(9.0), outgrown: none })
+    _ = worlds.secretly_either(
+      owner: ann,
+      outsiders: [bo, copy sam, joined("mal"), anonymous()],
+      () => ann.post_call(asking),
+      () => amy.post_call(asking),
+    )
+
+    offer(sam, 10.0)
+  })
+}
+
+test "nobody reads the description of a pair that they won't handle" with scenarios {
+  set_time_limit(5m)
+  two_worlds.run(play, worlds => {
+    (ann, sam, bo) = (runner("ann"), supporter("sam"), in_line("bo", needs: 10.0, has: 9.0))
+    _ = worlds.secretly_either(
+      owner: ann,
+      outsiders: [bo, copy sam],
+      () => ann.post_call(Server.requests.ask(Wish {
+        needs: size(9.0),
+        outgrown: spikes(8.0, "Red"),
+      })),
+      () => ann.post_call(Server.requests.ask(Wish {
+        needs: size(9.0),
+        outgrown: spikes(8.0, "Tan"),
+      })),
+    )
+
+    offer(sam, 10.0)
+  })
+}
+
 test "only a coach can tell what a member's email address is" with scenarios {
   set_time_limit(5m)
   two_worlds.run(play, worlds => {
@@ -42,6 +85,7 @@ fn set_up_users(name: Str) -> Customer {
     (invited("clerk-{name}", :coach), invited("left-{name}", :coach))
   outgrown = Shoes { size: 16, model: Model("Outgrown by {name}") }
   user.send(Server.requests.ask(Wish { needs: 18, outgrown }))
+  user.send(Server.offers.offer(Shoes { size: 18, model: Model("Offered by {name}") }))
   Customer {
     people: [user],
     staff: [copy admin, copy clerk],  // They may see every user's data.

@@ -4,7 +4,7 @@
 // way to go on after a runner therefore doesn't depend on who came before them, and it's worked out
 // once for each runner, from the smallest size up.
 import ../share/shoes
-import ./records { Pair, Request }
+import ./records { Pair, Request, Step }
 
 // The runners who are free to join a chain. Here a chain is a list of positions in `requests`.
 pub type Line {
@@ -44,6 +44,19 @@ pub fn Line.best_chain(self, spare: Pair) -> List<Int> {
   claim is_best(@requests, spare, result)
 
   best_from(@requests, @onward, spare)
+}
+
+// The same chain, as what each runner takes and gives.
+pub fn Line.best_steps(self, spare: Pair) -> List<Step> {
+  var steps = List<Step>(), freed: Pair? = spare
+  for position in @best_chain(spare) {
+    Request { runner_id, needs, has, .. } = @requests[position]
+    takes = freed else panic("only a chain's last runner can have no pair")
+    steps.push(Step { runner_id, needs, takes, gives: has })
+    freed = has
+  }
+
+  steps
 }
 
 fn best_from(requests: [Request], onward: [List<Int>], freed: Pair?) -> List<Int> {

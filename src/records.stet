@@ -6,5 +6,39 @@ pub data Pair { id: Text, shoes: Shoes }
 
 // A runner's place in line. `has` is the pair that they'll pass on once they have another, and
 // `passed` has the ids of the pairs that they aren't to be offered again.
-pub data Request { runner_id: Text, needs: ShoeSize, has: Pair?, since: Moment, passed: List<Text> = [] }
-  where has is none or (has is some(pair) and pair.shoes.size < needs)
+pub data Request {
+  runner_id: Text,
+  needs: ShoeSize,
+  has: Pair?,
+  since: Moment,
+  passed: List<Text> = [],
+} where has is none or (has is some(pair) and pair.shoes.size < needs)
+
+// A pair that nobody has to get something back for. It has no donor if a chain left it over.
+pub data Spare { pair: Pair, donor_id: Text?, since: Moment }
+
+// One runner's part in a chain. They take a pair in the size that they asked for, so there's no way
+// to write a step in which someone only gives.
+pub data Step { runner_id: Text, needs: ShoeSize, takes: Pair, gives: Pair? }
+  where takes.shoes.size == needs
+    and (gives is none or (gives is some(pair) and pair.shoes.size < needs))
+
+pub fn Step.answers(self, request: Request) -> Bool {
+  @runner_id == request.runner_id and @needs == request.needs and @gives == request.has
+}
+
+pub type Status = open
+
+pub data Chain { spare: Spare, steps: List<Step>, proposed: Moment, status: Status = :open }
+  where is_linked(spare.pair, steps)
+
+// The first runner takes the spare pair, and each of the rest takes the pair that's just been
+// freed.
+fn is_linked(spare: Pair, steps: [Step]) -> Bool {
+  steps.first()?.takes == spare
+    and every i in 1..steps.size { steps[i - 1].gives == steps[i].takes }
+}
+
+pub fn Chain.step_of(self, runner_id: Str) -> read Step? {
+  @steps.first_where(step => step.runner_id == runner_id)
+}

@@ -1,18 +1,21 @@
 // A runner's own request. The page calls these as Server.requests.ask and so on.
 import server/backend { Tx, User }
 import ../share/shoes { Shoes, ShoeSize }
+import ./shown { ShownChain }
 import ./state { State }
 
 // What a runner fills in.
 pub data Wish { needs: ShoeSize, outgrown: Shoes? }
 
-pub data OwnRequest { wish: Wish, since: Moment }
+pub data OwnRequest { wish: Wish, since: Moment, chain: ShownChain? }
 
 export query mine(user: User, db: State) -> OwnRequest? {
-  request = try db.own_request(user)
+  viewer = state.viewer(user)
+  request = try db.own_request(viewer)
   OwnRequest {
     wish: Wish { needs: request.needs, outgrown: request.has?.shoes },
     since: request.since,
+    chain: db.own_open_chain(viewer),
   }
 }
 

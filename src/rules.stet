@@ -23,3 +23,30 @@ fn places_are_kept(before: State, after: State, tx: Tx) -> Bool {
     request.since == (old_request?.since else tx.now)
   })
 }
+
+fn offers_are_own(before: State, after: State, tx: Tx) -> Bool {
+  after.spares.all_new_values(
+    before.spares,
+    spare => spare.donor_id,
+    donor_id => { donor_id == tx.user_id and tx.role >= Role.supporter.rank },
+  )
+}
+
+// This can be broken from three sides: by saving a chain, a request or a spare pair.
+fn open_chains_are_current(before: State, after: State) -> Bool {
+  after.chains.all_changes(before.chains, (_, _, chain) => after.is_current(chain))
+    and after.requests.all_changes(before.requests, (runner_id, _, _) => {
+      after.is_current(after.open_chain_of_runner(runner_id)?.chain)
+    })
+    and after.spares.all_changes(before.spares, (pair_id, _, _) => {
+      after.is_current(after.open_chain_of_spare(pair_id)?.chain)
+    })
+}
+
+fn State.is_current(self, saved: Chain?) -> Bool {
+  chain = saved else return true
+  @spares.get(chain.spare.pair.id) == chain.spare
+    and chain.steps.all(
+      step => @requests.get(step.runner_id) is some(request) and step.answers(request)
+    )
+}

@@ -1,6 +1,6 @@
 // What the server saves. Rows are held in memory, and each change is synced to a log on disk before
 // the reply is sent. This module's parts are the only code that can touch its private tables.
-part access, exchange, rules
+part access, changes/chains, changes/requests, changes/spares, lookups, rules
 
 import calls
 import server/backend { Tx, User }
@@ -8,7 +8,10 @@ import server/members
 import server/saved_state
 import server/store
 import ../share/shoes { Shoes, ShoeSize }
-import ./records { Pair, Request }
+import ./matching { Line }
+import ./records { Chain, Pair, Request, Spare }
+import ./shown { Runner, ShownChain, ShownPair, ShownStep }
+import ../share/roles
 import ../share/roles { Role }
 
 pub type UserName = Text
@@ -17,9 +20,21 @@ pub type UserName = Text
 pub type State {
   pub names: store.Table<Text, UserName> = store.Table(),  // by user id
   requests: store.Table<Text, Request> = store.Table(),    // by runner id, so each has at most one
+  spares: store.Table<Text, Spare> = store.Table(),        // by pair id
+  chains: store.Table<Text, Chain, store.InMemory, ChainIndexes> = store.Table(),
 }
 
 pub State is store.Tables
+
+pub data ChainIndexes { open_by_runner: store.Index<Text>, open_by_spare: store.Index<Text> }
+
+// The store refuses any change that would put a runner or a spare pair in two open chains.
+pub ChainIndexes is store.Indexes<Text, Chain> {
+  fn add_keys(edit self, _id: Text, chain: Chain) {
+    @open_by_spare.add_unique(chain.spare.pair.id)
+    for step in chain.steps { @open_by_runner.add_unique(step.runner_id) }
+  }
+}
 
 pub const database = saved_state.Database<State>.new()
 
@@ -41,11 +56,20 @@ pub State is saved_state.Stored {
   // nothing is saved. rules.stet says what each one means.
   fn rules(before: State, after: State, edit tx: saved_state.Tx) {
     // A new table won't compile until it's listed here.
-    State { names: _, requests: _ } = after
+    State { names: _, requests: _, spares: _, chains: _ } = after
 
     tx.guard_rule("only a coach can set someone else's name", names_are_own(before, after, tx))
     tx.guard_rule("only its runner can change a request", requests_are_own(before, after, tx))
     tx.guard_rule("only a runner gets in line", only_runners_ask(before, after, tx))
     tx.guard_rule("nobody jumps the line", places_are_kept(before, after, tx))
+    tx.guard_rule("nobody offers a pair in another's name", offers_are_own(before, after, tx))
+  }
+
+  // These are true of all the rows, and a new release tests them before it starts.
+  fn invariants(before: State, after: State, edit checks: saved_state.Checks) {
+    checks.guard_rule(
+      "an open chain gives each runner what they're asking for",
+      open_chains_are_current(before, after),
+    )
   }
 }

@@ -1,16 +1,42 @@
 // These tests break each rule on purpose. The mutations never do, so nothing else would notice if a
 // rule were weakened or removed.
 
+import ./records { Step }
+
 const now = Moment.epoch() + 24h
+
+fn pair(id: Str, size: ShoeSize) -> Pair { Pair { id, shoes: Shoes { size, model: "Spikes" } } }
 
 fn request_by(runner_id: Str, since: Moment = now) -> Request {
   Request { runner_id, needs: 16, has: none, since }
 }
 
-// Ann has been in line for a day.
+fn spare_from(donor_id: Text?, id: Str) -> Spare {
+  Spare { pair: pair(id, 20), donor_id, since: now }
+}
+
+// Flo takes Sam's pair and passes hers to Gus, whose own is left over.
+fn sample_chain() -> Chain {
+  steps: List<Step> = [
+    Step { runner_id: "flo", needs: 20, takes: pair("sam's", 20), gives: pair("flo's", 18) },
+    Step { runner_id: "gus", needs: 18, takes: pair("flo's", 18), gives: pair("gus's", 17) },
+  ]
+
+  Chain { spare: spare_from("sam", "sam's"), steps, proposed: now }
+}
+
+// That chain is open, and Ann has been in line for a day.
 fn sample_state() -> State {
   var sample = State {}
   sample.requests.insert("ann", request_by("ann", since: now - 24h))
+  chain = sample_chain()
+  for step in chain.steps {
+    Step { runner_id, needs, gives, .. } = step
+    sample.requests.insert(runner_id, Request { runner_id, needs, has: gives, since: now })
+  }
+
+  sample.spares.insert("sam's", chain.spare)
+  sample.chains.insert("chain", chain)
   sample
 }
 
@@ -48,4 +74,29 @@ test "nobody jumps the line" {
   early = request_by(user_id, since: now - 25h)
   expect broken_rule(user_id, :runner, db => db.requests.put(user_id, early))
     == "nobody jumps the line"
+}
+
+test "nobody offers a pair in another's name" {
+  rule = "nobody offers a pair in another's name"
+  expect broken_rule("sam", :supporter, db => db.spares.put("new", spare_from("sam", "new")))
+    is none
+  expect broken_rule("sam", :newcomer, db => db.spares.put("new", spare_from("sam", "new"))) == rule
+  expect broken_rule("bo", :supporter, db => db.spares.put("new", spare_from("sam", "new"))) == rule
+}
+
+test "an open chain gives each runner what they're asking for" {
+  rule = "an open chain gives each runner what they're asking for"
+  expect broken_rule("flo", :runner, db => _ = db.requests.update("flo", it => { it.needs = 21 }))
+    == rule
+  expect broken_rule("flo", :runner, db => _ = db.requests.update("flo", it => { it.has = none }))
+    == rule
+  expect broken_rule("flo", :runner, db => db.requests.remove("flo")) == rule
+  expect broken_rule("sam", :supporter, db => db.spares.remove("sam's")) == rule
+
+  spare = spare_from("sam", "new")
+  too_large = Step { runner_id: "ann", needs: 20, takes: spare.pair, gives: none }
+  expect rule == broken_rule("sam", :supporter, db => {
+    db.spares.put("new", spare)
+    db.chains.put("new", Chain { spare, steps: [too_large], proposed: now })
+  })
 }

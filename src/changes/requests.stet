@@ -6,6 +6,7 @@ pub fn State.add_request(edit self, edit tx: Tx, needs: ShoeSize, outgrown: Shoe
   if @requests.has(tx.user_id) { fail calls.invalid("You're already in line for a pair.") }
   has = pair_to_pass_on(tx.new_id(), outgrown, needs)
   @requests.insert(tx.user_id, Request { runner_id: tx.user_id, needs, has, since: tx.now })
+  @start_chains(edit tx)
 }
 
 fn pair_to_pass_on(id: Str, outgrown: Shoes?, needs: ShoeSize) -> Pair? {

@@ -1,0 +1,65 @@
+import server/scenarios { anonymous, wait }
+import ./account { joined }
+import ./helpers { in_line, offer, open_chain, sizes_taken, spikes }
+import ./main { play }
+import ./people { supporter }
+
+test "an offer starts the longest chain, which can end with someone who has no pair"
+    with scenarios {
+  play(() => {
+    ann = in_line("ann", needs: 10.0)
+    (bo, cy) = (in_line("bo", needs: 10.0, has: 9.0), in_line("cy", needs: 9.0, has: 8.5))
+    (di, ed) = (in_line("di", needs: 8.5), in_line("ed", needs: 8.5))
+    offer(supporter("sam"), 10.0)
+    for member in [bo, cy, di] { expect sizes_taken(member) == [10.0, 9.0, 8.5] }
+    expect open_chain(ann) is none and open_chain(ed) is none
+  })
+}
+
+test "a second pair goes to runners who aren't in a chain yet" with scenarios {
+  play(() => {
+    (ann, bo) = (in_line("ann", needs: 10.0, has: 9.0), in_line("bo", needs: 10.0, has: 9.0))
+    (cy, sam) = (in_line("cy", needs: 9.0), supporter("sam"))
+    for _ in 0..3 { offer(sam, 10.0) }
+    expect sizes_taken(ann) == [10.0, 9.0] and open_chain(cy)?.id == open_chain(ann)?.id
+    expect sizes_taken(bo) == [10.0]
+    expect sam.send(Server.offers.mine()).map(it => it.chain?.steps.size) == [none, 1, 2]
+  })
+}
+
+test "pairs that nobody needs wait on the shelf, and the oldest goes first" with scenarios {
+  play(() => {
+    sam = supporter("sam")
+    offer(sam, 7.0, "First")
+    wait(1h)
+    offer(sam, 7.0, "Second")
+    chain = open_chain(in_line("ann", needs: 7.0)) else never
+    expect chain.steps[0].takes.shoes == spikes(7.0, "First")
+  })
+}
+
+test "a runner sees their own two pairs, a donor sees theirs, and neither sees another's name"
+    with scenarios {
+  play(() => {
+    _ = in_line("ann", needs: 10.0, has: 9.0)
+    bo = in_line("bo", needs: 9.0, has: 8.0)
+    (_, sam) = (in_line("cy", needs: 8.0, has: 7.0), supporter("sam"))
+    offer(sam, 10.0)
+
+    for_bo = (open_chain(bo) else never).steps
+    expect for_bo.map(step => step.runner?.name) == [none, "bo", none]
+    expect for_bo.map(step => step.takes.shoes?.model) == [none, "ann's old pair", "bo's old pair"]
+    expect for_bo[2].gives?.shoes is none
+
+    for_sam = (sam.send(Server.offers.mine())[0].chain else never).steps
+    expect for_sam.all(step => step.runner is none and step.gives?.shoes is none)
+    expect for_sam.map(step => step.takes.shoes?.model) == ["Zoom Rival", none, none]
+  })
+}
+
+test "only someone who has been let in can offer a pair" with scenarios {
+  play(() => {
+    expect offer(joined("mal"), 9.0) fails e and e.message == "A coach hasn't let you in yet."
+    expect offer(anonymous(), 9.0) fails e and e.kind is :signed_out
+  })
+}
