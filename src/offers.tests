@@ -1,4 +1,5 @@
-import server/scenarios { anonymous, wait }
+import test_tabs { css }
+import server/scenarios { anonymous, becomes_true, wait }
 import ./account { joined }
 import ./helpers { in_line, offer, open_chain, sizes_taken, spikes }
 import ./main { play }
@@ -61,5 +62,24 @@ test "only someone who has been let in can offer a pair" with scenarios {
   play(() => {
     expect offer(joined("mal"), 9.0) fails e and e.message == "A coach hasn't let you in yet."
     expect offer(anonymous(), 9.0) fails e and e.kind is :signed_out
+  })
+}
+
+// ## Through the page
+
+test "a supporter offers a pair, and watches its chain appear" with scenarios, test_tabs {
+  play(() => {
+    _ = in_line("ann", needs: 9.5, has: 8.0)
+    tab = supporter("sam").open_tab("/")
+    tab.type("Size", "10")
+    tab.type("Make or model", "Zoom Rival")
+    tab.click("Offer this pair")
+    expect tab.has_text(css("article"), "Nobody can take it yet.")
+      and tab.value("Make or model") == ""
+
+    _ = in_line("bo", needs: 10.0, has: 9.5)
+    expect becomes_true(15s, () => tab.is_visible("It has started a chain of 2 runners."))
+    expect tab.texts(css(".who")) == ["A runner", "A runner"]
+    expect tab.texts(css(".leg")) == ["takes 10 and passes on 9½", "takes 9½ and shelves 8"]
   })
 }

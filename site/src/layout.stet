@@ -6,6 +6,7 @@ import widgets/dialog
 import widgets/toasts
 import ../../src/account
 import ./sign_in { SignInAgain }
+import ./spike { Spike }
 
 // Goes around every screen.
 pub view Layout(children: view()) {
@@ -35,11 +36,12 @@ pub view Shell(children: view()) in Layout {
 
   <div class="shell">
     <header>
-      <a class="brand" href="/">"Spikes Down the Line"</a>
+      <a class="brand" href="/"><Spike/>"Spikes Down the Line"</a>
       <nav>
         if @me.role is :runner {
           <NavLink to="spikes" icon={icons.footprints} label="My spikes"/>
         }
+        if @me.role is not :newcomer { <NavLink to="give" icon={icons.gift} label="Give"/> }
         if @me.role.is_coach() { <NavLink to="people" icon={icons.users} label="People"/> }
       </nav>
       <div class="row">

@@ -4,6 +4,7 @@ import ../../share/shoes { size_text }
 import ../../src/requests { Wish }
 import ./layout { Shell }
 import ./shoe_fields { WishFields }
+import ./track { Track }
 
 view RunnerScreen() at "/spikes" in Shell {
   live request = await Server.requests.mine()
@@ -13,6 +14,7 @@ view RunnerScreen() at "/spikes" in Shell {
   </header>
   if @request is some(request) {
     <h2>"You're in line for a size {size_text(request.wish.needs)}"</h2>
+    if request.chain is some(chain) { <Track chain={chain}/> }
   } else {
     <AskForm/>
   }

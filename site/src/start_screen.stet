@@ -11,7 +11,8 @@ view StartScreen() at "/" in Shell {
     restart on @me.role
 
     match @me.role {
-      :newcomer | :supporter => {}
+      :newcomer => {}
+      :supporter => router.replace("/give")
       :runner => router.replace("/spikes")
       :coach | :head_coach => router.replace("/people")
     }

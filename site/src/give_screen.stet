@@ -1,0 +1,59 @@
+// Where anyone on the team offers a spare pair, and follows the chain that it starts.
+import editing { Draft }
+import widgets/relative_time { RelativeTime }
+import widgets/toasts
+import ../../share/shoes { Shoes }
+import ../../src/offers { Offer }
+import ./layout { Shell }
+import ./shoe_fields { ShoesFields }
+import ./spike { PairSummary }
+import ./track { Track }
+
+view GiveScreen() at "/give" in Shell {
+  live offered = await Server.offers.mine()
+
+  <title>"Give a pair"</title>
+  <header>
+    <hgroup>
+      <h1>"Give a pair"</h1>
+      <p>"One spare pair can move a whole line of runners up a size."</p>
+    </hgroup>
+  </header>
+  <OfferForm/>
+  if not @offered.is_empty() { <h2>"Your offers"</h2> }
+  for offer in @offered { <OfferCard offer={offer}/> }
+}
+
+view OfferForm() {
+  var draft = Draft<Shoes>.blank()
+
+  <form
+    class="card"
+    edits={edit @draft}
+    key={1}
+    on.submit={
+      await Server.offers.offer(form)
+      form.reset()
+      toasts.show("Thank you! Your pair is listed under Your offers.", kind: :success)
+    }
+  >
+    <h2>"Your spare pair"</h2>
+    <ShoesFields size={edit @draft.size} model={edit @draft.model} note={edit @draft.note}/>
+    <footer><button class="primary">"Offer this pair"</button></footer>
+  </form>
+}
+
+view OfferCard(offer: Offer) {
+  <article class="card stack">
+    <header class="row">
+      <PairSummary shoes={offer.shoes}/>
+      <small class="muted end">"Offered " <RelativeTime at={offer.since} is_past={true}/></small>
+    </header>
+    if offer.chain is some(chain) {
+      <p>"It has started a chain of {chain.steps.size.with_noun("runner", "runners")}."</p>
+      <Track chain={chain}/>
+    } else {
+      <p>"Nobody can take it yet. It starts a chain as soon as someone can, so hold on to it."</p>
+    }
+  </article>
+}

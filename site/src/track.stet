@@ -1,0 +1,36 @@
+// Draws a chain as a track with a lane for each runner. The starts are staggered, so the pair that
+// one runner passes on is above the pair that the next one takes.
+import icons { Icon }
+import ../../src/shown { ShownChain, ShownStep }
+import ./spike { SizeTag }
+
+pub view Track(chain: ShownChain) {
+  <ol class="track" style.--gaps="{max(1, chain.steps.size - 1)}">
+    for i, step in chain.steps key i {
+      <li class.mine={step.is_mine} style.--lane="{i}">
+        <span class="lane-number" aria-hidden="true">"{i + 1}"</span>
+        <strong class="who">{runner_label(step)}</strong>
+        <Leg step={step} is_last={i == chain.steps.size - 1}/>
+      </li>
+    }
+  </ol>
+}
+
+fn runner_label(step: ShownStep) -> Text { if step.is_mine { "You" } else { step.runner?.name else "A runner" } }
+
+view Leg(step: ShownStep, is_last: Bool) {
+  <div class="course">
+    <div class="leg">
+      <span class="sr-only">"takes "</span>
+      <SizeTag size={step.takes.size}/>
+      if step.gives is some(pair) {
+        <Icon name={icons.chevrons_right}/>
+        <span class="sr-only">if is_last { " and shelves " } else { " and passes on " }</span>
+        <span class="given"><SizeTag size={pair.size}/></span>
+      } else {
+        <Icon name={icons.flag}/>
+        <small>" First pair"</small>
+      }
+    </div>
+  </div>
+}
