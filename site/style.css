@@ -37,6 +37,9 @@ h1, .brand { font-style: italic; font-weight: 800; letter-spacing: -.02em }
 .size-tag .spike { width: 1.9rem; height: auto }
 .pair { --tag: #fde4da; display: flex; align-items: center; gap: .75rem; min-width: 0; overflow-wrap: anywhere }
 .pair small { display: block; color: var(--muted-foreground) }
+.swap { display: grid; grid-template-columns: repeat(auto-fit, minmax(15rem, 1fr)); gap: .75rem }
+.swap > div { --gap: .4rem; padding: .85rem 1rem; border-radius: var(--radius); background: var(--muted) }
+.eyebrow { color: var(--muted-foreground); font-weight: 700; letter-spacing: .06em; text-transform: uppercase }
 
 /* Signing in */
 .sign-in { width: 100%; max-width: 24rem; margin-inline: auto }

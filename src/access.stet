@@ -52,6 +52,23 @@ pub fn State.chain_of_spare(self, viewer: Viewer, pair_id: Str) -> ShownChain? {
   @show_chain(viewer, saved)
 }
 
+// ## Acting on a chain
+
+// Anyone who isn't in the chain is told that there's no such thing.
+fn State.chain_to_answer(self, runner_id: Str, chain_id: Str) -> Chain {
+  chain = @chains.get(chain_id) else fail calls.not_found()
+  if chain.step_of(runner_id) is none { fail calls.not_found() }
+  check_open(chain)
+  chain
+}
+
+fn check_open(chain: Chain) {
+  match chain.status {
+    :open => {}
+    :called_off(_, _) => fail calls.invalid("That chain has been called off.")
+  }
+}
+
 // ## What a chain shows
 // Only coaches learn who is in a chain. Anyone else sees sizes, and the pairs that they handle.
 
@@ -60,6 +77,7 @@ fn State.show_chain(self, viewer: Viewer, saved: SavedChain) -> ShownChain {
   steps = chain.steps.map(step => ShownStep {
     runner: @show_runner(viewer, step.runner_id),
     is_mine: step.runner_id == viewer.id,
+    has_agreed: chain.agreed.has(step.runner_id),
     takes: show_pair(viewer, chain, step.takes),
     gives: step.gives.map(pair => show_pair(viewer, chain, pair)),
   })

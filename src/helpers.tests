@@ -5,6 +5,7 @@ import ./offers
 import ./people { runner }
 import ./requests { Wish }
 import ./shown { ShownChain }
+import ./steps
 
 pub fn size(written: F64) -> ShoeSize {
   ShoeSize((written * 2.0).to_int() else panic("not a size"))
@@ -28,6 +29,10 @@ pub fn offer(donor: TestClient, written_size: F64, model: Str = "Zoom Rival") {
 }
 
 pub fn open_chain(client: TestClient) -> ShownChain? { client.send(Server.requests.mine())?.chain }
+
+pub fn chain_id(client: TestClient) -> Text { open_chain(client)?.id else panic("not in a chain") }
+
+pub fn agree(client: TestClient) { client.send(Server.steps.agree(chain_id(client))) }
 
 // The size that each runner takes, in the client's open chain.
 pub fn sizes_taken(client: TestClient) -> List<F64> {

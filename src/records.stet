@@ -27,10 +27,18 @@ pub fn Step.answers(self, request: Request) -> Bool {
   @runner_id == request.runner_id and @needs == request.needs and @gives == request.has
 }
 
-pub type Status = open
+// Why a chain was called off.
+pub type Cause = declined(runner_id: Text)
 
-pub data Chain { spare: Spare, steps: List<Step>, proposed: Moment, status: Status = :open }
-  where is_linked(spare.pair, steps)
+pub type Status = open | called_off(at: Moment, cause: Cause)
+
+pub data Chain {
+  spare: Spare,
+  steps: List<Step>,
+  proposed: Moment,
+  agreed: List<Text> = [],  // the ids of the runners who have said yes
+  status: Status = :open,
+} where is_linked(spare.pair, steps)
 
 // The first runner takes the spare pair, and each of the rest takes the pair that's just been
 // freed.

@@ -7,7 +7,8 @@ import ./state { State }
 // What a runner fills in.
 pub data Wish { needs: ShoeSize, outgrown: Shoes? }
 
-pub data OwnRequest { wish: Wish, since: Moment, chain: ShownChain? }
+// `passes` is how many pairs they won't be offered again.
+pub data OwnRequest { wish: Wish, since: Moment, passes: Int, chain: ShownChain? }
 
 export query mine(user: User, db: State) -> OwnRequest? {
   viewer = state.viewer(user)
@@ -15,6 +16,7 @@ export query mine(user: User, db: State) -> OwnRequest? {
   OwnRequest {
     wish: Wish { needs: request.needs, outgrown: request.has?.shoes },
     since: request.since,
+    passes: request.passed.size,
     chain: db.own_open_chain(viewer),
   }
 }

@@ -32,6 +32,23 @@ fn offers_are_own(before: State, after: State, tx: Tx) -> Bool {
   )
 }
 
+// A chain begins with nobody's agreement, and a change can add only its maker's.
+fn agreements_are_own(before: State, after: State, tx: Tx) -> Bool {
+  after.chains.all_changes(before.chains, (_, old_chain, new_chain) => {
+    chain = new_chain else return true
+    previous = old_chain else return chain.agreed.is_empty()
+    chain.agreed.all(runner_id => runner_id == tx.user_id or previous.agreed.has(runner_id))
+  })
+}
+
+fn chains_are_fixed(before: State, after: State) -> Bool {
+  after.chains.all_changes(before.chains, (_, old_chain, new_chain) => {
+    chain = new_chain else return false
+    previous = old_chain else return chain.status is :open
+    previous.status is :open and chain.spare == previous.spare and chain.steps == previous.steps
+  })
+}
+
 // This can be broken from three sides: by saving a chain, a request or a spare pair.
 fn open_chains_are_current(before: State, after: State) -> Bool {
   after.chains.all_changes(before.chains, (_, _, chain) => after.is_current(chain))
@@ -45,6 +62,7 @@ fn open_chains_are_current(before: State, after: State) -> Bool {
 
 fn State.is_current(self, saved: Chain?) -> Bool {
   chain = saved else return true
+  if chain.status is not :open { return true }
   @spares.get(chain.spare.pair.id) == chain.spare
     and chain.steps.all(
       step => @requests.get(step.runner_id) is some(request) and step.answers(request)

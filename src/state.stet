@@ -9,7 +9,7 @@ import server/saved_state
 import server/store
 import ../share/shoes { Shoes, ShoeSize }
 import ./matching { Line }
-import ./records { Chain, Pair, Request, Spare }
+import ./records { Cause, Chain, Pair, Request, Spare }
 import ./shown { Runner, ShownChain, ShownPair, ShownStep }
 import ../share/roles
 import ../share/roles { Role }
@@ -31,6 +31,7 @@ pub data ChainIndexes { open_by_runner: store.Index<Text>, open_by_spare: store.
 // The store refuses any change that would put a runner or a spare pair in two open chains.
 pub ChainIndexes is store.Indexes<Text, Chain> {
   fn add_keys(edit self, _id: Text, chain: Chain) {
+    if chain.status is not :open { return }
     @open_by_spare.add_unique(chain.spare.pair.id)
     for step in chain.steps { @open_by_runner.add_unique(step.runner_id) }
   }
@@ -63,6 +64,11 @@ pub State is saved_state.Stored {
     tx.guard_rule("only a runner gets in line", only_runners_ask(before, after, tx))
     tx.guard_rule("nobody jumps the line", places_are_kept(before, after, tx))
     tx.guard_rule("nobody offers a pair in another's name", offers_are_own(before, after, tx))
+    tx.guard_rule("nobody agrees for someone else", agreements_are_own(before, after, tx))
+    tx.guard_rule(
+      "a chain's steps never change, and an ended one stays ended",
+      chains_are_fixed(before, after),
+    )
   }
 
   // These are true of all the rows, and a new release tests them before it starts.

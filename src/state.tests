@@ -25,7 +25,7 @@ fn sample_chain() -> Chain {
   Chain { spare: spare_from("sam", "sam's"), steps, proposed: now }
 }
 
-// That chain is open, and Ann has been in line for a day.
+// That chain is open, an earlier one has ended, and Ann has been in line for a day.
 fn sample_state() -> State {
   var sample = State {}
   sample.requests.insert("ann", request_by("ann", since: now - 24h))
@@ -37,6 +37,11 @@ fn sample_state() -> State {
 
   sample.spares.insert("sam's", chain.spare)
   sample.chains.insert("chain", chain)
+  sample.chains.insert("ended", Chain {
+    ..sample_chain(),
+    status: :called_off(now, :declined("gus")),
+  })
+
   sample
 }
 
@@ -98,5 +103,31 @@ test "an open chain gives each runner what they're asking for" {
   expect rule == broken_rule("sam", :supporter, db => {
     db.spares.put("new", spare)
     db.chains.put("new", Chain { spare, steps: [too_large], proposed: now })
+  })
+}
+
+fn edit_chain(edit db: State, change: fn(edit Chain)) {
+  var chain = db.chains.get("chain") else never
+  change(edit chain)
+  db.chains.put("chain", chain)
+}
+
+test "nobody agrees for someone else" {
+  expect broken_rule("flo", :runner, db => edit_chain(edit db, it => it.agreed.push("flo"))) is none
+  expect broken_rule("kim", :coach, db => edit_chain(edit db, it => it.agreed.push("flo")))
+    == "nobody agrees for someone else"
+  ended = Chain { ..sample_chain(), agreed: ["flo"], status: :called_off(now, :declined("flo")) }
+  expect broken_rule("flo", :runner, db => db.chains.put("new", ended))
+    == "nobody agrees for someone else"
+}
+
+test "a chain's steps never change, and an ended one stays ended" {
+  rule = "a chain's steps never change, and an ended one stays ended"
+  shorter = Chain { ..sample_chain(), steps: sample_chain().steps[..1] }
+  expect broken_rule("kim", :coach, db => db.chains.put("chain", shorter)) == rule
+  expect broken_rule("kim", :coach, db => db.chains.remove("ended")) == rule
+  expect rule == broken_rule("kim", :coach, db => {
+    edit_chain(edit db, it => { it.status = :called_off(now, :declined("flo")) })
+    db.chains.put("ended", sample_chain())
   })
 }

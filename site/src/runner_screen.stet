@@ -1,23 +1,41 @@
-// A runner's own screen, where they ask for a pair.
+// A runner's own screen, where they ask for a pair and answer their step.
 import editing { Draft }
 import ../../share/shoes { size_text }
-import ../../src/requests { Wish }
+import ../../src/requests { OwnRequest, Wish }
+import ../../src/steps
 import ./layout { Shell }
 import ./shoe_fields { WishFields }
-import ./track { Track }
+import ./step_card { StepCard }
 
 view RunnerScreen() at "/spikes" in Shell {
   live request = await Server.requests.mine()
 
+  <title>"My spikes"</title>
   <header>
-    <h1>"My spikes"</h1>
+    <hgroup>
+      <h1>"My spikes"</h1><p>"You never give up a pair until you have the next one."</p>
+    </hgroup>
   </header>
   if @request is some(request) {
-    <h2>"You're in line for a size {size_text(request.wish.needs)}"</h2>
-    if request.chain is some(chain) { <Track chain={chain}/> }
+    if request.chain is some(chain) { <StepCard chain={chain} key={chain.id}/> }
+    <RequestCard request={request}/>
   } else {
     <AskForm/>
   }
+}
+
+view RequestCard(request: OwnRequest) {
+  <article class="card stack">
+    <h2>"You're in line for a size {size_text(request.wish.needs)}"</h2>
+    if request.passes > 0 {
+      <div class="row">
+        <p>
+          "You won't be offered {request.passes.with_noun("pair", "pairs")} that you've passed on."
+        </p>
+        <button class="link" on.click={await Server.steps.reconsider()}>"Reconsider"</button>
+      </div>
+    }
+  </article>
 }
 
 view AskForm() {

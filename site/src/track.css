@@ -35,6 +35,20 @@
 .given { display: flex }
 .given :global(.size-tag) { --tag: var(--tartan); color: white; box-shadow: inset 0 0 0 1.5px white }
 
+.answer {
+  display: inline-flex;
+  align-items: center;
+  justify-self: end;
+  gap: .35rem;
+  padding: .15rem .65rem;
+  border-radius: 1rem;
+  background: rgb(0 0 0 / .2);
+  font-size: .85rem;
+  font-weight: 600;
+}
+
+.answer.agreed { background: #dcf7e3; color: #14532d }
+
 @media (width < 48rem) {
   .track > li { grid-template-columns: 1.25rem 1fr auto; padding-inline: .75rem }
   .course { grid-area: 2 / 1 / 3 / -1 }

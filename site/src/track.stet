@@ -11,12 +11,18 @@ pub view Track(chain: ShownChain) {
         <span class="lane-number" aria-hidden="true">"{i + 1}"</span>
         <strong class="who">{runner_label(step)}</strong>
         <Leg step={step} is_last={i == chain.steps.size - 1}/>
+        <span class="answer" class.agreed={step.has_agreed}>
+          <Icon name={if step.has_agreed { icons.check } else { icons.hourglass }}/>
+          if step.has_agreed { "Agreed" } else { "Deciding" }
+        </span>
       </li>
     }
   </ol>
 }
 
-fn runner_label(step: ShownStep) -> Text { if step.is_mine { "You" } else { step.runner?.name else "A runner" } }
+fn runner_label(step: ShownStep) -> Text {
+  if step.is_mine { "You" } else { step.runner?.name else "A runner" }
+}
 
 view Leg(step: ShownStep, is_last: Bool) {
   <div class="course">
@@ -25,7 +31,9 @@ view Leg(step: ShownStep, is_last: Bool) {
       <SizeTag size={step.takes.size}/>
       if step.gives is some(pair) {
         <Icon name={icons.chevrons_right}/>
-        <span class="sr-only">if is_last { " and shelves " } else { " and passes on " }</span>
+        <span class="sr-only">
+          if is_last { " and shelves " } else { " and passes on " }
+        </span>
         <span class="given"><SizeTag size={pair.size}/></span>
       } else {
         <Icon name={icons.flag}/>

@@ -12,3 +12,31 @@ fn State.start_chains(edit self, edit tx: Tx) {
     line = Line(@free_requests())
   }
 }
+
+pub fn State.agree(edit self, edit tx: Tx, chain_id: Str) {
+  var chain = @chain_to_answer(tx.user_id, chain_id)
+  if chain.agreed.has(tx.user_id) { return }
+  chain.agreed.push(tx.user_id)
+  @chains.put(chain_id, chain)
+}
+
+pub fn State.decline(edit self, edit tx: Tx, chain_id: Str) {
+  chain = @chain_to_answer(tx.user_id, chain_id)
+  @record_pass(chain, tx.user_id)
+  @call_off(tx, chain_id, :declined(tx.user_id))
+  @start_chains(edit tx)
+}
+
+// Without this, the runner would be offered the same step again at once.
+fn State.record_pass(edit self, chain: Chain, runner_id: Str) {
+  step = chain.step_of(runner_id) else fail calls.invalid("That runner isn't in this chain.")
+  _ = @requests.update(runner_id, request => request.passed.push(step.takes.id))
+}
+
+// Frees an open chain's runners and its spare pair. Nothing has changed hands.
+fn State.call_off(edit self, tx: Tx, chain_id: Str, take cause: Cause) {
+  var chain = @chains.get(chain_id) else return
+  if chain.status is not :open { return }
+  chain.status = :called_off(tx.now, cause)
+  @chains.put(chain_id, chain)
+}

@@ -17,3 +17,9 @@ fn pair_to_pass_on(id: Str, outgrown: Shoes?, needs: ShoeSize) -> Pair? {
 
   Pair { id, shoes: old_shoes }
 }
+
+pub fn State.forget_passes(edit self, edit tx: Tx) {
+  check_runner(tx.role)
+  _ = @requests.update(tx.user_id, request => request.passed.clear())
+  @start_chains(edit tx)
+}
