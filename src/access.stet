@@ -37,6 +37,12 @@ pub fn State.own_request(self, viewer: Viewer) -> Request? {
   @requests.get(viewer.id)
 }
 
+pub fn State.runners_ahead(self, viewer: Viewer) -> Int {
+  own = @requests.get(viewer.id) else return 0
+  rivals = @free_requests().filter(request => request.needs == own.needs)
+  rivals.find_where(request => request.runner_id == viewer.id) else 0
+}
+
 pub fn State.own_open_chain(self, viewer: Viewer) -> ShownChain? {
   @open_chain_of_runner(viewer.id).map(saved => @show_chain(viewer, saved))
 }
@@ -52,7 +58,14 @@ pub fn State.chain_of_spare(self, viewer: Viewer, pair_id: Str) -> ShownChain? {
   @show_chain(viewer, saved)
 }
 
-// ## Acting on a chain
+// ## Acting on a row
+
+// Someone else's pair gets the same answer as one that's gone.
+pub fn State.check_may_withdraw(self, tx: Tx, pair_id: Str) {
+  may_withdraw = @spares.get(pair_id) is some(spare)
+    and (spare.donor_id == tx.user_id or tx.role >= Role.coach.rank)
+  if not may_withdraw { fail calls.not_found("That pair is no longer on offer.") }
+}
 
 // Anyone who isn't in the chain is told that there's no such thing.
 fn State.chain_to_answer(self, runner_id: Str, chain_id: Str) -> Chain {

@@ -3,7 +3,7 @@ import server/scenarios { anonymous, becomes_true, wait }
 import ./account { joined }
 import ./helpers { in_line, offer, open_chain, sizes_taken, spikes }
 import ./main { play }
-import ./people { supporter }
+import ./people { coach, supporter }
 
 test "an offer starts the longest chain, which can end with someone who has no pair"
     with scenarios {
@@ -65,6 +65,24 @@ test "only someone who has been let in can offer a pair" with scenarios {
   })
 }
 
+test "only its donor or a coach can withdraw a pair, and not from a screen that's behind"
+    with scenarios {
+  play(() => {
+    sam = supporter("sam")
+    offer(sam, 10.0)
+    pair_id = copy sam.send(Server.offers.mine())[0].placement.pair_id
+    from_shelf = Server.offers.withdraw(Seen.of(Placement { pair_id, chain_id: none }))
+    ann = in_line("ann", needs: 10.0)
+    expect ann.send(from_shelf) fails e and e.kind is :not_found
+    expect sam.send(from_shelf) fails e and e.code == "changed_elsewhere"
+
+    coach("kim")
+      .send(Server.offers.withdraw(Seen.of(Placement { pair_id, chain_id: open_chain(ann)?.id })))
+    expect open_chain(ann) is none
+    expect sam.send(from_shelf) fails e and e.message == "That pair is no longer on offer."
+  })
+}
+
 // ## Through the page
 
 test "a supporter offers a pair, and watches its chain appear" with scenarios, test_tabs {
@@ -81,5 +99,19 @@ test "a supporter offers a pair, and watches its chain appear" with scenarios, t
     expect becomes_true(15s, () => tab.is_visible("It has started a chain of 2 runners."))
     expect tab.texts(css(".who")) == ["A runner", "A runner"]
     expect tab.texts(css(".leg")) == ["takes 10 and passes on 9½", "takes 9½ and shelves 8"]
+  })
+}
+
+test "when a donor takes a pair back, its runners move to another" with scenarios, test_tabs {
+  play(() => {
+    (ann, sam) = (in_line("ann", needs: 10.0), supporter("sam"))
+    offer(sam, 10.0, "First")
+    offer(sam, 10.0, "Second")
+    tab = sam.open_tab("/give")
+    tab.click("Take back First")
+    expect tab.is_visible("That calls off the chain that it has started.")
+    tab.click("Withdraw")
+    expect tab.texts(css(".pair strong")) == ["Second"]
+    expect open_chain(ann)?.steps[0].takes.shoes?.model == "Second"
   })
 }

@@ -28,7 +28,11 @@ pub fn Step.answers(self, request: Request) -> Bool {
 }
 
 // Why a chain was called off.
-pub type Cause = declined(runner_id: Text)
+pub type Cause =
+  | declined(runner_id: Text)
+  | request_changed(runner_id: Text)
+  | left_line(runner_id: Text)
+  | spare_withdrawn
 
 pub type Status = open | called_off(at: Moment, cause: Cause)
 

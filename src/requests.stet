@@ -1,21 +1,31 @@
 // A runner's own request. The page calls these as Server.requests.ask and so on.
+import calls { Edit, Seen }
 import server/backend { Tx, User }
 import ../share/shoes { Shoes, ShoeSize }
+import ./records { Request }
 import ./shown { ShownChain }
-import ./state { State }
+import ./state { State, Viewer }
 
 // What a runner fills in.
 pub data Wish { needs: ShoeSize, outgrown: Shoes? }
 
-// `passes` is how many pairs they won't be offered again.
-pub data OwnRequest { wish: Wish, since: Moment, passes: Int, chain: ShownChain? }
+fn wish_in(request: Request) -> Wish { Wish { needs: request.needs, outgrown: request.has?.shoes } }
+
+pub data OwnRequest {
+  wish: Wish,
+  standing: Standing,
+  ahead: Int,   // how many free runners have waited longer for the same size
+  passes: Int,  // how many pairs they won't be offered again
+  chain: ShownChain?,
+}
 
 export query mine(user: User, db: State) -> OwnRequest? {
   viewer = state.viewer(user)
   request = try db.own_request(viewer)
   OwnRequest {
-    wish: Wish { needs: request.needs, outgrown: request.has?.shoes },
-    since: request.since,
+    wish: wish_in(request),
+    standing: standing(db, viewer, request),
+    ahead: db.runners_ahead(viewer),
     passes: request.passed.size,
     chain: db.own_open_chain(viewer),
   }
@@ -23,4 +33,31 @@ export query mine(user: User, db: State) -> OwnRequest? {
 
 export mutation ask(edit db: State, edit tx: Tx, wish: Wish) {
   db.add_request(edit tx, wish.needs, wish.outgrown)
+}
+
+export mutation change(user: User, edit db: State, edit tx: Tx, edited: Edit<Wish>) -> Wish {
+  saved = wish_in(current_request(db, state.viewer(user)))
+  wish = edited.over(saved)
+
+  // A change calls off the runner's chain, so saving the form as it was mustn't count as one.
+  if wish != saved { db.change_request(edit tx, wish.needs, wish.outgrown) }
+  wish
+}
+
+// What a runner would lose by leaving. If a chain has come since they looked, they may want to
+// stay.
+pub data Standing { since: Moment, chain_id: Text? }
+
+fn standing(db: State, viewer: Viewer, request: Request) -> Standing {
+  Standing { since: request.since, chain_id: db.own_open_chain(viewer)?.id }
+}
+
+export mutation withdraw(user: User, edit db: State, edit tx: Tx, seen: Seen<Standing>) {
+  viewer = state.viewer(user)
+  seen.check_unchanged(standing(db, viewer, current_request(db, viewer)))
+  db.withdraw_request(edit tx)
+}
+
+fn current_request(db: State, viewer: Viewer) -> Request {
+  db.own_request(viewer) else fail calls.invalid("You aren't in line any more.")
 }

@@ -1,8 +1,10 @@
-import test_tabs
+import test_tabs { css }
 import server/scenarios { anonymous }
 import ./people { runner, supporter }
 import ./account { joined }
+import ./helpers { agree, chain_id, in_line, offer, open_chain, size, sizes_taken, spikes }
 import ./main { play }
+import ./steps
 
 test "a runner lists the size that they need and the pair that they've outgrown"
     with scenarios, test_tabs {
@@ -32,5 +34,92 @@ test "a runner has one request at a time, and nobody else has one" with scenario
     expect supporter("sam").send(asking) fails e and e.message == "Only runners can ask for a pair."
     expect joined("mal").send(asking) fails e and e.message == "A coach hasn't let you in yet."
     expect anonymous().send(asking) fails e and e.kind is :signed_out
+  })
+}
+
+test "a runner is told how many free runners have waited longer for their size"
+    with scenarios, test_tabs {
+  play(() => {
+    _ = (
+      in_line("ann", needs: 9.0),
+      in_line("bo", needs: 9.0),
+      in_line("cy", needs: 8.0),
+      in_line("di", needs: 9.0),
+    )
+    (ed, _) = (in_line("ed", needs: 9.0), in_line("flo", needs: 9.0))
+    offer(supporter("sam"), 9.0)
+    expect ed.open_tab("/")
+      .is_visible("Since Mar 1, 2027. 2 runners have waited longer for this size.")
+  })
+}
+
+test "a runner whose feet have grown keeps their place, and their chain is called off"
+    with scenarios, test_tabs {
+  play(() => {
+    (ann, bo) = (in_line("ann", needs: 9.0, has: 8.0), in_line("bo", needs: 8.0))
+    (cy, sam) = (in_line("cy", needs: 10.0, has: 8.0), supporter("sam"))
+    offer(sam, 9.0)
+    tab = ann.open_tab("/")
+    tab.click("Change my request")
+    expect tab.has_text(css("dialog"), "Any change calls off your chain")
+    tab.type("Size you need", "10")
+    tab.click("Save")
+    expect tab.has_text(css("main"), "Nobody has waited longer for this size.")
+      and open_chain(bo) is none
+
+    offer(sam, 10.0)
+    expect sizes_taken(ann) == [10.0, 8.0] and open_chain(cy) is none
+  })
+}
+
+test "a save that changes nothing, or that's refused, leaves the chain alone" with scenarios {
+  play(() => {
+    ann = in_line("ann", needs: 9.0, has: 8.0)
+    offer(supporter("sam"), 9.0)
+    agree(ann)
+    (before, saved) =
+      (open_chain(ann), Wish { needs: size(9.0), outgrown: spikes(8.0, "ann's old pair") })
+    _ = ann.send(Server.requests.change(Edit.of(saved, saved)))
+    smaller = Wish { ..saved, needs: size(7.0) }
+    expect ann.send(Server.requests.change(Edit.of(saved, smaller))) fails e and e.kind is :invalid
+    expect ann.send(Server.requests.change(Edit.of(smaller, saved))) fails e
+      and e.code == "changed_elsewhere"
+    expect open_chain(ann) == before
+  })
+}
+
+test "editing a pair's description doesn't offer it again to someone who said no" with scenarios {
+  play(() => {
+    (ann, bo) = (in_line("ann", needs: 9.0, has: 8.0), in_line("bo", needs: 8.0))
+    offer(supporter("sam"), 9.0)
+    bo.send(Server.steps.decline(chain_id(bo)))
+    saved = ann.send(Server.requests.mine())?.wish else never
+    _ = ann.send(Server.requests.change(Edit.of(saved, Wish {
+      ..saved,
+      outgrown: spikes(8.0, "Renamed"),
+    })))
+
+    expect sizes_taken(ann) == [9.0]
+  })
+}
+
+test "a runner who leaves the line frees the pair, and starts again at the back"
+    with scenarios, test_tabs {
+  play(() => {
+    (ann, bo) = (in_line("ann", needs: 9.0), in_line("bo", needs: 9.0))
+    _ = in_line("cy", needs: 9.0)
+    standing = ann.send(Server.requests.mine())?.standing else never
+
+    offer(supporter("sam"), 9.0)
+    expect ann.send(Server.requests.withdraw(Seen.of(standing))) fails e
+      and e.code == "changed_elsewhere"
+
+    tab = ann.open_tab("/")
+    tab.click("Leave the line")
+    tab.click("Leave")
+    expect open_chain(bo) is not none
+    tab.type("Size you need", "9")
+    tab.click("Get in line")
+    expect tab.has_text(css("main"), "1 runner has waited longer for this size.")
   })
 }

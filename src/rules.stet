@@ -32,6 +32,13 @@ fn offers_are_own(before: State, after: State, tx: Tx) -> Bool {
   )
 }
 
+fn spares_are_kept(before: State, after: State, tx: Tx) -> Bool {
+  after.spares.all_old_rows(
+    before.spares,
+    spare => spare.donor_id == tx.user_id or tx.role >= Role.coach.rank,
+  )
+}
+
 // A chain begins with nobody's agreement, and a change can add only its maker's.
 fn agreements_are_own(before: State, after: State, tx: Tx) -> Bool {
   after.chains.all_changes(before.chains, (_, old_chain, new_chain) => {

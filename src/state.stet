@@ -64,6 +64,10 @@ pub State is saved_state.Stored {
     tx.guard_rule("only a runner gets in line", only_runners_ask(before, after, tx))
     tx.guard_rule("nobody jumps the line", places_are_kept(before, after, tx))
     tx.guard_rule("nobody offers a pair in another's name", offers_are_own(before, after, tx))
+    tx.guard_rule(
+      "only its donor or a coach takes a spare pair away",
+      spares_are_kept(before, after, tx),
+    )
     tx.guard_rule("nobody agrees for someone else", agreements_are_own(before, after, tx))
     tx.guard_rule(
       "a chain's steps never change, and an ended one stays ended",

@@ -36,6 +36,7 @@ fn sample_state() -> State {
   }
 
   sample.spares.insert("sam's", chain.spare)
+  sample.spares.insert("shelved", spare_from("sam", "shelved"))
   sample.chains.insert("chain", chain)
   sample.chains.insert("ended", Chain {
     ..sample_chain(),
@@ -87,6 +88,13 @@ test "nobody offers a pair in another's name" {
     is none
   expect broken_rule("sam", :newcomer, db => db.spares.put("new", spare_from("sam", "new"))) == rule
   expect broken_rule("bo", :supporter, db => db.spares.put("new", spare_from("sam", "new"))) == rule
+}
+
+test "only its donor or a coach takes a spare pair away" {
+  expect broken_rule("sam", :supporter, db => db.spares.remove("shelved")) is none
+  expect broken_rule("kim", :coach, db => db.spares.remove("shelved")) is none
+  expect broken_rule("ann", :runner, db => db.spares.remove("shelved"))
+    == "only its donor or a coach takes a spare pair away"
 }
 
 test "an open chain gives each runner what they're asking for" {

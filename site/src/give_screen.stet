@@ -8,6 +8,7 @@ import ./layout { Shell }
 import ./shoe_fields { ShoesFields }
 import ./spike { PairSummary }
 import ./track { Track }
+import ./withdraw_button { WithdrawButton }
 
 view GiveScreen() at "/give" in Shell {
   live offered = await Server.offers.mine()
@@ -21,7 +22,7 @@ view GiveScreen() at "/give" in Shell {
   </header>
   <OfferForm/>
   if not @offered.is_empty() { <h2>"Your offers"</h2> }
-  for offer in @offered { <OfferCard offer={offer}/> }
+  for offer in @offered key offer.placement.pair_id { <OfferCard offer={offer}/> }
 }
 
 view OfferForm() {
@@ -48,6 +49,7 @@ view OfferCard(offer: Offer) {
     <header class="row">
       <PairSummary shoes={offer.shoes}/>
       <small class="muted end">"Offered " <RelativeTime at={offer.since} is_past={true}/></small>
+      <WithdrawButton placement={offer.placement} model={offer.shoes.model} label="Take back"/>
     </header>
     if offer.chain is some(chain) {
       <p>"It has started a chain of {chain.steps.size.with_noun("runner", "runners")}."</p>

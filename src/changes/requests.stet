@@ -9,6 +9,30 @@ pub fn State.add_request(edit self, edit tx: Tx, needs: ShoeSize, outgrown: Shoe
   @start_chains(edit tx)
 }
 
+pub fn State.change_request(edit self, edit tx: Tx, needs: ShoeSize, outgrown: Shoes?) {
+  saved = @requests.get(tx.user_id) else fail calls.not_found()
+
+  // The pair keeps its id, so that editing its description doesn't undo anyone's no.
+  has = pair_to_pass_on(saved.has?.id else tx.new_id(), outgrown, needs)
+  @call_off_for_runner(tx, tx.user_id, :request_changed(tx.user_id))
+  @requests.put(tx.user_id, Request { ..saved, needs, has })
+  @start_chains(edit tx)
+}
+
+pub fn State.withdraw_request(edit self, edit tx: Tx) {
+  @remove_request(tx, tx.user_id)
+  @start_chains(edit tx)
+}
+
+fn State.remove_request(edit self, tx: Tx, runner_id: Str) {
+  @call_off_for_runner(tx, runner_id, :left_line(runner_id))
+  @requests.remove(runner_id)
+}
+
+fn State.call_off_for_runner(edit self, tx: Tx, runner_id: Str, take cause: Cause) {
+  if @open_chain_of_runner(runner_id) is some(saved) { @call_off(tx, saved.id, cause) }
+}
+
 fn pair_to_pass_on(id: Str, outgrown: Shoes?, needs: ShoeSize) -> Pair? {
   old_shoes = try outgrown
   if old_shoes.size >= needs {

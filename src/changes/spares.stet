@@ -7,3 +7,14 @@ pub fn State.add_spare(edit self, edit tx: Tx, offered: Shoes) {
   @spares.insert(pair.id, Spare { pair, donor_id: tx.user_id, since: tx.now })
   @start_chains(edit tx)
 }
+
+pub fn State.withdraw_spare(edit self, edit tx: Tx, pair_id: Str) {
+  @check_may_withdraw(tx, pair_id)
+  @remove_spare(tx, pair_id)
+  @start_chains(edit tx)
+}
+
+fn State.remove_spare(edit self, tx: Tx, pair_id: Str) {
+  if @open_chain_of_spare(pair_id) is some(saved) { @call_off(tx, saved.id, :spare_withdrawn) }
+  @spares.remove(pair_id)
+}
