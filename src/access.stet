@@ -24,6 +24,10 @@ fn check_runner(rank: Int) {
   if rank != Role.runner.rank { fail calls.forbidden("Only runners can ask for a pair.") }
 }
 
+fn check_coach(rank: Int) {
+  if rank < Role.coach.rank { fail calls.forbidden("Only a coach can do that.") }
+}
+
 pub fn check_head_coach(rank: Int) {
   if rank < Role.head_coach.rank {
     fail calls.forbidden("Only a head coach can appoint a coach.")
@@ -58,6 +62,15 @@ pub fn State.chain_of_spare(self, viewer: Viewer, pair_id: Str) -> ShownChain? {
   @show_chain(viewer, saved)
 }
 
+// ## What only coaches see
+
+pub fn State.open_chains(self, viewer: Viewer) -> List<ShownChain> {
+  check_coach(viewer.rank)
+  @chains
+    .all_by(it => it.open_by_spare)
+    .map(row => @show_chain(viewer, SavedChain { id: row.key(), chain: row.value() }))
+}
+
 // ## Acting on a row
 
 // Someone else's pair gets the same answer as one that's gone.
@@ -75,9 +88,17 @@ fn State.chain_to_answer(self, runner_id: Str, chain_id: Str) -> Chain {
   chain
 }
 
+fn State.chain_to_manage(self, rank: Int, chain_id: Str) -> Chain {
+  check_coach(rank)
+  chain = @chains.get(chain_id) else fail calls.not_found()
+  check_open(chain)
+  chain
+}
+
 fn check_open(chain: Chain) {
   match chain.status {
     :open => {}
+    :completed(_) => fail calls.invalid("That chain has already been handed over.")
     :called_off(_, _) => fail calls.invalid("That chain has been called off.")
   }
 }

@@ -30,11 +30,12 @@ pub fn Step.answers(self, request: Request) -> Bool {
 // Why a chain was called off.
 pub type Cause =
   | declined(runner_id: Text)
+  | skipped(runner_id: Text)
   | request_changed(runner_id: Text)
   | left_line(runner_id: Text)
   | spare_withdrawn
 
-pub type Status = open | called_off(at: Moment, cause: Cause)
+pub type Status = open | completed(at: Moment) | called_off(at: Moment, cause: Cause)
 
 pub data Chain {
   spare: Spare,
@@ -42,7 +43,7 @@ pub data Chain {
   proposed: Moment,
   agreed: List<Text> = [],  // the ids of the runners who have said yes
   status: Status = :open,
-} where is_linked(spare.pair, steps)
+} where is_linked(spare.pair, steps) and (status is not :completed(_) or all_agree(steps, agreed))
 
 // The first runner takes the spare pair, and each of the rest takes the pair that's just been
 // freed.
@@ -50,6 +51,15 @@ fn is_linked(spare: Pair, steps: [Step]) -> Bool {
   steps.first()?.takes == spare
     and every i in 1..steps.size { steps[i - 1].gives == steps[i].takes }
 }
+
+fn all_agree(steps: [Step], agreed: [Text]) -> Bool {
+  steps.all(step => agreed.has(step.runner_id))
+}
+
+pub fn Chain.is_agreed(self) -> Bool { all_agree(@steps, @agreed) }
+
+// The last runner's old pair, if they have one.
+pub fn Chain.left_over(self) -> Pair? { @steps.last()?.gives }
 
 pub fn Chain.step_of(self, runner_id: Str) -> read Step? {
   @steps.first_where(step => step.runner_id == runner_id)

@@ -4,6 +4,7 @@ import server/http
 import ./account
 import ./account_mail
 
+import ./coaching
 import ./offers
 import ./people
 import ./requests
@@ -21,6 +22,7 @@ pub fn config() -> http.Config {
 // A file's add_routes serves its queries and mutations.
 pub fn add(edit router: backend.Router) {
   account.add_routes(edit router)
+  coaching.add_routes(edit router)
   offers.add_routes(edit router)
   people.add_routes(edit router)
   requests.add_routes(edit router)

@@ -6,8 +6,16 @@ fn names_are_own(before: State, after: State, tx: Tx) -> Bool {
     or after.names.all_changes(before.names, (user_id, _, _) => user_id == tx.user_id)
 }
 
+// A coach can also remove a request, or record a pass in it.
 fn requests_are_own(before: State, after: State, tx: Tx) -> Bool {
-  after.requests.all_changes(before.requests, (runner_id, _, _) => runner_id == tx.user_id)
+  after.requests.all_changes(before.requests, (runner_id, old_request, new_request) => {
+    if runner_id == tx.user_id { return true }
+    if tx.role < Role.coach.rank { return false }
+    request = new_request else return true
+    old_request is some(previous)
+      and request.needs == previous.needs
+      and request.has == previous.has
+  })
 }
 
 fn only_runners_ask(before: State, after: State, tx: Tx) -> Bool {
@@ -28,7 +36,10 @@ fn offers_are_own(before: State, after: State, tx: Tx) -> Bool {
   after.spares.all_new_values(
     before.spares,
     spare => spare.donor_id,
-    donor_id => { donor_id == tx.user_id and tx.role >= Role.supporter.rank },
+    donor_id => match donor_id {
+      some(id) => id == tx.user_id and tx.role >= Role.supporter.rank
+      none => tx.role >= Role.coach.rank  // A handover has left it over.
+    },
   )
 }
 
@@ -53,6 +64,26 @@ fn chains_are_fixed(before: State, after: State) -> Bool {
     chain = new_chain else return false
     previous = old_chain else return chain.status is :open
     previous.status is :open and chain.spare == previous.spare and chain.steps == previous.steps
+  })
+}
+
+fn coaches_confirm(before: State, after: State, tx: Tx) -> Bool {
+  after.chains.all_changes(
+    before.chains,
+    (_, _, chain) => chain?.status is not some(:completed(_)) or tx.role >= Role.coach.rank,
+  )
+}
+
+// The change that completes a chain also meets its requests, uses up its spare pair, and shelves
+// the pair that's left over.
+fn handovers_are_whole(before: State, after: State) -> Bool {
+  after.chains.all_changes(before.chains, (_, _, new_chain) => {
+    chain = new_chain else return true
+    if chain.status is not :completed(_) { return true }
+    chain.steps.all(step => not after.requests.has(step.runner_id))
+      and not after.spares.has(chain.spare.pair.id)
+      and (chain.left_over() is none
+        or (chain.left_over() is some(pair) and after.spares.get(pair.id)?.pair == pair))
   })
 }
 

@@ -60,7 +60,10 @@ pub State is saved_state.Stored {
     State { names: _, requests: _, spares: _, chains: _ } = after
 
     tx.guard_rule("only a coach can set someone else's name", names_are_own(before, after, tx))
-    tx.guard_rule("only its runner can change a request", requests_are_own(before, after, tx))
+    tx.guard_rule(
+      "only its runner changes what a request asks for",
+      requests_are_own(before, after, tx),
+    )
     tx.guard_rule("only a runner gets in line", only_runners_ask(before, after, tx))
     tx.guard_rule("nobody jumps the line", places_are_kept(before, after, tx))
     tx.guard_rule("nobody offers a pair in another's name", offers_are_own(before, after, tx))
@@ -69,6 +72,8 @@ pub State is saved_state.Stored {
       spares_are_kept(before, after, tx),
     )
     tx.guard_rule("nobody agrees for someone else", agreements_are_own(before, after, tx))
+    tx.guard_rule("only a coach confirms a handover", coaches_confirm(before, after, tx))
+    tx.guard_rule("a chain completes all at once", handovers_are_whole(before, after))
     tx.guard_rule(
       "a chain's steps never change, and an ended one stays ended",
       chains_are_fixed(before, after),

@@ -48,7 +48,10 @@ fn sample_state() -> State {
 
 // Returns the name of the first rule that this edit breaks, if any.
 fn broken_rule(user_id: Str, role: Role, make_edit: fn(edit State)) -> Text? {
-  before = sample_state()
+  broken_rule_from(sample_state(), user_id, role, make_edit)
+}
+
+fn broken_rule_from(before: State, user_id: Str, role: Role, make_edit: fn(edit State)) -> Text? {
   var after = copy before, tx = saved_state.fake_tx(user_id, now, role.rank)
   make_edit(edit after)
   saved_state.run_rules(before, after, edit tx)
@@ -62,11 +65,14 @@ test "only a coach can set someone else's name" {
     == "only a coach can set someone else's name"
 }
 
-test "only its runner can change a request" {
-  rule = "only its runner can change a request"
+test "only its runner changes what a request asks for" {
+  rule = "only its runner changes what a request asks for"
   expect broken_rule("bo", :runner, db => db.requests.put("bo", request_by("bo"))) is none
   expect broken_rule("bo", :runner, db => db.requests.put("cy", request_by("cy"))) == rule
   expect broken_rule("bo", :runner, db => db.requests.remove("ann")) == rule
+  expect broken_rule("kim", :coach, db => db.requests.remove("ann")) is none
+  expect broken_rule("kim", :coach, db => _ = db.requests.update("ann", it => { it.needs = 20 }))
+    == rule
 }
 
 test "only a runner gets in line" {
@@ -88,6 +94,7 @@ test "nobody offers a pair in another's name" {
     is none
   expect broken_rule("sam", :newcomer, db => db.spares.put("new", spare_from("sam", "new"))) == rule
   expect broken_rule("bo", :supporter, db => db.spares.put("new", spare_from("sam", "new"))) == rule
+  expect broken_rule("bo", :supporter, db => db.spares.put("new", spare_from(none, "new"))) == rule
 }
 
 test "only its donor or a coach takes a spare pair away" {
@@ -137,5 +144,39 @@ test "a chain's steps never change, and an ended one stays ended" {
   expect rule == broken_rule("kim", :coach, db => {
     edit_chain(edit db, it => { it.status = :called_off(now, :declined("flo")) })
     db.chains.put("ended", sample_chain())
+  })
+}
+
+fn agreed_state() -> State {
+  var agreed = sample_state()
+  edit_chain(edit agreed, it => { it.agreed = ["flo", "gus"] })
+  agreed
+}
+
+fn hand_over(edit db: State) {
+  for runner_id in ["flo", "gus"] { db.requests.remove(runner_id) }
+  db.spares.remove("sam's")
+  db.spares.put("gus's", Spare { pair: pair("gus's", 17), donor_id: none, since: now })
+  edit_chain(edit db, it => { it.status = :completed(now) })
+}
+
+test "only a coach confirms a handover" {
+  expect broken_rule_from(agreed_state(), "kim", :coach, hand_over) is none
+  expect broken_rule_from(agreed_state(), "flo", :runner, db => edit_chain(edit db, it => {
+    it.status = :completed(now)
+  })) == "only a coach confirms a handover"
+}
+
+type Slip = request_stays | spare_stays | last_pair_is_lost
+
+test "a chain completes all at once" {
+  (before, slip) = (agreed_state(), each(Slip.all))
+  expect "a chain completes all at once" == broken_rule_from(before, "kim", :coach, db => {
+    hand_over(edit db)
+    match slip {
+      :request_stays => db.requests.put("gus", before.requests.get("gus") else never)
+      :spare_stays => db.spares.put("sam's", sample_chain().spare)
+      :last_pair_is_lost => db.spares.remove("gus's")
+    }
   })
 }

@@ -27,6 +27,31 @@ pub fn State.decline(edit self, edit tx: Tx, chain_id: Str) {
   @start_chains(edit tx)
 }
 
+pub fn State.skip_runner(edit self, edit tx: Tx, chain_id: Str, runner_id: Str) {
+  chain = @chain_to_manage(tx.role, chain_id)
+  if chain.agreed.has(runner_id) {
+    fail calls.invalid("They've just agreed, so there's no need.")
+  }
+
+  @record_pass(chain, runner_id)
+  @call_off(tx, chain_id, :skipped(runner_id))
+  @start_chains(edit tx)
+}
+
+pub fn State.complete(edit self, edit tx: Tx, chain_id: Str) {
+  chain = @chain_to_manage(tx.role, chain_id)
+  if not chain.is_agreed() { fail calls.invalid("Not everyone has agreed yet.") }
+
+  for step in chain.steps { @requests.remove(step.runner_id) }
+  @spares.remove(chain.spare.pair.id)
+  if chain.left_over() is some(pair) {
+    @spares.put(pair.id, Spare { pair, donor_id: none, since: tx.now })
+  }
+
+  @chains.put(chain_id, Chain { ..chain, status: :completed(tx.now) })
+  @start_chains(edit tx)
+}
+
 // Without this, the runner would be offered the same step again at once.
 fn State.record_pass(edit self, chain: Chain, runner_id: Str) {
   step = chain.step_of(runner_id) else fail calls.invalid("That runner isn't in this chain.")

@@ -1,0 +1,25 @@
+// What coaches do with chains. A chain's steps never change, so its id says exactly what they saw.
+import server/backend { Staff, Tx, User }
+import ./shown { ShownChain }
+import ./state { State }
+
+// Those that everyone has agreed to come first, and then the oldest.
+export query open_chains(staff: Staff, db: State) -> List<ShownChain> {
+  chains = db.open_chains(state.viewer(User.of_staff(staff)))
+  chains.sorted_by(chain => (chain.steps.any(step => not step.has_agreed), chain.proposed))
+}
+
+export mutation confirm_handover(_: Staff, edit db: State, edit tx: Tx, chain_id: Text) {
+  db.complete(edit tx, chain_id)
+}
+
+// For a runner who doesn't answer. It has the same effect as their no.
+export mutation skip_runner(
+  _: Staff,
+  edit db: State,
+  edit tx: Tx,
+  chain_id: Text,
+  runner_id: Text,
+) {
+  db.skip_runner(edit tx, chain_id, runner_id)
+}

@@ -1,0 +1,104 @@
+import tasks
+import server/scenarios { TestClient }
+import ./helpers { agree, chain_id, in_line, offer, open_chain, sizes_taken }
+import ./main { play }
+import ./people { coach, id_of, supporter }
+import ./requests
+import ./steps
+import ./offers
+
+// Sam's size 10 has started a chain of Ann and then Bo, whose size 8 would be left over.
+data Team { ann: TestClient, bo: TestClient, sam: TestClient, kim: TestClient, chain: Text }
+
+fn team() -> Team {
+  (ann, bo) = (in_line("ann", needs: 10.0, has: 9.0), in_line("bo", needs: 9.0, has: 8.0))
+  sam = supporter("sam")
+  offer(sam, 10.0)
+  Team { ann, bo, sam, kim: coach("kim"), chain: chain_id(ann) }
+}
+
+fn is_in_line(runner: TestClient) -> Bool { runner.send(Server.requests.mine()) is not none }
+
+test "a handover needs everyone's yes and a coach, and then meets every request" with scenarios {
+  play(() => {
+    Team { ann, bo, sam, kim, chain } = team()
+    confirming = Server.coaching.confirm_handover(chain)
+    agree(ann)
+    expect kim.send(confirming) fails e and e.message == "Not everyone has agreed yet."
+    agree(bo)
+    for other in [copy ann, copy sam] {
+      expect other.send(confirming) fails e and e.kind is :forbidden
+    }
+
+    expect is_in_line(ann) and is_in_line(bo)
+
+    kim.send(confirming)
+    expect not is_in_line(ann) and not is_in_line(bo) and sam.send(Server.offers.mine()).is_empty()
+    expect kim.send(confirming) fails e and e.message == "That chain has already been handed over."
+    expect bo.send(Server.steps.decline(chain)) fails e
+      and e.message == "That chain has already been handed over."
+  })
+}
+
+test "the pair that's left over starts the next chain" with scenarios {
+  play(() => {
+    Team { ann, bo, kim, chain, .. } = team()
+    cy = in_line("cy", needs: 8.0)
+    expect open_chain(cy) is none
+    for member in [ann, bo] { agree(member) }
+    kim.send(Server.coaching.confirm_handover(chain))
+    expect open_chain(cy)?.steps[0].takes.shoes?.model == "bo's old pair"
+  })
+}
+
+test "a coach goes on without a runner who doesn't answer, but not one who just has"
+    with scenarios {
+  play(() => {
+    Team { ann, bo, kim, chain, .. } = team()
+    (skip_ann, skip_bo) = (
+      Server.coaching.skip_runner(chain, id_of(kim, "ann")),
+      Server.coaching.skip_runner(chain, id_of(kim, "bo")),
+    )
+    agree(ann)
+    expect ann.send(skip_bo) fails e and e.kind is :forbidden
+    expect kim.send(skip_ann) fails e and e.message == "They've just agreed, so there's no need."
+    expect kim.send(Server.coaching.skip_runner(chain, id_of(kim, "sam"))) fails e
+      and e.message == "That runner isn't in this chain."
+    kim.send(skip_bo)
+    expect sizes_taken(ann) == [10.0] and is_in_line(bo)
+  })
+}
+
+test "if a runner backs out as two coaches confirm, just one of them succeeds" with scenarios {
+  play(() => {
+    Team { ann, bo, kim, chain, .. } = team()
+    lee = coach("lee")
+    for member in [copy ann, copy bo] { agree(member) }
+    simulate(only: [], () => {
+      replies = tasks.map_index(3, i => match i {
+        0 => kim.post_call(Server.coaching.confirm_handover(chain))
+        1 => bo.post_call(Server.steps.decline(chain))
+        else => lee.post_call(Server.coaching.confirm_handover(chain))
+      })
+
+      expect replies.count(reply => reply.status() == 200) == 1
+      has_backed_out = replies[1].status() == 200
+      expect is_in_line(ann) == has_backed_out and is_in_line(bo) == has_backed_out
+    })
+  })
+}
+
+test "a handover happens whole or not at all, even if the server crashes or its disk fails"
+    with scenarios {
+  play(() => {
+    Team { ann, bo, sam, kim, chain } = team()
+    for member in [copy ann, copy bo] { agree(member) }
+    same_call = kim.with_header("idempotency-key", "handover")
+    _ = simulate(() => same_call.post_call(Server.coaching.confirm_handover(chain)))
+    is_waiting = is_in_line(ann)
+    expect is_in_line(bo) == is_waiting and sam.send(Server.offers.mine()).is_empty() != is_waiting
+
+    same_call.send(Server.coaching.confirm_handover(chain))
+    expect not is_in_line(ann) and not is_in_line(bo)
+  })
+}
