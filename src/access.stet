@@ -116,7 +116,13 @@ fn State.show_chain(self, viewer: Viewer, saved: SavedChain) -> ShownChain {
     gives: step.gives.map(pair => show_pair(viewer, chain, pair)),
   })
 
-  ShownChain { id, steps, proposed: chain.proposed }
+  donor = if viewer.is_coach() and chain.spare.donor_id is some(donor_id) {
+    @names.get(donor_id)
+  } else {
+    none
+  }
+
+  ShownChain { id, donor, steps, proposed: chain.proposed }
 }
 
 fn State.show_runner(self, viewer: Viewer, id: Str) -> Runner? {

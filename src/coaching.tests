@@ -1,5 +1,6 @@
 import tasks
-import server/scenarios { TestClient }
+import test_tabs { css }
+import server/scenarios { TestClient, becomes_true, wait }
 import ./helpers { agree, chain_id, in_line, offer, open_chain, sizes_taken }
 import ./main { play }
 import ./people { coach, id_of, supporter }
@@ -100,5 +101,52 @@ test "a handover happens whole or not at all, even if the server crashes or its 
 
     same_call.send(Server.coaching.confirm_handover(chain))
     expect not is_in_line(ann) and not is_in_line(bo)
+  })
+}
+
+// ## Through the page
+
+test "a coach sees who has agreed, with the chains that are ready first" with scenarios, test_tabs {
+  play(() => {
+    Team { bo, sam, kim, .. } = team()
+    agree(bo)
+    cy = in_line("cy", needs: 7.0)
+    offer(sam, 7.0, "Newer")
+    tab = kim.open_tab("/")
+    expect tab.texts(css(".who")) == ["ann", "bo", "cy"]
+    expect tab.texts(css("article .status")) == ["1 of 2 agreed", "0 of 1 agreed"]
+    expect not tab.is_visible("Hand over")
+
+    agree(cy)
+    expect becomes_true(15s, () => tab.texts(css(".who")) == ["cy", "ann", "bo"])
+    tab.click("Go on without…")
+    expect tab.texts(css("[role=menuitem]")) == ["ann"]
+    tab.click(css("[role=menuitem]"))
+    tab.click("Go on")
+    expect tab.texts(css(".who")) == ["cy"]
+  })
+}
+
+test "a coach ticks off each pair and confirms, once, whatever the network does"
+    with scenarios, test_tabs {
+  play(() => {
+    Team { ann, bo, kim, .. } = team()
+    for member in [copy ann, copy bo] { agree(member) }
+    tab = kim.open_tab("/")
+    tab.click("Hand over")
+    routes: List<Text> = ["sam → ann", "ann → bo", "bo → The shelf"]
+    expect tab.texts(css(".transfer strong")) == routes
+    expect tab.texts(css(".transfer small"))
+      == ["Size 10, Zoom Rival", "Size 9, ann's old pair", "Size 8, bo's old pair"]
+    for route in routes {
+      expect tab.is_disabled("Confirm handover")
+      tab.click(css(".transfer", showing: route))
+    }
+
+    tab.set_network(each(:ok, :lost_request(1), :lost_reply(1), :repeat(5s)))
+    tab.click("Confirm handover")
+    expect becomes_true(45s, () => tab.is_visible("2 runners have spikes that fit."))
+    wait(10s)
+    expect tab.is_visible("No chains are open") and not is_in_line(ann) and not is_in_line(bo)
   })
 }

@@ -15,4 +15,5 @@ pub data ShownStep {
   gives: ShownPair?,
 }
 
-pub data ShownChain { key id: Text, steps: List<ShownStep>, proposed: Moment }
+// `donor` is a name, which only coaches get. It's none for them too if the pair was on the shelf.
+pub data ShownChain { key id: Text, donor: Text?, steps: List<ShownStep>, proposed: Moment }

@@ -5,6 +5,7 @@ import site
 import ./layout { Layout }
 import ./account_screen
 import ./runner_screen
+import ./chains_screen
 import ./give_screen
 import ./people_screen
 import ./reset_screens

@@ -7,7 +7,7 @@ import ../../src/offers { Offer }
 import ./layout { Shell }
 import ./shoe_fields { ShoesFields }
 import ./spike { PairSummary }
-import ./track { Track }
+import ./track { Progress, Track }
 import ./withdraw_button { WithdrawButton }
 
 view GiveScreen() at "/give" in Shell {
@@ -54,6 +54,7 @@ view OfferCard(offer: Offer) {
     if offer.chain is some(chain) {
       <p>"It has started a chain of {chain.steps.size.with_noun("runner", "runners")}."</p>
       <Track chain={chain}/>
+      <Progress chain={chain}/>
     } else {
       <p>"Nobody can take it yet. It starts a chain as soon as someone can, so hold on to it."</p>
     }

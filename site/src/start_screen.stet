@@ -14,7 +14,7 @@ view StartScreen() at "/" in Shell {
       :newcomer => {}
       :supporter => router.replace("/give")
       :runner => router.replace("/spikes")
-      :coach | :head_coach => router.replace("/people")
+      :coach | :head_coach => router.replace("/chains")
     }
   }
 

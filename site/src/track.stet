@@ -20,6 +20,16 @@ pub view Track(chain: ShownChain) {
   </ol>
 }
 
+pub view Progress(chain: ShownChain) {
+  agreed = chain.steps.count(step => step.has_agreed)
+
+  if agreed == chain.steps.size {
+    <span class="status success">"Everyone has agreed"</span>
+  } else {
+    <span class="status warning">"{agreed} of {chain.steps.size} agreed"</span>
+  }
+}
+
 fn runner_label(step: ShownStep) -> Text {
   if step.is_mine { "You" } else { step.runner?.name else "A runner" }
 }

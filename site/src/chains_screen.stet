@@ -1,0 +1,77 @@
+// A coach's view of the open chains, where they confirm handovers.
+import icons { Icon }
+import widgets/dialog
+import widgets/menus
+import widgets/relative_time { RelativeTime }
+import ../../src/coaching
+import ../../src/shown { Runner, ShownChain }
+import ./handover_dialog { HandoverDialog }
+import ./layout { Shell }
+import ./spike { PairSummary, Spike }
+import ./track { Progress, Track }
+
+view ChainsScreen() at "/chains" in Shell {
+  live chains = await Server.coaching.open_chains()
+
+  <title>"Chains"</title>
+  <header>
+    <hgroup>
+      <h1>"Chains"</h1>
+      <p>"When everyone has agreed, bring the pairs together and confirm the handover."</p>
+    </hgroup>
+  </header>
+  if @chains.is_empty() {
+    <div class="empty">
+      <Spike/>
+      <h2>"No chains are open"</h2>
+      <p>"One starts by itself when a spare pair fits a runner who's in line."</p>
+    </div>
+  }
+  for chain in @chains { <ChainCard chain={chain}/> }
+}
+
+view ChainCard(chain: ShownChain) {
+  live undecided = chain.steps.filter(step => not step.has_agreed).filter_map(step => step.runner)
+  var is_handing_over = false
+
+  <article class="card stack">
+    <header class="row">
+      if chain.steps.first()?.takes.shoes is some(spare) { <PairSummary shoes={spare}/> }
+      <small class="muted end">
+        "From {chain.donor else "the shelf"}, started "
+        <RelativeTime at={chain.proposed} is_past={true}/>
+      </small>
+    </header>
+    <Track chain={chain}/>
+    <div class="row">
+      <Progress chain={chain}/>
+      <div class="row end">
+        if @undecided.is_empty() {
+          <button class="primary" on.click={@is_handing_over = true}>"Hand over"</button>
+        } else {
+          <SkipMenu chain_id={chain.id} runners={@undecided}/>
+        }
+      </div>
+    </div>
+    if @is_handing_over {
+      <HandoverDialog chain={chain} on.close={@is_handing_over = false}/>
+    }
+  </article>
+}
+
+view SkipMenu(chain_id: Text, runners: List<Runner>) {
+  <menus.Menu>
+    view label() { "Go on without…" <Icon name={icons.chevron_down}/> }
+    for runner in runners key runner.id {
+      <menus.MenuItem on.click={await skip_runner(chain_id, runner)}>{runner.name}</menus.MenuItem>
+    }
+  </menus.Menu>
+}
+
+fn skip_runner(chain_id: Text, runner: Runner) {
+  detail =
+    "They keep their place in line. This chain is called off, and the next best one is asked."
+  if await dialog.confirm("Go on without {runner.name}?", detail, accept: "Go on") {
+    await Server.coaching.skip_runner(chain_id, runner.id)
+  }
+}

@@ -1,0 +1,57 @@
+// The coach ticks off every pair before any changes hands, so nobody is left with an empty bag.
+import widgets/dialog
+import widgets/toasts
+import ../../share/shoes { size_text }
+import ../../src/coaching
+import ../../src/shown { ShownChain, ShownPair }
+
+data Transfer { pair: ShownPair, from: Text, to: Text }
+
+fn transfers(chain: ShownChain) -> List<Transfer> {
+  var found = List<Transfer>(), from = chain.donor else "The shelf"
+  for step in chain.steps {
+    to = step.runner?.name else "A runner"
+    found.push(Transfer { pair: step.takes, from, to })
+    from = to
+  }
+
+  if chain.steps.last()?.gives is some(pair) {
+    found.push(Transfer { pair, from, to: "The shelf" })
+  }
+
+  found
+}
+
+pub view HandoverDialog(chain: ShownChain, on.close) {
+  live all = transfers(chain)
+  var ticked = 0
+
+  <dialog.Dialog aria-label="Handover" on.close={on.close()}>
+    <form on.submit={await confirm(chain.id, chain.steps.size)}>
+      <hgroup>
+        <h2>"Is every pair here?"</h2>
+        <p>"Tick them all before any changes hands. A handover can't be undone."</p>
+      </hgroup>
+      for i, transfer in @all key i {
+        <label class="transfer">
+          <input type="checkbox" on.change={@ticked += if checked { 1 } else { -1 }}/>
+          <span>
+            <strong>"{transfer.from} → {transfer.to}"</strong>
+            <small>
+              "Size {size_text(transfer.pair.size)}, {transfer.pair.shoes?.model else ""}"
+            </small>
+          </span>
+        </label>
+      }
+      <footer>
+        <button type="button" on.click={on.close()}>"Not yet"</button>
+        <button class="primary" disabled={@ticked < @all.size}>"Confirm handover"</button>
+      </footer>
+    </form>
+  </dialog.Dialog>
+}
+
+fn confirm(chain_id: Text, runners: Int) {
+  await Server.coaching.confirm_handover(chain_id)
+  toasts.show("{runners.with_noun("runner has", "runners have")} spikes that fit.", kind: :success)
+}
