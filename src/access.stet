@@ -48,13 +48,16 @@ pub fn State.runners_ahead(self, viewer: Viewer) -> Int {
 }
 
 pub fn State.own_open_chain(self, viewer: Viewer) -> ShownChain? {
-  @open_chain_of_runner(viewer.id).map(saved => @show_chain(viewer, saved))
+  @chain_of_runner(viewer, viewer.id)
+}
+
+pub fn State.chain_of_runner(self, viewer: Viewer, runner_id: Str) -> ShownChain? {
+  if not viewer.is_coach() and runner_id != viewer.id { return none }
+  @open_chain_of_runner(runner_id).map(saved => @show_chain(viewer, saved))
 }
 
 // Oldest first.
-pub fn State.own_spares(self, viewer: Viewer) -> List<Spare> {
-  @spares.all().values().filter(spare => spare.donor_id == viewer.id)
-}
+pub fn State.own_spares(self, viewer: Viewer) -> List<Spare> { @spares_from(viewer.id) }
 
 pub fn State.chain_of_spare(self, viewer: Viewer, pair_id: Str) -> ShownChain? {
   saved = try @open_chain_of_spare(pair_id)
@@ -69,6 +72,17 @@ pub fn State.open_chains(self, viewer: Viewer) -> List<ShownChain> {
   @chains
     .all_by(it => it.open_by_spare)
     .map(row => @show_chain(viewer, SavedChain { id: row.key(), chain: row.value() }))
+}
+
+// Longest wait first.
+pub fn State.all_requests(self, viewer: Viewer) -> List<Request> {
+  check_coach(viewer.rank)
+  @requests.all().values().sorted_by(request => request.since)
+}
+
+pub fn State.shelf(self, viewer: Viewer) -> List<Spare> {
+  check_coach(viewer.rank)
+  @free_spares()
 }
 
 // ## Acting on a row

@@ -26,3 +26,8 @@ fn State.free_spares(self) -> List<Spare> {
   free.retain(spare => @chains.count_by(it => it.open_by_spare, spare.pair.id) == 0)
   free.sorted_by(spare => spare.since)
 }
+
+// Oldest first, since that's the order of their ids.
+fn State.spares_from(self, donor_id: Str) -> List<Spare> {
+  @spares.all().values().filter(spare => spare.donor_id == donor_id)
+}

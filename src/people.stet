@@ -86,8 +86,13 @@ export mutation let_in(staff: Staff, edit _db: State, edit tx: Tx, id: Text, rol
   give_role(staff, edit tx, id, role)
 }
 
-export mutation set_role(staff: Staff, edit _db: State, edit tx: Tx, id: Text, role: Role) {
+export mutation set_role(staff: Staff, edit db: State, edit tx: Tx, id: Text, role: Role) {
   give_role(staff, edit tx, id, role)
+  match role {
+    :newcomer => db.remove_leaver(edit tx, id)
+    :supporter | :coach | :head_coach => db.remove_from_line(edit tx, id)
+    :runner => {}
+  }
 }
 
 fn give_role(staff: Staff, edit tx: Tx, id: Str, role: Role) {
@@ -95,16 +100,17 @@ fn give_role(staff: Staff, edit tx: Tx, id: Str, role: Role) {
   members.set_role(edit tx, id, role.rank, members.as_staff(staff), database)
 }
 
-// For someone who has left. They're signed out and can't sign in, and their rows stay.
+// For someone who has left. They're signed out and can't sign in, and their past chains stay.
 export mutation set_disabled(
   staff: Staff,
-  edit _db: State,
+  edit db: State,
   edit tx: Tx,
   id: Text,
   is_disabled: Bool,
 ) {
   if is_disabled {
     members.disable(edit tx, id, members.as_staff(staff), database)
+    db.remove_leaver(edit tx, id)
   } else {
     members.enable(edit tx, id, members.as_staff(staff), database)
   }

@@ -41,7 +41,10 @@ pub view Shell(children: view()) in Layout {
         if @me.role is :runner {
           <NavLink to="spikes" icon={icons.footprints} label="My spikes"/>
         }
-        if @me.role.is_coach() { <NavLink to="chains" icon={icons.link} label="Chains"/> }
+        if @me.role.is_coach() {
+          <NavLink to="chains" icon={icons.link} label="Chains"/>
+          <NavLink to="line" icon={icons.list_ordered} label="Line"/>
+        }
         if @me.role is not :newcomer { <NavLink to="give" icon={icons.gift} label="Give"/> }
         if @me.role.is_coach() { <NavLink to="people" icon={icons.users} label="People"/> }
       </nav>

@@ -110,13 +110,19 @@ view PersonMenu(person: Person, roles: List<Role>) {
 
 fn change_role(person: Person, role: Role) {
   question = "Make {person.name} a {role.label.lower_ascii()}?"
-  if await dialog.confirm(question, accept: "Change role") {
+  detail = if person.role is :runner {
+    "If they're in line for a pair, they lose their place."
+  } else {
+    ""
+  }
+
+  if await dialog.confirm(question, detail, accept: "Change role") {
     await Server.people.set_role(person.id, role)
   }
 }
 
 fn disable(person: Person) {
-  detail = "They won't be able to sign in."
+  detail = "They won't be able to sign in, and their request and offers are withdrawn."
   if await dialog.confirm(
     "Disable {person.name}?",
     detail,

@@ -24,6 +24,12 @@ pub fn State.withdraw_request(edit self, edit tx: Tx) {
   @start_chains(edit tx)
 }
 
+pub fn State.remove_from_line(edit self, edit tx: Tx, runner_id: Str) {
+  check_coach(tx.role)
+  @remove_request(tx, runner_id)
+  @start_chains(edit tx)
+}
+
 fn State.remove_request(edit self, tx: Tx, runner_id: Str) {
   @call_off_for_runner(tx, runner_id, :left_line(runner_id))
   @requests.remove(runner_id)

@@ -1,0 +1,75 @@
+import test_tabs { css }
+import server/scenarios { wait }
+import ./coaching
+import ./helpers { agree, chain_id, in_line, offer, open_chain, sizes_taken }
+import ./main { play }
+import ./people { coach, id_of, supporter }
+
+test "a coach reads the line and the shelf, and removes from each" with scenarios, test_tabs {
+  play(() => {
+    (kim, sam, cy) = (coach("kim"), supporter("sam"), in_line("cy", needs: 7.0, has: 6.0))
+    offer(sam, 7.0)
+    agree(cy)
+    kim.send(Server.coaching.confirm_handover(chain_id(cy)))
+    _ = in_line("zoe", needs: 9.5, has: 8.5)
+    wait(48h)
+    _ = in_line("bo", needs: 10.0)
+    offer(sam, 10.0)
+    offer(sam, 4.0, "Tiny")
+
+    tab = kim.open_tab("/line")
+    expect tab.texts(css("tbody td")) == [
+      "zoe", "9½", "8½", "zoe's old pair", "Mar 1, 2027", "Waiting", "",
+      "bo", "10", "None", "", "Mar 3, 2027", "In a chain", "",
+    ]
+    expect tab.texts(css(".list strong")) == ["Tiny", "cy's old pair"]
+    expect tab.texts(css(".list .end")) == ["Offered by sam", "Left over from a chain"]
+
+    tab.click("Remove bo")
+    tab.click(css("dialog button", text: "Remove"))
+    tab.click("Remove cy's old pair")
+    tab.click("Withdraw")
+    expect tab.count(css("tbody tr")) == 1
+      and tab.texts(css(".list strong")) == ["Tiny", "Zoom Rival"]
+  })
+}
+
+test "a coach can't remove a request whose chain they haven't seen, and nobody else can at all"
+    with scenarios {
+  play(() => {
+    (ann, kim) = (in_line("ann", needs: 9.0), coach("kim"))
+    removing = Server.line.remove(Seen.of(kim.send(Server.line.entries())[0].place))
+    expect in_line("bo", needs: 9.0).send(removing) fails e and e.kind is :forbidden
+    expect ann.send(Server.line.entries()) fails e and e.kind is :forbidden
+    offer(kim, 9.0)
+    expect kim.send(removing) fails e and e.code == "changed_elsewhere"
+  })
+}
+
+test "someone who stops being a runner doesn't hold up a chain" with scenarios {
+  play(() => {
+    (ann, _) = (in_line("ann", needs: 10.0, has: 9.0), in_line("bo", needs: 9.0))
+    (cy, kim) = (in_line("cy", needs: 9.0), coach("kim"))
+    offer(kim, 10.0)
+    bo_id = id_of(kim, "bo")
+    kim.send(Server.people.set_role(bo_id, :runner))
+    expect open_chain(cy) is none
+
+    kim.send(
+      each(Server.people.set_disabled(bo_id, true), Server.people.set_role(bo_id, :supporter))
+    )
+    expect sizes_taken(cy) == [10.0, 9.0] and chain_id(cy) == chain_id(ann)
+    expect kim.send(Server.line.entries()).map(entry => entry.name) == ["ann", "cy"]
+  })
+}
+
+test "a disabled donor's pairs are withdrawn" with scenarios {
+  play(() => {
+    (ann, sam, kim) = (in_line("ann", needs: 10.0), supporter("sam"), coach("kim"))
+    for size in [10.0, 10.0, 5.0] { offer(sam, size) }
+    offer(kim, 6.0, "Kim's")
+    kim.send(Server.people.set_disabled(id_of(kim, "sam"), true))
+    expect open_chain(ann) is none
+    expect kim.send(Server.line.shelf()).map(pair => pair.shoes.model) == ["Kim's"]
+  })
+}
