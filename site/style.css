@@ -40,6 +40,8 @@ h1, .brand { font-style: italic; font-weight: 800; letter-spacing: -.02em }
 .swap { display: grid; grid-template-columns: repeat(auto-fit, minmax(15rem, 1fr)); gap: .75rem }
 .swap > div { --gap: .4rem; padding: .85rem 1rem; border-radius: var(--radius); background: var(--muted) }
 .eyebrow { color: var(--muted-foreground); font-weight: 700; letter-spacing: .06em; text-transform: uppercase }
+.meeting { display: flex; align-items: center; gap: .5rem; overflow-wrap: anywhere }
+.meeting svg { flex: none; color: var(--primary-text) }
 .transfer small { display: block; color: var(--muted-foreground) }
 .empty .spike { width: 4.5rem; height: auto }
 

@@ -136,7 +136,7 @@ fn State.show_chain(self, viewer: Viewer, saved: SavedChain) -> ShownChain {
     none
   }
 
-  ShownChain { id, donor, steps, proposed: chain.proposed }
+  ShownChain { id, donor, steps, proposed: chain.proposed, meeting: chain.meeting }
 }
 
 fn State.show_runner(self, viewer: Viewer, id: Str) -> Runner? {

@@ -1,5 +1,7 @@
 // What coaches do with chains. A chain's steps never change, so its id says exactly what they saw.
+import calls { Edit }
 import server/backend { Staff, Tx, User }
+import ../share/meeting { Meeting }
 import ./shown { ShownChain }
 import ./state { State }
 
@@ -7,6 +9,16 @@ import ./state { State }
 export query open_chains(staff: Staff, db: State) -> List<ShownChain> {
   chains = db.open_chains(state.viewer(User.of_staff(staff)))
   chains.sorted_by(chain => (chain.steps.any(step => not step.has_agreed), chain.proposed))
+}
+
+export mutation set_meeting(
+  _: Staff,
+  edit db: State,
+  edit tx: Tx,
+  chain_id: Text,
+  meeting: Edit<Meeting?>,
+) -> Meeting? {
+  db.set_meeting(edit tx, chain_id, meeting)
 }
 
 export mutation confirm_handover(_: Staff, edit db: State, edit tx: Tx, chain_id: Text) {

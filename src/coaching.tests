@@ -150,3 +150,39 @@ test "a coach ticks off each pair and confirms, once, whatever the network does"
     expect tab.is_visible("No chains are open") and not is_in_line(ann) and not is_in_line(bo)
   })
 }
+
+test "a coach plans a handover, but not for the past, and its people see when"
+    with scenarios, test_tabs {
+  play(() => {
+    Team { bo, sam, kim, chain, .. } = team()
+    tab = kim.open_tab("/")
+    tab.click("Set a time")
+    tab.type("When", "2027-02-28T15:30")
+    tab.type("Where", "The shed")
+    tab.click("Save")
+    expect tab.is_visible("That time has already passed.")
+    tab.type("When", "2027-03-04T15:30")
+    tab.click("Save")
+    for member in [copy bo, sam] {
+      expect member.open_tab("/").texts(css(".meeting"))
+        == ["Handover on Thursday, Mar 4, 2027, 3:30 PM · The shed"]
+    }
+
+    other: Meeting? = Meeting { at: Clock.now() + 1h, place: "The gym" }
+    from_old_screen = Server.coaching.set_meeting(chain, Edit.of(none, other))
+    expect bo.send(from_old_screen) fails e and e.kind is :forbidden
+    expect kim.send(from_old_screen) fails e and e.code == "changed_elsewhere"
+  })
+}
+
+test "a chain can still be handed over after its time has passed" with scenarios {
+  play(() => {
+    Team { ann, bo, kim, chain, .. } = team()
+    meeting: Meeting? = Meeting { at: Clock.now() + 1h, place: "The gym" }
+    _ = kim.send(Server.coaching.set_meeting(chain, Edit.of(none, meeting)))
+    wait(48h)
+    for member in [copy ann, bo] { agree(member) }
+    kim.send(Server.coaching.confirm_handover(chain))
+    expect not is_in_line(ann)
+  })
+}

@@ -1,4 +1,5 @@
 // The kinds of row that the server saves. No row can be made that breaks its `where`.
+import ../share/meeting { Meeting }
 import ../share/shoes { Shoes, ShoeSize }
 
 // One real pair, which keeps its id as it's passed on.
@@ -42,6 +43,7 @@ pub data Chain {
   steps: List<Step>,
   proposed: Moment,
   agreed: List<Text> = [],  // the ids of the runners who have said yes
+  meeting: Meeting? = none,
   status: Status = :open,
 } where is_linked(spare.pair, steps) and (status is not :completed(_) or all_agree(steps, agreed))
 

@@ -74,6 +74,17 @@ fn coaches_confirm(before: State, after: State, tx: Tx) -> Bool {
   )
 }
 
+fn coaches_plan(before: State, after: State, tx: Tx) -> Bool {
+  after.chains.all_new_values(
+    before.chains,
+    chain => chain.meeting,
+    planned => {
+      meeting = planned else return true
+      tx.role >= Role.coach.rank and meeting.at > tx.now
+    },
+  )
+}
+
 // The change that completes a chain also meets its requests, uses up its spare pair, and shelves
 // the pair that's left over.
 fn handovers_are_whole(before: State, after: State) -> Bool {

@@ -1,4 +1,5 @@
 // A chain as the page gets it. access.stet fills it in with only what its reader may see.
+import ../share/meeting { Meeting }
 import ../share/shoes { Shoes, ShoeSize }
 
 // `shoes` is none if the reader may only know the size.
@@ -16,4 +17,10 @@ pub data ShownStep {
 }
 
 // `donor` is a name, which only coaches get. It's none for them too if the pair was on the shelf.
-pub data ShownChain { key id: Text, donor: Text?, steps: List<ShownStep>, proposed: Moment }
+pub data ShownChain {
+  key id: Text,
+  donor: Text?,
+  steps: List<ShownStep>,
+  proposed: Moment,
+  meeting: Meeting?,
+}

@@ -2,11 +2,12 @@
 // the reply is sent. This module's parts are the only code that can touch its private tables.
 part access, changes/chains, changes/requests, changes/spares, lookups, rules
 
-import calls
+import calls { Edit }
 import server/backend { Tx, User }
 import server/members
 import server/saved_state
 import server/store
+import ../share/meeting { Meeting }
 import ../share/shoes { Shoes, ShoeSize }
 import ./matching { Line }
 import ./records { Cause, Chain, Pair, Request, Spare }
@@ -73,6 +74,10 @@ pub State is saved_state.Stored {
     )
     tx.guard_rule("nobody agrees for someone else", agreements_are_own(before, after, tx))
     tx.guard_rule("only a coach confirms a handover", coaches_confirm(before, after, tx))
+    tx.guard_rule(
+      "only a coach plans a handover, and not for the past",
+      coaches_plan(before, after, tx),
+    )
     tx.guard_rule("a chain completes all at once", handovers_are_whole(before, after))
     tx.guard_rule(
       "a chain's steps never change, and an ended one stays ended",

@@ -180,3 +180,16 @@ test "a chain completes all at once" {
     }
   })
 }
+
+test "only a coach plans a handover, and not for the past" {
+  (role, at) = (each(Role.runner, Role.coach), each(now - 1s, now + 1s))
+  broken = broken_rule("flo", role, db => edit_chain(edit db, it => {
+    it.meeting = Meeting { at, place: "The shed" }
+  }))
+
+  if role is :coach and at > now {
+    expect broken is none
+  } else {
+    expect broken == "only a coach plans a handover, and not for the past"
+  }
+}

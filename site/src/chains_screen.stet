@@ -7,6 +7,7 @@ import ../../src/coaching
 import ../../src/shown { Runner, ShownChain }
 import ./handover_dialog { HandoverDialog }
 import ./layout { Shell }
+import ./meeting { MeetingDialog, MeetingNote }
 import ./spike { PairSummary, Spike }
 import ./track { Progress, Track }
 
@@ -32,6 +33,7 @@ view ChainsScreen() at "/chains" in Shell {
 
 view ChainCard(chain: ShownChain) {
   live undecided = chain.steps.filter(step => not step.has_agreed).filter_map(step => step.runner)
+  var is_planning = false
   var is_handing_over = false
 
   <article class="card stack">
@@ -43,9 +45,13 @@ view ChainCard(chain: ShownChain) {
       </small>
     </header>
     <Track chain={chain}/>
+    <MeetingNote meeting={chain.meeting}/>
     <div class="row">
       <Progress chain={chain}/>
       <div class="row end">
+        <button on.click={@is_planning = true}>
+          if chain.meeting is none { "Set a time" } else { "Change the time" }
+        </button>
         if @undecided.is_empty() {
           <button class="primary" on.click={@is_handing_over = true}>"Hand over"</button>
         } else {
@@ -53,6 +59,9 @@ view ChainCard(chain: ShownChain) {
         }
       </div>
     </div>
+    if @is_planning {
+      <MeetingDialog chain_id={chain.id} meeting={chain.meeting} on.close={@is_planning = false}/>
+    }
     if @is_handing_over {
       <HandoverDialog chain={chain} on.close={@is_handing_over = false}/>
     }

@@ -5,6 +5,7 @@ import widgets/toasts
 import ../../share/shoes { Shoes }
 import ../../src/offers { Offer }
 import ./layout { Shell }
+import ./meeting { MeetingNote }
 import ./shoe_fields { ShoesFields }
 import ./spike { PairSummary }
 import ./track { Progress, Track }
@@ -54,6 +55,7 @@ view OfferCard(offer: Offer) {
     if offer.chain is some(chain) {
       <p>"It has started a chain of {chain.steps.size.with_noun("runner", "runners")}."</p>
       <Track chain={chain}/>
+      <MeetingNote meeting={chain.meeting}/>
       <Progress chain={chain}/>
     } else {
       <p>"Nobody can take it yet. It starts a chain as soon as someone can, so hold on to it."</p>

@@ -3,6 +3,7 @@ import icons { Icon }
 import widgets/dialog
 import ../../src/shown { ShownChain, ShownPair, ShownStep }
 import ../../src/steps
+import ./meeting { MeetingNote }
 import ./spike { PairSummary }
 import ./track { Track }
 
@@ -20,6 +21,7 @@ pub view StepCard(chain: ShownChain) {
       <Side label="You get" pair={step.takes}/>
       if step.gives is some(pair) { <Side label="You pass on" pair={pair}/> }
     </div>
+    <MeetingNote meeting={chain.meeting}/>
     <div class="row">
       if not step.has_agreed {
         <button class="primary" on.click={await Server.steps.agree(chain.id)}>

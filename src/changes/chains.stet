@@ -38,6 +38,23 @@ pub fn State.skip_runner(edit self, edit tx: Tx, chain_id: Str, runner_id: Str) 
   @start_chains(edit tx)
 }
 
+pub fn State.set_meeting(
+  edit self,
+  edit tx: Tx,
+  chain_id: Str,
+  edited: Edit<Meeting?>,
+) -> Meeting? {
+  chain = @chain_to_manage(tx.role, chain_id)
+  meeting = edited.over(chain.meeting)
+  if meeting == chain.meeting { return meeting }
+  if meeting is some(planned) and planned.at <= tx.now {
+    fail calls.invalid("That time has already passed.")
+  }
+
+  @chains.put(chain_id, Chain { ..chain, meeting })
+  meeting
+}
+
 pub fn State.complete(edit self, edit tx: Tx, chain_id: Str) {
   chain = @chain_to_manage(tx.role, chain_id)
   if not chain.is_agreed() { fail calls.invalid("Not everyone has agreed yet.") }
