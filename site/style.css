@@ -42,6 +42,8 @@ h1, .brand { font-style: italic; font-weight: 800; letter-spacing: -.02em }
 .eyebrow { color: var(--muted-foreground); font-weight: 700; letter-spacing: .06em; text-transform: uppercase }
 .meeting { display: flex; align-items: center; gap: .5rem; overflow-wrap: anywhere }
 .meeting svg { flex: none; color: var(--primary-text) }
+.past > summary { display: flex; align-items: center; gap: .75rem }
+.past > summary .pair { flex: 1; font-weight: normal }
 .transfer small { display: block; color: var(--muted-foreground) }
 .empty .spike { width: 4.5rem; height: auto }
 

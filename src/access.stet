@@ -65,13 +65,31 @@ pub fn State.chain_of_spare(self, viewer: Viewer, pair_id: Str) -> ShownChain? {
   @show_chain(viewer, saved)
 }
 
+// Every chain that the runner has been in, newest first.
+pub fn State.own_chains(self, viewer: Viewer) -> List<ShownChain> {
+  @show_chains(viewer, @chains.all_with_key(it => it.by_runner, viewer.id).reversed().keys())
+}
+
+// The completed chains that began with the viewer's pairs, newest first.
+pub fn State.chains_started_by(self, viewer: Viewer) -> List<ShownChain> {
+  @show_chains(
+    viewer,
+    @chains.all_with_key(it => it.completed_by_donor, viewer.id).reversed().keys(),
+  )
+}
+
 // ## What only coaches see
 
 pub fn State.open_chains(self, viewer: Viewer) -> List<ShownChain> {
   check_coach(viewer.rank)
-  @chains
-    .all_by(it => it.open_by_spare)
-    .map(row => @show_chain(viewer, SavedChain { id: row.key(), chain: row.value() }))
+  @show_chains(viewer, @chains.all_by(it => it.open_by_spare).keys())
+}
+
+// The latest to end come first.
+pub fn State.ended_chains(self, viewer: Viewer, cursor: Str, limit: Int) -> store.Page<ShownChain> {
+  check_coach(viewer.rank)
+  latest_first = @chains.all_by(it => it.ended).reversed()
+  latest_first.page(cursor, limit, (id, chain) => @show_chain(viewer, SavedChain { id, chain }))
 }
 
 // Longest wait first.
@@ -115,39 +133,4 @@ fn check_open(chain: Chain) {
     :completed(_) => fail calls.invalid("That chain has already been handed over.")
     :called_off(_, _) => fail calls.invalid("That chain has been called off.")
   }
-}
-
-// ## What a chain shows
-// Only coaches learn who is in a chain. Anyone else sees sizes, and the pairs that they handle.
-
-fn State.show_chain(self, viewer: Viewer, saved: SavedChain) -> ShownChain {
-  SavedChain { id, chain } = saved
-  steps = chain.steps.map(step => ShownStep {
-    runner: @show_runner(viewer, step.runner_id),
-    is_mine: step.runner_id == viewer.id,
-    has_agreed: chain.agreed.has(step.runner_id),
-    takes: show_pair(viewer, chain, step.takes),
-    gives: step.gives.map(pair => show_pair(viewer, chain, pair)),
-  })
-
-  donor = if viewer.is_coach() and chain.spare.donor_id is some(donor_id) {
-    @names.get(donor_id)
-  } else {
-    none
-  }
-
-  ShownChain { id, donor, steps, proposed: chain.proposed, meeting: chain.meeting }
-}
-
-fn State.show_runner(self, viewer: Viewer, id: Str) -> Runner? {
-  if not viewer.is_coach() and id != viewer.id { return none }
-  Runner { id, name: @names.get(id) else "" }
-}
-
-fn show_pair(viewer: Viewer, chain: Chain, pair: Pair) -> ShownPair {
-  is_own_spare = chain.spare.donor_id == viewer.id and chain.spare.pair == pair
-  is_in_own_step =
-    chain.step_of(viewer.id) is some(step) and (step.takes == pair or step.gives == pair)
-  may_see = viewer.is_coach() or is_own_spare or is_in_own_step
-  ShownPair { size: pair.shoes.size, shoes: if may_see { pair.shoes } else { none } }
 }

@@ -20,6 +20,8 @@ test "each route keeps users apart" with scenarios {
     // A chain's sizes come from other people's requests. The tests below check that no more does.
     :shared_reply("/_calls/offers/mine"),
     :shared_reply("/_calls/requests/mine"),
+    :shared_reply("/_calls/history/as_runner"),
+    :shared_reply("/_calls/history/as_donor"),
   ])
 }
 
@@ -89,7 +91,9 @@ fn set_up_users(name: Str) -> Customer {
   Customer {
     people: [user],
     staff: [copy admin, copy clerk],  // They may see every user's data.
-    staff_only: ["/_calls/people/*", "/_calls/coaching/*", "/_calls/line/*"],
+    staff_only: [
+      "/_calls/people/*", "/_calls/coaching/*", "/_calls/history/of_team", "/_calls/line/*",
+    ],
     refused: [(signed_out, "/_calls/account/me")],
     leavers: [(leaver, admin.new_call(Server.people.set_disabled(leaver_id, true)))],
   }

@@ -5,6 +5,7 @@ import ./account
 import ./account_mail
 
 import ./coaching
+import ./history
 import ./line
 import ./offers
 import ./people
@@ -24,6 +25,7 @@ pub fn config() -> http.Config {
 pub fn add(edit router: backend.Router) {
   account.add_routes(edit router)
   coaching.add_routes(edit router)
+  history.add_routes(edit router)
   line.add_routes(edit router)
   offers.add_routes(edit router)
   people.add_routes(edit router)

@@ -16,6 +16,9 @@ pub data ShownStep {
   gives: ShownPair?,
 }
 
+// `why` is the start of a sentence, such as "A runner said no".
+pub type Outcome = open | completed(at: Moment) | called_off(at: Moment, why: Text)
+
 // `donor` is a name, which only coaches get. It's none for them too if the pair was on the shelf.
 pub data ShownChain {
   key id: Text,
@@ -23,4 +26,5 @@ pub data ShownChain {
   steps: List<ShownStep>,
   proposed: Moment,
   meeting: Meeting?,
+  outcome: Outcome,
 }

@@ -1,6 +1,6 @@
 // What the server saves. Rows are held in memory, and each change is synced to a log on disk before
 // the reply is sent. This module's parts are the only code that can touch its private tables.
-part access, changes/chains, changes/requests, changes/spares, lookups, rules
+part access, changes/chains, changes/requests, changes/spares, lookups, rules, showing
 
 import calls { Edit }
 import server/backend { Tx, User }
@@ -10,8 +10,8 @@ import server/store
 import ../share/meeting { Meeting }
 import ../share/shoes { Shoes, ShoeSize }
 import ./matching { Line }
-import ./records { Cause, Chain, Pair, Request, Spare }
-import ./shown { Runner, ShownChain, ShownPair, ShownStep }
+import ./records { Cause, Chain, Pair, Request, Spare, Status }
+import ./shown { Outcome, Runner, ShownChain, ShownPair, ShownStep }
 import ../share/roles
 import ../share/roles { Role }
 
@@ -27,14 +27,29 @@ pub type State {
 
 pub State is store.Tables
 
-pub data ChainIndexes { open_by_runner: store.Index<Text>, open_by_spare: store.Index<Text> }
+pub data ChainIndexes {
+  open_by_runner: store.Index<Text>,
+  open_by_spare: store.Index<Text>,
+  by_runner: store.Index<Text>,
+  completed_by_donor: store.Index<Text>,
+  ended: store.Index<Moment>,
+}
 
 // The store refuses any change that would put a runner or a spare pair in two open chains.
 pub ChainIndexes is store.Indexes<Text, Chain> {
   fn add_keys(edit self, _id: Text, chain: Chain) {
-    if chain.status is not :open { return }
-    @open_by_spare.add_unique(chain.spare.pair.id)
-    for step in chain.steps { @open_by_runner.add_unique(step.runner_id) }
+    for step in chain.steps { @by_runner.add(step.runner_id) }
+    match chain.status {
+      :open => {
+        @open_by_spare.add_unique(chain.spare.pair.id)
+        for step in chain.steps { @open_by_runner.add_unique(step.runner_id) }
+      }
+      :completed(at) => {
+        @ended.add(at)
+        if chain.spare.donor_id is some(donor_id) { @completed_by_donor.add(donor_id) }
+      }
+      :called_off(at, _) => @ended.add(at)
+    }
   }
 }
 

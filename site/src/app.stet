@@ -7,6 +7,7 @@ import ./account_screen
 import ./runner_screen
 import ./chains_screen
 import ./give_screen
+import ./history_screen
 import ./line_screen
 import ./people_screen
 import ./reset_screens

@@ -3,9 +3,11 @@ import editing { Draft }
 import widgets/relative_time { RelativeTime }
 import widgets/toasts
 import ../../share/shoes { Shoes }
+import ../../src/history
 import ../../src/offers { Offer }
 import ./layout { Shell }
 import ./meeting { MeetingNote }
+import ./past_chain { PastChain }
 import ./shoe_fields { ShoesFields }
 import ./spike { PairSummary }
 import ./track { Progress, Track }
@@ -13,6 +15,7 @@ import ./withdraw_button { WithdrawButton }
 
 view GiveScreen() at "/give" in Shell {
   live offered = await Server.offers.mine()
+  live given = await Server.history.as_donor()
 
   <title>"Give a pair"</title>
   <header>
@@ -24,6 +27,14 @@ view GiveScreen() at "/give" in Shell {
   <OfferForm/>
   if not @offered.is_empty() { <h2>"Your offers"</h2> }
   for offer in @offered key offer.placement.pair_id { <OfferCard offer={offer}/> }
+  if not @given.is_empty() {
+    <h2>"Pairs you've given"</h2>
+    <div>
+      for chain in @given {
+        <PastChain chain={chain} pair={chain.steps.first()?.takes}/>
+      }
+    </div>
+  }
 }
 
 view OfferForm() {

@@ -44,6 +44,7 @@ pub view Shell(children: view()) in Layout {
         if @me.role.is_coach() {
           <NavLink to="chains" icon={icons.link} label="Chains"/>
           <NavLink to="line" icon={icons.list_ordered} label="Line"/>
+          <NavLink to="history" icon={icons.history} label="History"/>
         }
         if @me.role is not :newcomer { <NavLink to="give" icon={icons.gift} label="Give"/> }
         if @me.role.is_coach() { <NavLink to="people" icon={icons.users} label="People"/> }

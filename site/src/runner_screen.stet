@@ -1,11 +1,14 @@
 // A runner's own screen, where they ask for a pair and answer their step.
+import ../../src/history
 import ../../src/requests
 import ./layout { Shell }
+import ./past_chain { PastChain }
 import ./request_card { AskForm, RequestCard }
 import ./step_card { StepCard }
 
 view RunnerScreen() at "/spikes" in Shell {
   live request = await Server.requests.mine()
+  live past = await Server.history.as_runner()
 
   <title>"My spikes"</title>
   <header>
@@ -13,10 +16,21 @@ view RunnerScreen() at "/spikes" in Shell {
       <h1>"My spikes"</h1><p>"You never give up a pair until you have the next one."</p>
     </hgroup>
   </header>
+  if @past.setback?.outcome is some(:called_off(_, why)) {
+    <p class="alert">"Your last chain was called off. {why}. You've kept your place in line."</p>
+  }
   if @request is some(request) {
     if request.chain is some(chain) { <StepCard chain={chain} key={chain.id}/> }
     <RequestCard request={request}/>
   } else {
     <AskForm/>
+  }
+  if not @past.received.is_empty() {
+    <h2>"Pairs you've received"</h2>
+    <div>
+      for chain in @past.received {
+        <PastChain chain={chain} pair={chain.steps.first_where(step => step.is_mine)?.takes}/>
+      }
+    </div>
   }
 }

@@ -11,10 +11,7 @@ pub view Track(chain: ShownChain) {
         <span class="lane-number" aria-hidden="true">"{i + 1}"</span>
         <strong class="who">{runner_label(step)}</strong>
         <Leg step={step} is_last={i == chain.steps.size - 1}/>
-        <span class="answer" class.agreed={step.has_agreed}>
-          <Icon name={if step.has_agreed { icons.check } else { icons.hourglass }}/>
-          if step.has_agreed { "Agreed" } else { "Deciding" }
-        </span>
+        if chain.outcome is :open { <Answer has_agreed={step.has_agreed}/> }
       </li>
     }
   </ol>
@@ -51,4 +48,11 @@ view Leg(step: ShownStep, is_last: Bool) {
       }
     </div>
   </div>
+}
+
+view Answer(has_agreed: Bool) {
+  <span class="answer" class.agreed={has_agreed}>
+    <Icon name={if has_agreed { icons.check } else { icons.hourglass }}/>
+    if has_agreed { "Agreed" } else { "Deciding" }
+  </span>
 }

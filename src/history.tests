@@ -1,0 +1,65 @@
+import calls { Seen }
+import test_tabs { css }
+import server/scenarios { wait }
+import ./coaching
+import ./helpers { agree, chain_id, in_line, offer, size }
+import ./main { play }
+import ./people { coach, id_of, supporter }
+import ./requests { Wish }
+import ./steps
+
+test "each person's history has their own pair, and only a coach's has names"
+    with scenarios, test_tabs {
+  play(() => {
+    (ann, bo) = (in_line("ann", needs: 10.0, has: 9.0), in_line("bo", needs: 9.0))
+    (cy, sam, kim) = (in_line("cy", needs: 9.0), supporter("sam"), coach("kim"))
+    offer(sam, 10.0)
+    bo.send(Server.steps.decline(chain_id(bo)))
+    wait(24h)
+    for member in [copy ann, copy cy] { agree(member) }
+    kim.send(Server.coaching.confirm_handover(chain_id(ann)))
+
+    (for_cy, for_sam) = (cy.open_tab("/"), sam.open_tab("/"))
+    expect for_cy.texts(css(".past summary strong")) == ["ann's old pair"]
+    expect for_sam.texts(css(".past summary strong")) == ["Zoom Rival"]
+    expect for_sam.texts(css(".past .badge")) == ["2 runners moved up"]
+    expect bo.open_tab("/").count(css(".past")) == 0
+      and kim.open_tab("/give").count(css(".past")) == 0
+
+    for_kim = kim.open_tab("/history")
+    expect for_kim.texts(css(".past summary small"))
+      == ["Handed over on Mar 2, 2027", "bo said no on Mar 1, 2027"]
+    expect for_kim.texts(css(".past .badge")) == ["2 runners moved up", "Called off"]
+    expect ann.send(Server.history.of_team(none)) fails e and e.kind is :forbidden
+  })
+}
+
+test "a runner whose chain has gone is told why, until they start afresh"
+    with scenarios, test_tabs {
+  play(() => {
+    (ann, bo) = (in_line("ann", needs: 10.0, has: 9.0), in_line("bo", needs: 9.0))
+    kim = coach("kim")
+    offer(kim, 10.0)
+    kim.send(Server.coaching.skip_runner(chain_id(ann), id_of(kim, "ann")))
+    expect ann.open_tab("/").has_text(css(".alert"), "A coach went on without you.")
+    expect bo.open_tab("/").has_text(css(".alert"), "A coach went on without a runner.")
+
+    wait(1s)
+    bo.send(Server.requests.withdraw(Seen.of(bo.send(Server.requests.mine())?.standing else never)))
+    bo.send(Server.requests.ask(Wish { needs: size(9.0), outgrown: none }))
+    expect bo.send(Server.history.as_runner()).setback is none
+  })
+}
+
+test "the second page starts where the first one ends" with scenarios, test_tabs {
+  play(() => {
+    (ann, kim) = (in_line("ann", needs: 10.0), coach("kim"))
+    for number in 1..=23 { offer(kim, 10.0, "Pair {number}") }
+    for _ in 0..22 { ann.send(Server.steps.decline(chain_id(ann))) }
+    tab = kim.open_tab("/history")
+    first_page = tab.texts(css(".past summary strong"))
+    expect first_page.size == 20 and first_page[0] == "Pair 22" and first_page[19] == "Pair 3"
+    tab.click("Older chains")
+    expect tab.texts(css(".past summary strong")) == ["Pair 2", "Pair 1"]
+  })
+}
