@@ -14,6 +14,8 @@ h1, .brand { font-style: italic; font-weight: 800; letter-spacing: -.02em }
 .me { text-decoration: none }
 .card.stack > * { margin-block: 0 }
 .slim { max-width: 34rem }
+.halves { display: grid; grid-template-columns: repeat(auto-fit, minmax(min(22rem, 100%), 1fr)); align-items: start; gap: 1rem }
+.halves > * { max-width: none }
 .size-and-model { display: grid; grid-template-columns: 7.5rem 1fr; gap: 1rem }
 
 /* A pair of shoes */

@@ -4,6 +4,7 @@ import server/http
 import ./account
 import ./account_mail
 
+import ./board
 import ./coaching
 import ./history
 import ./line
@@ -24,6 +25,7 @@ pub fn config() -> http.Config {
 // A file's add_routes serves its queries and mutations.
 pub fn add(edit router: backend.Router) {
   account.add_routes(edit router)
+  board.add_routes(edit router)
   coaching.add_routes(edit router)
   history.add_routes(edit router)
   line.add_routes(edit router)

@@ -1,6 +1,6 @@
 // What the server saves. Rows are held in memory, and each change is synced to a log on disk before
 // the reply is sent. This module's parts are the only code that can touch its private tables.
-part access, changes/chains, changes/requests, changes/spares, lookups, rules, showing
+part access, changes/chains, changes/requests, changes/spares, lookups, rules, showing, totals
 
 import calls { Edit }
 import server/backend { Tx, User }

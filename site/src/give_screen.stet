@@ -1,19 +1,19 @@
 // Where anyone on the team offers a spare pair, and follows the chain that it starts.
-import editing { Draft }
 import widgets/relative_time { RelativeTime }
-import widgets/toasts
-import ../../share/shoes { Shoes }
+import ../../src/board
 import ../../src/history
 import ../../src/offers { Offer }
+import ./team_board { TeamTotals, WantedSizes }
 import ./layout { Shell }
 import ./meeting { MeetingNote }
+import ./offer_form { OfferForm }
 import ./past_chain { PastChain }
-import ./shoe_fields { ShoesFields }
 import ./spike { PairSummary }
 import ./track { Progress, Track }
 import ./withdraw_button { WithdrawButton }
 
 view GiveScreen() at "/give" in Shell {
+  live summary = await Server.board.summary()
   live offered = await Server.offers.mine()
   live given = await Server.history.as_donor()
 
@@ -24,7 +24,8 @@ view GiveScreen() at "/give" in Shell {
       <p>"One spare pair can move a whole line of runners up a size."</p>
     </hgroup>
   </header>
-  <OfferForm/>
+  <TeamTotals summary={@summary}/>
+  <div class="halves"><OfferForm summary={@summary}/><WantedSizes summary={@summary}/></div>
   if not @offered.is_empty() { <h2>"Your offers"</h2> }
   for offer in @offered key offer.placement.pair_id { <OfferCard offer={offer}/> }
   if not @given.is_empty() {
@@ -35,25 +36,6 @@ view GiveScreen() at "/give" in Shell {
       }
     </div>
   }
-}
-
-view OfferForm() {
-  var draft = Draft<Shoes>.blank()
-
-  <form
-    class="card"
-    edits={edit @draft}
-    key={1}
-    on.submit={
-      await Server.offers.offer(form)
-      form.reset()
-      toasts.show("Thank you! Your pair is listed under Your offers.", kind: :success)
-    }
-  >
-    <h2>"Your spare pair"</h2>
-    <ShoesFields size={edit @draft.size} model={edit @draft.model} note={edit @draft.note}/>
-    <footer><button class="primary">"Offer this pair"</button></footer>
-  </form>
 }
 
 view OfferCard(offer: Offer) {

@@ -1,0 +1,35 @@
+// The form that offers a spare pair, and says what it would do.
+import editing { Draft }
+import widgets/toasts
+import ../../share/shoes { Shoes, ShoeSize }
+import ../../src/board { Board }
+import ../../src/offers
+import ./shoe_fields { ShoesFields }
+
+pub view OfferForm(summary: Board) {
+  var draft = Draft<Shoes>.blank()
+
+  <form
+    class="card"
+    edits={edit @draft}
+    key={1}
+    on.submit={
+      await Server.offers.offer(form)
+      form.reset()
+      toasts.show("Thank you! Your pair is listed under Your offers.", kind: :success)
+    }
+  >
+    <h2>"Your spare pair"</h2>
+    <ShoesFields size={edit @draft.size} model={edit @draft.model} note={edit @draft.note}/>
+    <p role="status">
+      if @draft.size.value() is some(size) { {forecast(summary, size)} }
+    </p>
+    <footer><button class="primary">"Offer this pair"</button></footer>
+  </form>
+}
+
+fn forecast(summary: Board, size: ShoeSize) -> Text {
+  demand = summary.wanted.first_where(it => it.size == size)
+    else return "Nobody needs that size today, so it would wait on the shelf."
+  "That would start a chain of {demand.reach.with_noun("runner", "runners")}."
+}
