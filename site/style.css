@@ -12,7 +12,8 @@
 h1, .brand { font-style: italic; font-weight: 800; letter-spacing: -.02em }
 .brand .spike { width: 2.4rem; height: auto; color: var(--primary-text) }
 .me { text-decoration: none }
-.card.stack > * { margin-block: 0 }
+.card.stack > :not(dialog) { margin-block: 0 }
+main > .alert { max-width: none }
 .slim { max-width: 34rem }
 .halves { display: grid; grid-template-columns: repeat(auto-fit, minmax(min(22rem, 100%), 1fr)); align-items: start; gap: 1rem }
 .halves > * { max-width: none }
@@ -46,6 +47,8 @@ h1, .brand { font-style: italic; font-weight: 800; letter-spacing: -.02em }
 .meeting svg { flex: none; color: var(--primary-text) }
 .past > summary { display: flex; align-items: center; gap: .75rem }
 .past > summary .pair { flex: 1; font-weight: normal }
+.shelved { flex-wrap: wrap }
+.shelved > .pair { flex: 1 1 16rem }
 .transfer small { display: block; color: var(--muted-foreground) }
 .empty .spike { width: 4.5rem; height: auto }
 

@@ -61,7 +61,7 @@ test "a runner sees their swap, says yes, and sees the others answer" with scena
     expect tab.texts(css(".swap strong")) == ["ann's old pair", "bo's old pair"]
     expect tab.texts(css(".swap .size-tag")) == ["9½", "8"]
     expect tab.texts(css(".who")) == ["A runner", "You", "A runner"]
-    expect tab.texts(css(".leg"))[2] == "takes 8 First pair"
+    expect tab.texts(css(".leg"))[2] == "takes 8 Finish"
 
     tab.click("Yes, I'm in")
     expect tab.is_visible("Waiting for 2 more runners to agree.")

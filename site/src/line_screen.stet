@@ -82,7 +82,7 @@ view RemoveButton(entry: Entry) {
 }
 
 view ShelfRow(pair: ShelvedPair) {
-  <li>
+  <li class="shelved">
     <PairSummary shoes={pair.shoes}/>
     <small class="muted end">
       if pair.donor is some(name) { "Offered by {name}" } else { "Left over from a chain" }

@@ -4,7 +4,7 @@ import widgets/toasts
 import ../../share/shoes { Shoes, ShoeSize }
 import ../../src/board { Board }
 import ../../src/offers
-import ./shoe_fields { ShoesFields }
+import ./shoe_fields { ShoesFields, SizeHint }
 
 pub view OfferForm(summary: Board) {
   var draft = Draft<Shoes>.blank()
@@ -21,7 +21,8 @@ pub view OfferForm(summary: Board) {
   >
     <h2>"Your spare pair"</h2>
     <ShoesFields size={edit @draft.size} model={edit @draft.model} note={edit @draft.note}/>
-    <p role="status">
+    <SizeHint/>
+    <p role="status" class="primary">
       if @draft.size.value() is some(size) { {forecast(summary, size)} }
     </p>
     <footer><button class="primary">"Offer this pair"</button></footer>

@@ -43,17 +43,19 @@ view NewcomerRow(person: Person) {
   <li tabindex="-1">
     <Avatar name={person.name}/>
     <div>{person.name} <small>{person.email}</small></div>
-    for role in [Role.runner, Role.supporter] key role {
-      <button
-        aria-label="Let {person.name} in as a {role.name}"
-        on.click={await Server.people.let_in(person.id, role)}
-      >
-        "Let in as a {role.name}"
+    <span class="row">
+      for role in [Role.runner, Role.supporter] key role {
+        <button
+          aria-label="Let {person.name} in as a {role.name}"
+          on.click={await Server.people.let_in(person.id, role)}
+        >
+          "Let in as a {role.name}"
+        </button>
+      }
+      <button class="ghost" aria-label="Turn {person.name} away" on.click={await disable(person)}>
+        "Turn away"
       </button>
-    }
-    <button class="ghost" aria-label="Turn {person.name} away" on.click={await disable(person)}>
-      "Turn away"
-    </button>
+    </span>
   </li>
 }
 

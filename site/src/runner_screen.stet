@@ -5,6 +5,7 @@ import ./layout { Shell }
 import ./past_chain { PastChain }
 import ./request_card { AskForm, RequestCard }
 import ./step_card { StepCard }
+import ./welcome { HowItWorks }
 
 view RunnerScreen() at "/spikes" in Shell {
   live request = await Server.requests.mine()
@@ -21,9 +22,11 @@ view RunnerScreen() at "/spikes" in Shell {
   }
   if @request is some(request) {
     if request.chain is some(chain) { <StepCard chain={chain} key={chain.id}/> }
-    <RequestCard request={request}/>
+    <div class="halves">
+      <RequestCard request={request}/>if request.chain is none { <HowItWorks/> }
+    </div>
   } else {
-    <AskForm/>
+    <div class="halves"><AskForm/><HowItWorks/></div>
   }
   if not @past.received.is_empty() {
     <h2>"Pairs you've received"</h2>

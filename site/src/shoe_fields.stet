@@ -16,6 +16,10 @@ view SizeField(label: Str, edit size: Draft<ShoeSize>) {
   </div>
 }
 
+pub view SizeHint() {
+  <small class="muted">"Sizes are US unisex. From a women's size, take off 1½."</small>
+}
+
 pub view ShoesFields(edit size: Draft<ShoeSize>, edit model: Draft<Model>, edit note: Draft<Note>) {
   <div class="size-and-model">
     <SizeField label="Size" size={edit @size}/>
@@ -26,7 +30,7 @@ pub view ShoesFields(edit size: Draft<ShoeSize>, edit model: Draft<Model>, edit 
 
 pub view WishFields(edit wish: Draft<Wish>) {
   <SizeField label="Size you need" size={edit @wish.needs}/>
-  <p class="muted">"Sizes are US unisex. From a women's size, take off 1½."</p>
+  <SizeHint/>
   <label>
     <input type="checkbox" checked={edit @wish.outgrown}/>
     "I have a pair that I've outgrown"

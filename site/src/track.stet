@@ -15,6 +15,10 @@ pub view Track(chain: ShownChain) {
       </li>
     }
   </ol>
+  <small class="muted">
+    "Each runner takes the solid pair and passes on the outlined one."
+    if chain.steps.last()?.gives is not none { " The last goes on the team's shelf." }
+  </small>
 }
 
 pub view Progress(chain: ShownChain) {
@@ -44,7 +48,7 @@ view Leg(step: ShownStep, is_last: Bool) {
         <span class="given"><SizeTag size={pair.size}/></span>
       } else {
         <Icon name={icons.flag}/>
-        <small>" First pair"</small>
+        <small>" Finish"</small>
       }
     </div>
   </div>
