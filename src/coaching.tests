@@ -164,7 +164,7 @@ test "a coach plans a handover, but not for the past, and its people see when"
     tab.type("When", "2027-03-04T15:30")
     tab.click("Save")
     for member in [copy bo, sam] {
-      expect member.open_tab("/").texts(css(".meeting"))
+      expect member.open_tab("/").texts(css(".meeting > span:not(.badge)"))
         == ["Handover on Thursday, Mar 4, 2027, 3:30 PM · The shed"]
     }
 
@@ -175,12 +175,13 @@ test "a coach plans a handover, but not for the past, and its people see when"
   })
 }
 
-test "a chain can still be handed over after its time has passed" with scenarios {
+test "a chain can still be handed over after its time has passed" with scenarios, test_tabs {
   play(() => {
     Team { ann, bo, kim, chain, .. } = team()
     meeting: Meeting? = Meeting { at: Clock.now() + 1h, place: "The gym" }
     _ = kim.send(Server.coaching.set_meeting(chain, Edit.of(none, meeting)))
-    wait(48h)
+    wait(49h)
+    expect kim.open_tab("/").texts(css(".meeting .badge")) == ["2 days ago"]
     for member in [copy ann, bo] { agree(member) }
     kim.send(Server.coaching.confirm_handover(chain))
     expect not is_in_line(ann)

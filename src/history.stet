@@ -3,15 +3,15 @@ import server/backend { Staff, User }
 import ./shown { ShownChain }
 import ./state { State }
 
-// `setback` is the runner's latest chain, if that was called off while they were waiting for the
-// pair that they still need.
+// `setback` is the runner's last chain to end, if that was called off while they were waiting for
+// the pair that they still need.
 pub data OwnHistory { received: List<ShownChain>, setback: ShownChain? }
 
 export query as_runner(user: User, db: State) -> OwnHistory {
   viewer = state.viewer(user)
   chains = db.own_chains(viewer)
   since = db.own_request(viewer)?.since
-  latest = copy chains.first()
+  latest = copy chains.first_where(chain => chain.outcome is not :open)
   is_setback = latest?.outcome is some(:called_off(at, _)) and since is some(began) and at > began
   OwnHistory {
     received: chains.filter(chain => chain.outcome is :completed(_)),

@@ -51,6 +51,19 @@ test "a runner whose chain has gone is told why, until they start afresh"
   })
 }
 
+test "a runner who is asked again is told why, until they answer" with scenarios, test_tabs {
+  play(() => {
+    (ann, bo) = (in_line("ann", needs: 10.0, has: 9.0), in_line("bo", needs: 9.0))
+    offer(supporter("sam"), 10.0)
+    agree(ann)
+    bo.send(Server.steps.decline(chain_id(bo)))
+    tab = ann.open_tab("/")
+    expect tab.has_text(css(".alert"), "A runner said no.")
+    tab.click("Yes, I'm in")
+    expect tab.count(css(".alert")) == 0
+  })
+}
+
 test "the second page starts where the first one ends" with scenarios, test_tabs {
   play(() => {
     (ann, kim) = (in_line("ann", needs: 10.0), coach("kim"))

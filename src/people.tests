@@ -34,7 +34,9 @@ test "a newcomer waits until a coach lets them in, which happens once" with scen
 
     tab = ann.open_tab("/")
     expect tab.is_visible("Welcome, ann")
-    kim.open_tab("/people").click("Let ann in as a runner")
+    office = kim.open_tab("/")
+    office.click("1 person is waiting to be let in")
+    office.click("Let ann in as a runner")
     expect becomes_true(15s, () => tab.address() == "/spikes")
     expect kim.send(letting_in) fails e and e.message == "They've already been let in."
     expect ann.send(Server.account.me()).role is :runner

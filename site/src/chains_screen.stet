@@ -4,6 +4,7 @@ import widgets/dialog
 import widgets/menus
 import widgets/relative_time { RelativeTime }
 import ../../src/coaching
+import ../../src/people
 import ../../src/shown { Runner, ShownChain }
 import ./handover_dialog { HandoverDialog }
 import ./layout { Shell }
@@ -13,6 +14,7 @@ import ./track { Progress, Track }
 
 view ChainsScreen() at "/chains" in Shell {
   live chains = await Server.coaching.open_chains()
+  live newcomers = await Server.people.newcomer_count()
 
   <title>"Chains"</title>
   <header>
@@ -21,6 +23,11 @@ view ChainsScreen() at "/chains" in Shell {
       <p>"When everyone has agreed, bring the pairs together and confirm the handover."</p>
     </hgroup>
   </header>
+  if @newcomers > 0 {
+    <p class="alert">
+      <a href="/people">"{@newcomers.with_noun("person is", "people are")} waiting to be let in"</a>
+    </p>
+  }
   if @chains.is_empty() {
     <div class="empty">
       <Spike/>

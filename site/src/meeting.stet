@@ -3,6 +3,7 @@ import editing { Draft }
 import icons { Icon }
 import locale
 import widgets/dialog
+import widgets/relative_time { RelativeTime }
 import ../../share/meeting { Meeting }
 import ../../src/coaching
 import ./layout { Field }
@@ -17,6 +18,7 @@ pub view MeetingNote(meeting: Meeting?) {
       <strong>"{locale.moment_date(at, :weekday)}, {locale.date_time(at)}"</strong>
       " · {place}"
     </span>
+    <span class="badge"><RelativeTime at={at}/></span>
   </p>
 }
 

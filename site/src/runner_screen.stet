@@ -10,6 +10,8 @@ import ./welcome { HowItWorks }
 view RunnerScreen() at "/spikes" in Shell {
   live request = await Server.requests.mine()
   live past = await Server.history.as_runner()
+  live has_agreed =
+    @request?.chain is some(chain) and chain.steps.any(step => step.is_mine and step.has_agreed)
 
   <title>"My spikes"</title>
   <header>
@@ -17,7 +19,9 @@ view RunnerScreen() at "/spikes" in Shell {
       <h1>"My spikes"</h1><p>"You never give up a pair until you have the next one."</p>
     </hgroup>
   </header>
-  if @past.setback?.outcome is some(:called_off(_, why)) {
+
+  // This also explains why someone who had said yes is being asked again.
+  if not @has_agreed and @past.setback?.outcome is some(:called_off(_, why)) {
     <p class="alert">"Your last chain was called off. {why}. You've kept your place in line."</p>
   }
   if @request is some(request) {
