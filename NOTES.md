@@ -46,4 +46,4 @@ The brief is silent on these. Each says what the app does until the owner decide
 - A chain has no deadline. If a runner doesn't answer, a coach can go on without them.
 - A handover's time is optional, and can't be set in the past.
 - Someone who is disabled loses their request and their offers. Someone who stops being a runner loses their request.
-- Runners get an email when they have a step to answer, and coaches when everyone has agreed. A chain's runners and its donor get one when its handover's time is set.
+- Runners get an email when they have a step to answer, and coaches when everyone has agreed. A chain's runners and its donor get one when its handover's time is set, or if it's called off before that time.

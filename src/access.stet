@@ -78,6 +78,9 @@ pub fn State.chains_started_by(self, viewer: Viewer) -> List<ShownChain> {
   )
 }
 
+// For mail, which has no viewer.
+pub fn State.is_open(self, chain_id: Str) -> Bool { @chains.get(chain_id)?.status is some(:open) }
+
 // ## What only coaches see
 
 pub fn State.open_chains(self, viewer: Viewer) -> List<ShownChain> {

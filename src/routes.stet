@@ -8,6 +8,7 @@ import ./board
 import ./coaching
 import ./history
 import ./line
+import ./news
 import ./offers
 import ./people
 import ./requests
@@ -37,6 +38,7 @@ pub fn add(edit router: backend.Router) {
   backend.add_sign_out(edit router, database)
   router.background(() => account_mail.send_codes(database))
   router.background(() => account_mail.send_links(database))
+  router.background(() => news.send_all())
 }
 
 // Says who sent each request.

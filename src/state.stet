@@ -10,6 +10,7 @@ import server/store
 import ../share/meeting { Meeting }
 import ../share/shoes { Shoes, ShoeSize }
 import ./matching { Line }
+import ./news
 import ./records { Cause, Chain, Pair, Request, Spare, Status }
 import ./shown { Outcome, Runner, ShownChain, ShownPair, ShownStep }
 import ../share/roles

@@ -8,7 +8,9 @@ fn State.start_chains(edit self, edit tx: Tx) {
   for spare in @free_spares() {
     steps = line.best_steps(spare.pair)
     if steps.is_empty() { continue }
-    @chains.insert(tx.new_id(), Chain { spare, steps, proposed: tx.now })
+    chain_id = tx.new_id()
+    news.tell(edit tx, steps.map(step => step.runner_id), :step_to_answer, chain_id)
+    @chains.insert(chain_id, Chain { spare, steps, proposed: tx.now })
     line = Line(@free_requests())
   }
 }
@@ -17,13 +19,14 @@ pub fn State.agree(edit self, edit tx: Tx, chain_id: Str) {
   var chain = @chain_to_answer(tx.user_id, chain_id)
   if chain.agreed.has(tx.user_id) { return }
   chain.agreed.push(tx.user_id)
+  if chain.is_agreed() { news.tell(edit tx, coach_ids(tx), :all_agreed, chain_id) }
   @chains.put(chain_id, chain)
 }
 
 pub fn State.decline(edit self, edit tx: Tx, chain_id: Str) {
   chain = @chain_to_answer(tx.user_id, chain_id)
   @record_pass(chain, tx.user_id)
-  @call_off(tx, chain_id, :declined(tx.user_id))
+  @call_off(edit tx, chain_id, :declined(tx.user_id))
   @start_chains(edit tx)
 }
 
@@ -34,7 +37,7 @@ pub fn State.skip_runner(edit self, edit tx: Tx, chain_id: Str, runner_id: Str) 
   }
 
   @record_pass(chain, runner_id)
-  @call_off(tx, chain_id, :skipped(runner_id))
+  @call_off(edit tx, chain_id, :skipped(runner_id))
   @start_chains(edit tx)
 }
 
@@ -51,6 +54,7 @@ pub fn State.set_meeting(
     fail calls.invalid("That time has already passed.")
   }
 
+  news.tell(edit tx, others_in(chain, tx.user_id), :meeting_set, chain_id)
   @chains.put(chain_id, Chain { ..chain, meeting })
   meeting
 }
@@ -76,9 +80,24 @@ fn State.record_pass(edit self, chain: Chain, runner_id: Str) {
 }
 
 // Frees an open chain's runners and its spare pair. Nothing has changed hands.
-fn State.call_off(edit self, tx: Tx, chain_id: Str, take cause: Cause) {
+fn State.call_off(edit self, edit tx: Tx, chain_id: Str, take cause: Cause) {
   var chain = @chains.get(chain_id) else return
   if chain.status is not :open { return }
+  if chain.meeting is some(meeting) and meeting.at > tx.now {
+    news.tell(edit tx, others_in(chain, tx.user_id), :meeting_off, chain_id)
+  }
+
   chain.status = :called_off(tx.now, cause)
   @chains.put(chain_id, chain)
+}
+
+fn coach_ids(tx: Tx) -> List<Text> {
+  tx.members.list().items.filter(member => member.role >= Role.coach.rank).map(member => member.id)
+}
+
+// A chain's runners and its donor, apart from whoever is making the change.
+fn others_in(chain: Chain, user_id: Str) -> List<Text> {
+  var ids = chain.steps.map(step => step.runner_id)
+  if chain.spare.donor_id is some(donor_id) and not ids.has(donor_id) { ids.push(donor_id) }
+  ids.filter(id => id != user_id)
 }

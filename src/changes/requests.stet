@@ -14,29 +14,29 @@ pub fn State.change_request(edit self, edit tx: Tx, needs: ShoeSize, outgrown: S
 
   // The pair keeps its id, so that editing its description doesn't undo anyone's no.
   has = pair_to_pass_on(saved.has?.id else tx.new_id(), outgrown, needs)
-  @call_off_for_runner(tx, tx.user_id, :request_changed(tx.user_id))
+  @call_off_for_runner(edit tx, tx.user_id, :request_changed(tx.user_id))
   @requests.put(tx.user_id, Request { ..saved, needs, has })
   @start_chains(edit tx)
 }
 
 pub fn State.withdraw_request(edit self, edit tx: Tx) {
-  @remove_request(tx, tx.user_id)
+  @remove_request(edit tx, tx.user_id)
   @start_chains(edit tx)
 }
 
 pub fn State.remove_from_line(edit self, edit tx: Tx, runner_id: Str) {
   check_coach(tx.role)
-  @remove_request(tx, runner_id)
+  @remove_request(edit tx, runner_id)
   @start_chains(edit tx)
 }
 
-fn State.remove_request(edit self, tx: Tx, runner_id: Str) {
-  @call_off_for_runner(tx, runner_id, :left_line(runner_id))
+fn State.remove_request(edit self, edit tx: Tx, runner_id: Str) {
+  @call_off_for_runner(edit tx, runner_id, :left_line(runner_id))
   @requests.remove(runner_id)
 }
 
-fn State.call_off_for_runner(edit self, tx: Tx, runner_id: Str, take cause: Cause) {
-  if @open_chain_of_runner(runner_id) is some(saved) { @call_off(tx, saved.id, cause) }
+fn State.call_off_for_runner(edit self, edit tx: Tx, runner_id: Str, take cause: Cause) {
+  if @open_chain_of_runner(runner_id) is some(saved) { @call_off(edit tx, saved.id, cause) }
 }
 
 fn pair_to_pass_on(id: Str, outgrown: Shoes?, needs: ShoeSize) -> Pair? {
