@@ -1,4 +1,5 @@
 import server/access_test { Customer }
+import server/request_search
 import server/scenarios { anonymous }
 import server/two_worlds
 import ../share/shoes { Model, Shoes }
@@ -69,7 +70,8 @@ test "nobody reads the description of a pair that they won't handle" with scenar
 test "only a coach can tell what a member's email address is" with scenarios {
   set_time_limit(5m)
   two_worlds.run(play, worlds => {
-    (admin, (bo, _)) = (signed_in("admin"), invited("bo"))
+    (admin, bo) = (signed_in("admin"), in_line("bo", needs: 9.0))
+    offer(bo, 7.0)
     _ = worlds.secretly_either(
       owner: admin,
       outsiders: [bo, anonymous()],
@@ -98,4 +100,11 @@ fn set_up_users(name: Str) -> Customer {
     refused: [(signed_out, "/_calls/account/me")],
     leavers: [(leaver, admin.new_call(Server.people.set_disabled(leaver_id, true)))],
   }
+}
+
+// This sends generated requests, moves the clock and restarts the server. It fails if any request
+// breaks a rule or gets a 500, which would mean that a mutation is missing a refusal.
+test "no request breaks a rule" (seed: request_search.Seed) with scenarios {
+  set_time_limit(10m)
+  request_search.run(play, seed, set_up_users)
 }
