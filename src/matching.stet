@@ -48,8 +48,31 @@ pub fn Line.best_chain(self, spare: Pair) -> List<Int> {
 
 // The same chain, as what each runner takes and gives.
 pub fn Line.best_steps(self, spare: Pair) -> List<Step> {
+  spec best = @best_chain(spare)
+  claim result.size == best.size
+  claim every i in 0..result.size { result[i].answers(@requests[best[i]]) }
+
+  // Whatever "best" means, nobody may be promised a pair that isn't freed, or be served twice.
+  claim every i in 0..result.size {
+    result[i].takes == if i == 0 { some(spare) } else { result[i - 1].gives }
+  }
+
+  claim every i in 1..result.size { result[i].needs < result[i - 1].needs }
+  claim never panics
+
   var steps = List<Step>(), freed: Pair? = spare
-  for position in @best_chain(spare) {
+  chain = @best_chain(spare)
+  for done, position in chain {
+    invariant is_chain(@requests, freed, chain[done..])
+    invariant steps.size == done
+      and freed == if done == 0 { some(spare) } else { steps[done - 1].gives }
+    invariant every i in 0..done {
+      steps[i].takes == if i == 0 { some(spare) } else { steps[i - 1].gives }
+    }
+
+    invariant every i in 0..done { steps[i].answers(@requests[chain[i]]) }
+    invariant every i in 1..done { steps[i].needs < steps[i - 1].needs }
+
     Request { runner_id, needs, has, .. } = @requests[position]
     takes = freed else panic("only a chain's last runner can have no pair")
     steps.push(Step { runner_id, needs, takes, gives: has })

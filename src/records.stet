@@ -45,7 +45,10 @@ pub data Chain {
   agreed: List<Text> = [],  // the ids of the runners who have said yes
   meeting: Meeting? = none,
   status: Status = :open,
-} where is_linked(spare.pair, steps) and (status is not :completed(_) or all_agree(steps, agreed))
+}
+  where is_linked(spare.pair, steps)
+    and steps.last()?.gives?.id != spare.pair.id
+    and (status is not :completed(_) or all_agree(steps, agreed))
 
 // The first runner takes the spare pair, and each of the rest takes the pair that's just been
 // freed.
@@ -61,7 +64,11 @@ fn all_agree(steps: [Step], agreed: [Text]) -> Bool {
 pub fn Chain.is_agreed(self) -> Bool { all_agree(@steps, @agreed) }
 
 // The last runner's old pair, if they have one.
-pub fn Chain.left_over(self) -> Pair? { @steps.last()?.gives }
+pub fn Chain.left_over(self) -> Pair? {
+  claim result?.id != @spare.pair.id
+
+  @steps.last()?.gives
+}
 
 pub fn Chain.step_of(self, runner_id: Str) -> read Step? {
   @steps.first_where(step => step.runner_id == runner_id)

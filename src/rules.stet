@@ -90,12 +90,23 @@ fn coaches_plan(before: State, after: State, tx: Tx) -> Bool {
 fn handovers_are_whole(before: State, after: State) -> Bool {
   after.chains.all_changes(before.chains, (_, _, new_chain) => {
     chain = new_chain else return true
-    if chain.status is not :completed(_) { return true }
-    chain.steps.all(step => not after.requests.has(step.runner_id))
-      and not after.spares.has(chain.spare.pair.id)
-      and (chain.left_over() is none
-        or (chain.left_over() is some(pair) and after.spares.get(pair.id)?.pair == pair))
+    chain.status is not :completed(_) or is_carried_out(chain, after.requests, after.spares)
   })
+}
+
+fn is_carried_out(
+  chain: Chain,
+  requests: store.Table<Text, Request>,
+  spares: store.Table<Text, Spare>,
+) -> Bool {
+  is_last_pair_shelved = match chain.left_over() {
+    some(pair) => spares.get(pair.id)?.pair == pair
+    none => true
+  }
+
+  is_last_pair_shelved
+    and not spares.has(chain.spare.pair.id)
+    and chain.steps.all(step => not requests.has(step.runner_id))
 }
 
 // This can be broken from three sides: by saving a chain, a request or a spare pair.

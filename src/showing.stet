@@ -7,6 +7,11 @@ fn State.show_chains(self, viewer: Viewer, ids: [Text]) -> List<ShownChain> {
 }
 
 fn State.show_chain(self, viewer: Viewer, saved: SavedChain) -> ShownChain {
+  claim if viewer.rank < Role.coach.rank {
+    result.donor is none
+      and every step in result.steps { step.runner is none or step.runner?.id == viewer.id }
+  }
+
   SavedChain { id, chain } = saved
   steps = chain.steps.map(step => ShownStep {
     runner: @show_runner(viewer, step.runner_id),

@@ -71,34 +71,60 @@ pub State is saved_state.Stored {
   staff_role = Role.coach.rank  // The lowest rank for an export that takes `Staff`.
 
   // This runs after every change, whichever mutation, job or sign-up made it. If a rule is broken,
-  // nothing is saved. rules.stet says what each one means.
+  // nothing is saved, and `stet prove` shows that none ever is. rules.stet says what each one
+  // means.
   fn rules(before: State, after: State, edit tx: saved_state.Tx) {
     // A new table won't compile until it's listed here.
     State { names: _, requests: _, spares: _, chains: _ } = after
 
-    tx.guard_rule("only a coach can set someone else's name", names_are_own(before, after, tx))
-    tx.guard_rule(
+    kept_names =
+      tx.keeps_rule("only a coach can set someone else's name", names_are_own(before, after, tx))
+    proved require kept_names
+
+    kept_requests = tx.keeps_rule(
       "only its runner changes what a request asks for",
       requests_are_own(before, after, tx),
     )
-    tx.guard_rule("only a runner gets in line", only_runners_ask(before, after, tx))
-    tx.guard_rule("nobody jumps the line", places_are_kept(before, after, tx))
-    tx.guard_rule("nobody offers a pair in another's name", offers_are_own(before, after, tx))
-    tx.guard_rule(
+    proved require kept_requests
+
+    kept_runners = tx.keeps_rule("only a runner gets in line", only_runners_ask(before, after, tx))
+    proved require kept_runners
+
+    kept_places = tx.keeps_rule("nobody jumps the line", places_are_kept(before, after, tx))
+    proved require kept_places
+
+    kept_offers =
+      tx.keeps_rule("nobody offers a pair in another's name", offers_are_own(before, after, tx))
+    proved require kept_offers
+
+    kept_spares = tx.keeps_rule(
       "only its donor or a coach takes a spare pair away",
       spares_are_kept(before, after, tx),
     )
-    tx.guard_rule("nobody agrees for someone else", agreements_are_own(before, after, tx))
-    tx.guard_rule("only a coach confirms a handover", coaches_confirm(before, after, tx))
-    tx.guard_rule(
+    proved require kept_spares
+
+    kept_agreements =
+      tx.keeps_rule("nobody agrees for someone else", agreements_are_own(before, after, tx))
+    proved require kept_agreements
+
+    kept_confirmers =
+      tx.keeps_rule("only a coach confirms a handover", coaches_confirm(before, after, tx))
+    proved require kept_confirmers
+
+    kept_plans = tx.keeps_rule(
       "only a coach plans a handover, and not for the past",
       coaches_plan(before, after, tx),
     )
-    tx.guard_rule("a chain completes all at once", handovers_are_whole(before, after))
-    tx.guard_rule(
+    proved require kept_plans
+
+    kept_whole = tx.keeps_rule("a chain completes all at once", handovers_are_whole(before, after))
+    proved require kept_whole
+
+    kept_steps = tx.keeps_rule(
       "a chain's steps never change, and an ended one stays ended",
       chains_are_fixed(before, after),
     )
+    proved require kept_steps
   }
 
   // These are true of all the rows, and a new release tests them before it starts.

@@ -4,14 +4,27 @@ part of state
 // Has each spare pair that's free start the best chain that it can, oldest pair first. Call this
 // after any change that adds or frees a pair or a runner.
 fn State.start_chains(edit self, edit tx: Tx) {
+  claim identical(@requests, old @requests) and identical(@spares, old @spares)
+  claim @only_adds_open_chains(old self)
+
   var line = Line(@free_requests())
   for spare in @free_spares() {
+    invariant @only_adds_open_chains(old self)
+
     steps = line.best_steps(spare.pair)
     if steps.is_empty() { continue }
     chain_id = tx.new_id()
     news.tell(edit tx, steps.map(step => step.runner_id), :step_to_answer, chain_id)
     @chains.insert(chain_id, Chain { spare, steps, proposed: tx.now })
     line = Line(@free_requests())
+  }
+}
+
+spec fn State.only_adds_open_chains(self, earlier: State) -> Bool {
+  every id: Text {
+    if @chains.row(id) != earlier.chains.row(id) {
+      earlier.chains.row(id) is none and @chains.row(id)?.status is some(:open)
+    }
   }
 }
 
@@ -63,14 +76,25 @@ pub fn State.complete(edit self, edit tx: Tx, chain_id: Str) {
   chain = @chain_to_manage(tx.role, chain_id)
   if not chain.is_agreed() { fail calls.invalid("Not everyone has agreed yet.") }
 
-  for step in chain.steps { @requests.remove(step.runner_id) }
-  @spares.remove(chain.spare.pair.id)
-  if chain.left_over() is some(pair) {
-    @spares.put(pair.id, Spare { pair, donor_id: none, since: tx.now })
+  completed = Chain { ..chain, status: :completed(tx.now) }
+  @move_pairs(completed, tx.now)
+  @chains.put(chain_id, completed)
+  @start_chains(edit tx)
+}
+
+fn State.move_pairs(edit self, chain: Chain, now: Moment) {
+  claim is_carried_out(chain, @requests, @spares)
+
+  for done, step in chain.steps {
+    invariant every i in 0..done { not @requests.has(chain.steps[i].runner_id) }
+
+    @requests.remove(step.runner_id)
   }
 
-  @chains.put(chain_id, Chain { ..chain, status: :completed(tx.now) })
-  @start_chains(edit tx)
+  @spares.remove(chain.spare.pair.id)
+  if chain.left_over() is some(pair) {
+    @spares.put(pair.id, Spare { pair, donor_id: none, since: now })
+  }
 }
 
 // Without this, the runner would be offered the same step again at once.
