@@ -2,7 +2,7 @@
 import calls { Seen }
 import fields
 import server/backend { Staff, Tx, User }
-import ../share/shoes { Shoes }
+import ../share/shoes { Shoes, ShoeSize }
 import ./account
 import ./offers { Placement }
 import ./records { Request }
@@ -11,7 +11,7 @@ import ./state { State, Viewer }
 // What a coach's decision to remove a request depends on.
 pub data Place { runner_id: Text, since: Moment, chain_id: Text? }
 
-pub data Entry { place: Place, name: Text, needs: Int, has: Int?, model: Text }
+pub data Entry { place: Place, name: Text, needs: ShoeSize, has: ShoeSize?, model: Text }
 
 pub Entry is fields.Fields  // for the page's table
 

@@ -43,15 +43,23 @@ view OfferCard(offer: Offer) {
     <header class="row">
       <PairSummary shoes={offer.shoes}/>
       <small class="muted end">"Offered " <RelativeTime at={offer.since} is_past={true}/></small>
-      <WithdrawButton placement={offer.placement} model={offer.shoes.model} label="Take back"/>
     </header>
     if offer.chain is some(chain) {
       <p>"It has started a chain of {chain.steps.size.with_noun("runner", "runners")}."</p>
       <Track chain={chain}/>
       <MeetingNote meeting={chain.meeting}/>
-      <Progress chain={chain}/>
     } else {
       <p>"Nobody can take it yet. It starts a chain as soon as someone can, so hold on to it."</p>
     }
+    <div class="row">
+      if offer.chain is some(chain) {
+        <Progress chain={chain}/>
+      } else {
+        <span class="status">"Waiting for a runner"</span>
+      }
+      <span class="end">
+        <WithdrawButton placement={offer.placement} model={offer.shoes.model} label="Take back"/>
+      </span>
+    </div>
   </article>
 }

@@ -24,17 +24,17 @@ fn transfers(chain: ShownChain) -> List<Transfer> {
 
 pub view HandoverDialog(chain: ShownChain, on.close) {
   live all = transfers(chain)
-  var ticked = 0
+  var is_here = List.filled(@all.size, false)
 
   <dialog.Dialog aria-label="Handover" on.close={on.close()}>
-    <form on.submit={await confirm(chain.id, chain.steps.size)}>
+    <form data-never-store="" on.submit={await confirm(chain.id, chain.steps.size)}>
       <hgroup>
         <h2>"Is every pair here?"</h2>
         <p>"Tick them all before any changes hands. A handover can't be undone."</p>
       </hgroup>
       for i, transfer in @all key i {
         <label class="transfer">
-          <input type="checkbox" on.change={@ticked += if checked { 1 } else { -1 }}/>
+          <input type="checkbox" checked={edit @is_here[i]}/>
           <span>
             <strong>"{transfer.from} → {transfer.to}"</strong>
             <small>
@@ -45,7 +45,7 @@ pub view HandoverDialog(chain: ShownChain, on.close) {
       }
       <footer>
         <button type="button" on.click={on.close()}>"Not yet"</button>
-        <button class="primary" disabled={@ticked < @all.size}>"Confirm handover"</button>
+        <button class="primary" disabled={@is_here.has(false)}>"Confirm handover"</button>
       </footer>
     </form>
   </dialog.Dialog>

@@ -37,19 +37,21 @@ pub view Shell(children: view()) in Layout {
   <div class="shell">
     <header>
       <a class="brand" href="/"><Spike/>"Spikes Down the Line"</a>
-      <nav>
-        if @me.role is :runner {
-          <NavLink to="spikes" icon={icons.footprints} label="My spikes"/>
-        }
-        if @me.role.is_coach() {
+      if @me.role.is_coach() {
+        <nav>
           <NavLink to="chains" icon={icons.link} label="Chains"/>
           <NavLink to="line" icon={icons.list_ordered} label="Line"/>
           <NavLink to="history" icon={icons.history} label="History"/>
-        }
-        if @me.role is not :newcomer { <NavLink to="give" icon={icons.gift} label="Give"/> }
-        if @me.role.is_coach() { <NavLink to="people" icon={icons.users} label="People"/> }
-      </nav>
-      <div class="row">
+          <NavLink to="give" icon={icons.gift} label="Give"/>
+          <NavLink to="people" icon={icons.users} label="People"/>
+        </nav>
+      } else if @me.role is :runner {
+        <nav>
+          <NavLink to="spikes" icon={icons.footprints} label="My spikes"/>
+          <NavLink to="give" icon={icons.gift} label="Give"/>
+        </nav>
+      }
+      <div class="row end">
         <a href="/account" class="me" aria-label="Your account"><Avatar name={@me.name}/></a>
         // This waits for unfinished saves itself, and holds even if the tab is closed meanwhile.
         <button class="ghost small" on.click={Server.sign_out("/")}>"Sign out"</button>

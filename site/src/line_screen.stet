@@ -4,7 +4,7 @@ import icons { Icon }
 import locale
 import extra/data_table { DataTable }
 import widgets/dialog
-import ../../share/shoes { ShoeSize, size_text }
+import ../../share/shoes { size_text }
 import ../../src/line { Entry, ShelvedPair }
 import ./layout { Shell }
 import ./spike { PairSummary }
@@ -44,8 +44,8 @@ view LineTable(entries: List<Entry>) {
   <DataTable table={@table} label="Runners in line" empty="Nobody is in line.">
     view cell(entry, field) {
       match field {
-        "needs" => "{size_text(ShoeSize(entry.needs))}"
-        "has" => "{entry.has.map(size => size_text(ShoeSize(size))) else "None"}"
+        "needs" => "{size_text(entry.needs)}"
+        "has" => "{entry.has.map(size_text) else "None"}"
         "place.since" => "{locale.moment_date(entry.place.since)}"
         "status" => if entry.place.chain_id is none {
           <span class="badge">"Waiting"</span>

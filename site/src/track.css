@@ -1,3 +1,6 @@
+figure { margin: 0 }
+figcaption { margin-top: .4rem; color: var(--muted-foreground); font-size: .85rem }
+
 .track {
   --stride: 6.75rem;  /* From the pair that a runner takes to the one that they pass on. */
   margin: 0;

@@ -5,20 +5,22 @@ import ../../src/shown { ShownChain, ShownStep }
 import ./spike { SizeTag }
 
 pub view Track(chain: ShownChain) {
-  <ol class="track" style.--gaps="{max(1, chain.steps.size - 1)}">
-    for i, step in chain.steps key i {
-      <li class.mine={step.is_mine} style.--lane="{i}">
-        <span class="lane-number" aria-hidden="true">"{i + 1}"</span>
-        <strong class="who">{runner_label(step)}</strong>
-        <Leg step={step} is_last={i == chain.steps.size - 1}/>
-        if chain.outcome is :open { <Answer has_agreed={step.has_agreed}/> }
-      </li>
-    }
-  </ol>
-  <small class="muted">
-    "Each runner takes the solid pair and passes on the outlined one."
-    if chain.steps.last()?.gives is not none { " The last goes on the team's shelf." }
-  </small>
+  <figure>
+    <ol class="track" style.--gaps="{max(1, chain.steps.size - 1)}">
+      for i, step in chain.steps key i {
+        <li class.mine={step.is_mine} style.--lane="{i}">
+          <span class="lane-number" aria-hidden="true">"{i + 1}"</span>
+          <strong class="who">{runner_label(step)}</strong>
+          <Leg step={step} is_last={i == chain.steps.size - 1}/>
+          if chain.outcome is :open { <Answer has_agreed={step.has_agreed}/> }
+        </li>
+      }
+    </ol>
+    <figcaption>
+      "Each runner takes the solid pair and passes on the outlined one."
+      if chain.steps.last()?.gives is not none { " The last goes on the team's shelf." }
+    </figcaption>
+  </figure>
 }
 
 pub view Progress(chain: ShownChain) {
