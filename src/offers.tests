@@ -1,7 +1,8 @@
+import tasks
 import test_tabs { css }
-import server/scenarios { anonymous, becomes_true, wait }
+import server/scenarios { anonymous, becomes_true, kill, start, wait }
 import ./account { joined }
-import ./helpers { in_line, offer, open_chain, sizes_taken, spikes }
+import ./helpers { agree, in_line, offer, open_chain, sizes_taken, spikes }
 import ./main { play }
 import ./people { coach, supporter }
 
@@ -80,6 +81,35 @@ test "only its donor or a coach can withdraw a pair, and not from a screen that'
       .send(Server.offers.withdraw(Seen.of(Placement { pair_id, chain_id: open_chain(ann)?.id })))
     expect open_chain(ann) is none
     expect sam.send(from_shelf) fails e and e.message == "That pair is no longer on offer."
+  })
+}
+
+test "three pairs that are offered at once start just one chain for the same runners"
+    with scenarios {
+  play(() => {
+    (ann, _) = (in_line("ann", needs: 10.0, has: 9.0), in_line("bo", needs: 9.0))
+    donors = ["sam", "sue", "sy"].map(supporter)
+    simulate(only: [], () => {
+      _ = tasks.map_index(donors.size, i => offer(donors[i], 10.0))
+      expect donors.count(donor => donor.send(Server.offers.mine())[0].chain is not none) == 1
+      expect sizes_taken(ann) == [10.0, 9.0]
+    })
+  })
+}
+
+test "an offer that's sent again after a restart is saved once, and its chain is kept"
+    with scenarios {
+  play(() => {
+    ann = in_line("ann", needs: 10.0)
+    same_call = supporter("sam").with_header("idempotency-key", "first-offer")
+    offer(same_call, 10.0)
+    agree(ann)
+    before = open_chain(ann)
+    kill()
+    start([])
+    offer(same_call, 10.0)
+    expect open_chain(ann) == before
+    expect same_call.without_header("idempotency-key").send(Server.offers.mine()).size == 1
   })
 }
 

@@ -73,3 +73,16 @@ pub fn Chain.left_over(self) -> Pair? {
 pub fn Chain.step_of(self, runner_id: Str) -> read Step? {
   @steps.first_where(step => step.runner_id == runner_id)
 }
+
+// The brief's promises about any chain that exists. If a `where` above is weakened, this fails.
+pub proof fn chains_keep_their_promises(chain: Chain) {
+  claim every step in chain.steps { step.takes.shoes.size == step.needs }
+  claim every step in chain.steps {
+    if step.gives is some(given) { given.shoes.size < step.takes.shoes.size }
+  }
+
+  claim every i in 0..chain.steps.size - 1 { chain.steps[i].gives == chain.steps[i + 1].takes }
+  claim if chain.status is :completed(_) {
+    every step in chain.steps { chain.agreed.has(step.runner_id) }
+  }
+}
