@@ -200,7 +200,8 @@ fn expect_alike(db: State, model: Model) {
     == model.proposals.sorted_by(it => it.spare.label[..])
 }
 
-// A season opens with some requests, or few chains would be longer than one.
+// A season opens with some requests, or few chains would be longer than one. It closes with
+// an offer and a round of handovers, which are otherwise rare.
 test "a season goes as the brief says" (
   opening: [(Who, SmallSize, SmallSize); 12],
   events: [Event; 30],
@@ -208,6 +209,8 @@ test "a season goes as the brief says" (
   var db = State {}, model = Model {}
   var season: List<Event> = opening.map(((who, needs, has)) => :ask(who, needs, has))
   season.extend(events)
+  season.push(:offer(5))
+  for who in Who.all { season.push(:confirm(who, true)) }
   for turn, event in season {
     play_event(edit db, event, turn, model)
     model.play(event, turn)
