@@ -30,7 +30,7 @@ The brief is silent on these. Each says what the app does until the owner decide
 |-|-|-|
 | Visitor | The sign-in page | Joins |
 | Newcomer | Their own name | Waits for a coach to let them in |
-| Supporter | The team's totals, the sizes that are wanted or on the shelf, their own offers, and the sizes in the chains that those started | Offers a spare pair, and takes it back |
+| Supporter | The team's totals, the sizes that are wanted, their own offers, and the sizes, answers and handover time of the chains that those started | Offers a spare pair, and takes it back |
 | Runner | The same, and their own request, place in line and chains. They see the description of the pair that they'd take, and only the sizes of the others | The same. Lists, changes or withdraws one request, and says yes or no to their own step |
 | Coach | Everything, with names | Offers a pair, lets people in as runners or supporters, disables them, sets a handover's time, goes on without a runner, removes a request or a spare pair, and confirms handovers |
 | Head coach | The same as a coach | The same, and appoints or removes coaches |
