@@ -1,5 +1,6 @@
 // Plays generated seasons on the real State and on a plain model of the brief, and compares them
 // after each event. The model shares no code with the server. It knows each pair by a label.
+import random
 
 // With so few runners and sizes, events often collide.
 type Who = ann | bo | cy | di | ed | flo | gus | hal
@@ -200,20 +201,46 @@ fn expect_alike(db: State, model: Model) {
     == model.proposals.sorted_by(it => it.spare.label[..])
 }
 
+fn play_season(season: [Event]) {
+  var db = State {}, model = Model {}
+  for turn, event in season {
+    play_event(edit db, event, turn, model)
+    model.play(event, turn)
+    expect_alike(db, model)
+  }
+}
+
 // A season opens with some requests, or few chains would be longer than one. It closes with
 // an offer and a round of handovers, which are otherwise rare.
 test "a season goes as the brief says" (
   opening: [(Who, SmallSize, SmallSize); 12],
   events: [Event; 30],
 ) {
-  var db = State {}, model = Model {}
   var season: List<Event> = opening.map(((who, needs, has)) => :ask(who, needs, has))
   season.extend(events)
   season.push(:offer(5))
   for who in Who.all { season.push(:confirm(who, true)) }
-  for turn, event in season {
-    play_event(edit db, event, turn, model)
-    model.play(event, turn)
-    expect_alike(db, model)
+  play_season(season)
+}
+
+// Generated values lean toward small ones, so that test seldom has a long chain. This one draws
+// evenly, with more requests than anything else.
+test "a busy season goes as the brief says" (seed: u32) {
+  var rng = random.new(seed), season = List<Event>()
+  for _ in 0..80 {
+    who = Who.all[rng.below(Who.all.size)]
+    size = SmallSize(2 + rng.below(4))
+    season.push(match rng.below(14) {
+      0 => :leave(who)
+      1 => :take_back(u8(rng.below(256)))
+      2 => :decline(who)
+      3 => :skip(who)
+      4 => :reconsider(who)
+      5 => :offer(size)
+      6..=8 => :confirm(who, rng.below(4) > 0)
+      else => :ask(who, size, SmallSize(max(2, size - rng.below(3))))
+    })
   }
+
+  play_season(season)
 }
