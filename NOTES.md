@@ -43,7 +43,7 @@ The brief is silent on these. Each says what the app does until the owner decide
 - A runner can say no until the handover, even after saying yes. That calls the chain off, everyone keeps their place, and the app looks again.
 - A runner isn't offered a pair again once they've said no to it, or a coach has gone on without them, unless they ask to reconsider.
 - Changing or withdrawing a request, or taking back a pair, calls off the chain that it's in.
-- A chain has no deadline. If a runner doesn't answer, a coach can go on without them.
+- A chain has no deadline. If a runner doesn't answer or turn up, a coach can go on without them, and if a donor doesn't, a coach can withdraw their pair.
 - A handover's time is optional, and can't be set in the past.
 - Someone who is disabled loses their request and their offers. Someone who stops being a runner loses their request.
 - Runners get an email when they have a step to answer, and coaches when everyone has agreed. A chain's runners and its donor get one when its handover's time is set, or if it's called off before that time.

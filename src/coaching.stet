@@ -25,13 +25,14 @@ export mutation confirm_handover(_: Staff, edit db: State, edit tx: Tx, chain_id
   db.complete(edit tx, chain_id)
 }
 
-// For a runner who doesn't answer. It has the same effect as their no.
+// For a runner who doesn't answer, or doesn't turn up. It has the same effect as their no.
 export mutation skip_runner(
   _: Staff,
   edit db: State,
   edit tx: Tx,
   chain_id: Text,
   runner_id: Text,
+  had_agreed: Bool,
 ) {
-  db.skip_runner(edit tx, chain_id, runner_id)
+  db.skip_runner(edit tx, chain_id, runner_id, had_agreed)
 }

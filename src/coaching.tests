@@ -1,5 +1,5 @@
 import tasks
-import test_tabs { css }
+import test_tabs { css, in_row }
 import server/scenarios { TestClient, becomes_true, wait }
 import ./helpers { agree, chain_id, in_line, offer, open_chain, sizes_taken }
 import ./main { play }
@@ -57,13 +57,13 @@ test "a coach goes on without a runner who doesn't answer, but not one who just 
   play(() => {
     Team { ann, bo, kim, chain, .. } = team()
     (skip_ann, skip_bo) = (
-      Server.coaching.skip_runner(chain, id_of(kim, "ann")),
-      Server.coaching.skip_runner(chain, id_of(kim, "bo")),
+      Server.coaching.skip_runner(chain, id_of(kim, "ann"), false),
+      Server.coaching.skip_runner(chain, id_of(kim, "bo"), false),
     )
     agree(ann)
     expect ann.send(skip_bo) fails e and e.kind is :forbidden
     expect kim.send(skip_ann) fails e and e.message == "They've just agreed, so there's no need."
-    expect kim.send(Server.coaching.skip_runner(chain, id_of(kim, "sam"))) fails e
+    expect kim.send(Server.coaching.skip_runner(chain, id_of(kim, "sam"), false)) fails e
       and e.message == "That runner isn't in this chain."
     kim.send(skip_bo)
     expect sizes_taken(ann) == [10.0] and is_in_line(bo)
@@ -119,9 +119,9 @@ test "a coach sees who has agreed, with the chains that are ready first" with sc
 
     agree(cy)
     expect becomes_true(15s, () => tab.texts(css(".who")) == ["cy", "ann", "bo"])
-    tab.click("Go on without…")
-    expect tab.texts(css("[role=menuitem]")) == ["ann"]
-    tab.click(css("[role=menuitem]"))
+    tab.click(in_row("Zoom Rival", "Go on without…"))
+    expect tab.texts(css("[role=menuitem]")) == ["ann", "bo (agreed)"]
+    tab.click(css("[role=menuitem]", text: "ann"))
     tab.click("Go on")
     expect tab.texts(css(".who")) == ["cy"]
   })
@@ -185,5 +185,23 @@ test "a chain can still be handed over after its time has passed" with scenarios
     for member in [copy ann, bo] { agree(member) }
     kim.send(Server.coaching.confirm_handover(chain))
     expect not is_in_line(ann)
+  })
+}
+
+test "a coach deals with a runner, and then a donor, who doesn't turn up"
+    with scenarios, test_tabs {
+  play(() => {
+    Team { ann, bo, sam, kim, .. } = team()
+    for member in [copy ann, copy bo] { agree(member) }
+    tab = kim.open_tab("/")
+    tab.click("Go on without…")
+    tab.click("bo (agreed)")
+    tab.click("Go on")
+    expect tab.texts(css(".who")) == ["ann"]
+
+    tab.click("Withdraw pair Zoom Rival")
+    tab.click("Withdraw")
+    expect tab.is_visible("No chains are open") and sam.send(Server.offers.mine()).is_empty()
+    expect is_in_line(ann) and is_in_line(bo)
   })
 }

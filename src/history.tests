@@ -40,7 +40,7 @@ test "a runner whose chain has gone is told why, until they start afresh"
     (ann, bo) = (in_line("ann", needs: 10.0, has: 9.0), in_line("bo", needs: 9.0))
     kim = coach("kim")
     offer(kim, 10.0)
-    kim.send(Server.coaching.skip_runner(chain_id(ann), id_of(kim, "ann")))
+    kim.send(Server.coaching.skip_runner(chain_id(ann), id_of(kim, "ann"), false))
     expect ann.open_tab("/").has_text(css(".alert"), "A coach went on without you.")
     expect bo.open_tab("/").has_text(css(".alert"), "A coach went on without a runner.")
 

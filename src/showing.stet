@@ -28,7 +28,16 @@ fn State.show_chain(self, viewer: Viewer, saved: SavedChain) -> ShownChain {
   }
 
   outcome = @show_outcome(viewer, chain.status)
-  ShownChain { id, donor, steps, proposed: chain.proposed, meeting: chain.meeting, outcome }
+  spare_id = if viewer.is_coach() { some(chain.spare.pair.id) } else { none }
+  ShownChain {
+    id,
+    donor,
+    spare_id,
+    steps,
+    proposed: chain.proposed,
+    meeting: chain.meeting,
+    outcome,
+  }
 }
 
 fn State.show_runner(self, viewer: Viewer, id: Str) -> Runner? {

@@ -23,6 +23,7 @@ pub type Outcome = open | completed(at: Moment) | called_off(at: Moment, why: Te
 pub data ShownChain {
   key id: Text,
   donor: Text?,
+  spare_id: Text?,  // also only for coaches
   steps: List<ShownStep>,
   proposed: Moment,
   meeting: Meeting?,

@@ -4,6 +4,7 @@ import widgets/dialog
 import widgets/menus
 import widgets/relative_time { RelativeTime }
 import ../../src/coaching
+import ../../src/offers { Placement }
 import ../../src/people
 import ../../src/shown { Runner, ShownChain }
 import ./handover_dialog { HandoverDialog }
@@ -11,6 +12,7 @@ import ./layout { Shell }
 import ./meeting { MeetingDialog, MeetingNote }
 import ./spike { PairSummary, Spike }
 import ./track { Progress, Track }
+import ./withdraw_button { WithdrawButton }
 
 view ChainsScreen() at "/chains" in Shell {
   live chains = await Server.coaching.open_chains()
@@ -39,13 +41,13 @@ view ChainsScreen() at "/chains" in Shell {
 }
 
 view ChainCard(chain: ShownChain) {
-  live undecided = chain.steps.filter(step => not step.has_agreed).filter_map(step => step.runner)
+  live spare = chain.steps.first()?.takes.shoes
   var is_planning = false
   var is_handing_over = false
 
   <article class="card stack">
     <header class="row">
-      if chain.steps.first()?.takes.shoes is some(spare) { <PairSummary shoes={spare}/> }
+      if @spare is some(spare) { <PairSummary shoes={spare}/> }
       <small class="muted end">
         "From {chain.donor else "the shelf"}, started "
         <RelativeTime at={chain.proposed} is_past={true}/>
@@ -56,13 +58,19 @@ view ChainCard(chain: ShownChain) {
     <div class="row">
       <Progress chain={chain}/>
       <div class="row end">
+        if chain.spare_id is some(pair_id) and @spare is some(spare) {
+          <WithdrawButton
+            placement={Placement { pair_id, chain_id: chain.id }}
+            model={spare.model}
+            label="Withdraw pair"
+          />
+        }
+        <SkipMenu chain={chain}/>
         <button on.click={@is_planning = true}>
           if chain.meeting is none { "Set a time" } else { "Change the time" }
         </button>
-        if @undecided.is_empty() {
+        if chain.steps.all(step => step.has_agreed) {
           <button class="primary" on.click={@is_handing_over = true}>"Hand over"</button>
-        } else {
-          <SkipMenu chain_id={chain.id} runners={@undecided}/>
         }
       </div>
     </div>
@@ -75,19 +83,23 @@ view ChainCard(chain: ShownChain) {
   </article>
 }
 
-view SkipMenu(chain_id: Text, runners: List<Runner>) {
+view SkipMenu(chain: ShownChain) {
   <menus.Menu>
     view label() { "Go on without…" <Icon name={icons.chevron_down}/> }
-    for runner in runners key runner.id {
-      <menus.MenuItem on.click={await skip_runner(chain_id, runner)}>{runner.name}</menus.MenuItem>
+    for i, step in chain.steps key i {
+      runner = step.runner else continue
+      <menus.MenuItem on.click={await skip_runner(chain.id, runner, step.has_agreed)}>
+        {runner.name}
+        if step.has_agreed { " (agreed)" }
+      </menus.MenuItem>
     }
   </menus.Menu>
 }
 
-fn skip_runner(chain_id: Text, runner: Runner) {
+fn skip_runner(chain_id: Text, runner: Runner, had_agreed: Bool) {
   detail =
     "They keep their place in line. This chain is called off, and the next best one is asked."
   if await dialog.confirm("Go on without {runner.name}?", detail, accept: "Go on") {
-    await Server.coaching.skip_runner(chain_id, runner.id)
+    await Server.coaching.skip_runner(chain_id, runner.id, had_agreed)
   }
 }

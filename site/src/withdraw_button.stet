@@ -20,5 +20,5 @@ pub view WithdrawButton(placement: Placement, model: Str, label: Str) {
     }
   }
 
-  <button class="small" aria-label="{label} {model}" on.click={withdraw()}>{label}</button>
+  <button aria-label="{label} {model}" on.click={withdraw()}>{label}</button>
 }

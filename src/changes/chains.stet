@@ -43,9 +43,10 @@ pub fn State.decline(edit self, edit tx: Tx, chain_id: Str) {
   @start_chains(edit tx)
 }
 
-pub fn State.skip_runner(edit self, edit tx: Tx, chain_id: Str, runner_id: Str) {
+// `had_agreed` is what the coach saw, so that they don't skip someone whose yes has just come in.
+pub fn State.skip_runner(edit self, edit tx: Tx, chain_id: Str, runner_id: Str, had_agreed: Bool) {
   chain = @chain_to_manage(tx.role, chain_id)
-  if chain.agreed.has(runner_id) {
+  if chain.agreed.has(runner_id) and not had_agreed {
     fail calls.invalid("They've just agreed, so there's no need.")
   }
 

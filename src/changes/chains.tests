@@ -165,7 +165,13 @@ fn play_event(edit db: State, event: Event, turn: Int, model: Model) {
     }
     :skip(who) => {
       id = db.open_chain_of_runner(who.name)?.id else return
-      change_as(edit db, "kim", :coach, turn, (it, tx) => it.skip_runner(edit tx, id, who.name))
+      change_as(
+        edit db,
+        "kim",
+        :coach,
+        turn,
+        (it, tx) => it.skip_runner(edit tx, id, who.name, false),
+      )
     }
     :confirm(who, everyone_agrees) => {
       SavedChain { id, chain } = db.open_chain_of_runner(who.name) else return
