@@ -18,9 +18,9 @@ Open http://127.0.0.1:8081 and sign in with those, as the head coach. Anyone can
 
 | Rule | How it's held |
 |-|-|
-| A pair starts the longest chain, and a tie goes to the longest wait at the first step that differs | Proved for the search, whatever runners it's given. Giving it just the free runners, oldest pair first, after every change that frees any, is only tested, against a plain model of whole seasons |
-| Nobody gives up a pair without receiving one in the size that they asked for | Proved of every chain: each step takes the size that it records as needed, and it's the pair that the step before gives up. That an open chain's steps still match its runners' requests is checked on every change |
-| A chain completes only if all its runners have agreed | Proved of every chain |
+| A pair starts the longest chain, and a tie goes to the longest wait at the first step that differs | Proved for the search, among the runners it's given and the pairs that they haven't said no to. Giving it just the free runners, oldest pair first, after every change that frees any, is only tested, against a plain model of whole seasons |
+| Nobody gives up a pair without receiving one in the size that they asked for | Proved of the steps that the search returns. A saved chain's type requires it too, and every change checks that an open chain's steps still match its runners' requests |
+| A chain completes only if all its runners have agreed | Required by the chain's type, which is checked whenever one is made or changed |
 | Nobody agrees for someone else, and only a coach confirms a handover | Proved for every mutation |
 | The change that completes a chain meets all its requests, uses up its spare pair and shelves the last pair | Proved for every mutation. That a crash saves all of it or none is tested |
 | A chain's steps never change, and one that has ended stays as it is | Proved for every mutation |
