@@ -74,6 +74,10 @@ pub fn Chain.step_of(self, runner_id: Str) -> read Step? {
   @steps.first_where(step => step.runner_id == runner_id)
 }
 
+pub fn Chain.includes(self, runner_id: Str) -> Bool {
+  @steps.any(step => step.runner_id == runner_id)
+}
+
 // The brief's promises about any chain that exists. If a `where` above is weakened, this fails.
 pub proof fn chains_keep_their_promises(chain: Chain) {
   claim every step in chain.steps { step.takes.shoes.size == step.needs }

@@ -6,7 +6,7 @@ fn names_are_own(before: State, after: State, tx: Tx) -> Bool {
     or after.names.all_changes(before.names, (user_id, _, _) => user_id == tx.user_id)
 }
 
-// A coach can also remove a request, or record a pass in it.
+// A coach can also remove a request, or add a pass to it.
 fn requests_are_own(before: State, after: State, tx: Tx) -> Bool {
   after.requests.all_changes(before.requests, (runner_id, old_request, new_request) => {
     if runner_id == tx.user_id { return true }
@@ -15,6 +15,7 @@ fn requests_are_own(before: State, after: State, tx: Tx) -> Bool {
     old_request is some(previous)
       and request.needs == previous.needs
       and request.has == previous.has
+      and previous.passed.all(pair_id => request.passed.has(pair_id))
   })
 }
 
@@ -50,12 +51,60 @@ fn spares_are_kept(before: State, after: State, tx: Tx) -> Bool {
   )
 }
 
-// A chain begins with nobody's agreement, and a change can add only its maker's.
+// The oldest pair goes first, so a pair can't be backdated, or swapped for another in its place.
+fn spares_are_fixed(before: State, after: State, tx: Tx) -> Bool {
+  after.spares.all_changes(before.spares, (_, old_spare, new_spare) => {
+    spare = new_spare else return true
+    old_spare is none and spare.since == tx.now
+  })
+}
+
+// A chain begins with nobody's agreement, and a change can add only its maker's, if they're in it.
 fn agreements_are_own(before: State, after: State, tx: Tx) -> Bool {
   after.chains.all_changes(before.chains, (_, old_chain, new_chain) => {
     chain = new_chain else return true
     previous = old_chain else return chain.agreed.is_empty()
-    chain.agreed.all(runner_id => runner_id == tx.user_id or previous.agreed.has(runner_id))
+    chain.agreed.all(id => previous.agreed.has(id) or (id == tx.user_id and chain.includes(id)))
+  })
+}
+
+// A runner who changes their mind says no, which calls the chain off.
+fn agreements_are_kept(before: State, after: State) -> Bool {
+  after.chains.all_changes(before.chains, (_, old_chain, new_chain) => {
+    (some(previous), some(chain)) = (old_chain, new_chain) else return true
+    previous.agreed.all(runner_id => chain.agreed.has(runner_id))
+  })
+}
+
+fn call_offs_are_allowed(before: State, after: State, tx: Tx) -> Bool {
+  is_coach = tx.role >= Role.coach.rank
+  after.chains.all_changes(before.chains, (_, _, new_chain) => {
+    chain = new_chain else return true
+    :called_off(_, cause) = chain.status else return true
+    match cause {
+      :declined(id) | :request_changed(id) => chain.includes(id) and id == tx.user_id
+      :left_line(id) => chain.includes(id) and (id == tx.user_id or is_coach)
+      :skipped(id) => chain.includes(id) and is_coach
+      :spare_withdrawn => chain.spare.donor_id == tx.user_id or is_coach
+    }
+  })
+}
+
+// Whatever a chain was called off for has happened, so the same chain isn't just proposed again.
+// A runner can call off their own chain by any edit at all, so that cause needs nothing more.
+fn causes_are_true(before: State, after: State) -> Bool {
+  after.chains.all_changes(before.chains, (_, _, new_chain) => {
+    chain = new_chain else return true
+    :called_off(_, cause) = chain.status else return true
+    match cause {
+      :declined(id) | :skipped(id) => {
+        request = after.requests.get(id) else return true
+        chain.step_of(id) is some(step) and request.passed.has(step.takes.id)
+      }
+      :request_changed(_) => true
+      :left_line(id) => not after.requests.has(id)
+      :spare_withdrawn => not after.spares.has(chain.spare.pair.id)
+    }
   })
 }
 
@@ -75,14 +124,12 @@ fn coaches_confirm(before: State, after: State, tx: Tx) -> Bool {
 }
 
 fn coaches_plan(before: State, after: State, tx: Tx) -> Bool {
-  after.chains.all_new_values(
-    before.chains,
-    chain => chain.meeting,
-    planned => {
-      meeting = planned else return true
-      tx.role >= Role.coach.rank and meeting.at > tx.now
-    },
-  )
+  after.chains.all_changes(before.chains, (_, old_chain, new_chain) => {
+    if new_chain?.meeting == old_chain?.meeting { return true }
+    if tx.role < Role.coach.rank { return false }
+    meeting = new_chain?.meeting else return true
+    meeting.at > tx.now
+  })
 }
 
 // The change that completes a chain also meets its requests, uses up its spare pair, and shelves
@@ -107,6 +154,16 @@ fn is_carried_out(
   is_last_pair_shelved
     and not spares.has(chain.spare.pair.id)
     and chain.steps.all(step => not requests.has(step.runner_id))
+}
+
+// The other rules go by a row's key, and the search goes by the id that's inside it.
+fn rows_are_under_own_ids(before: State, after: State) -> Bool {
+  after.requests.all_changes(before.requests, (runner_id, _, request) => {
+    request is none or request?.runner_id == runner_id
+  })
+    and after.spares.all_changes(before.spares, (pair_id, _, spare) => {
+      spare is none or spare?.pair.id == pair_id
+    })
 }
 
 // This can be broken from three sides: by saving a chain, a request or a spare pair.

@@ -39,6 +39,16 @@ pub data ChainIndexes {
 // The store refuses any change that would put a runner or a spare pair in two open chains.
 pub ChainIndexes is store.Indexes<Text, Chain> {
   fn add_keys(edit self, _id: Text, chain: Chain) {
+    claim every id: Text {
+      @open_by_runner.has(id)
+        == ((old @open_by_runner).has(id) or (chain.status is :open and chain.includes(id)))
+    }
+
+    claim every id: Text {
+      @open_by_spare.has(id)
+        == ((old @open_by_spare).has(id) or (chain.status is :open and chain.spare.pair.id == id))
+    }
+
     for step in chain.steps { @by_runner.add(step.runner_id) }
     match chain.status {
       :open => {
@@ -103,9 +113,31 @@ pub State is saved_state.Stored {
     )
     proved require kept_spares
 
+    kept_pairs = tx.keeps_rule(
+      "a spare pair is never edited or backdated",
+      spares_are_fixed(before, after, tx),
+    )
+    proved require kept_pairs
+
     kept_agreements =
       tx.keeps_rule("nobody agrees for someone else", agreements_are_own(before, after, tx))
     proved require kept_agreements
+
+    kept_yeses =
+      tx.keeps_rule("a runner's yes is never dropped", agreements_are_kept(before, after))
+    proved require kept_yeses
+
+    kept_callers = tx.keeps_rule(
+      "only its runners, its donor or a coach call a chain off",
+      call_offs_are_allowed(before, after, tx),
+    )
+    proved require kept_callers
+
+    kept_causes = tx.keeps_rule(
+      "a chain is called off for a reason that's true",
+      causes_are_true(before, after),
+    )
+    proved require kept_causes
 
     kept_confirmers =
       tx.keeps_rule("only a coach confirms a handover", coaches_confirm(before, after, tx))
@@ -129,6 +161,11 @@ pub State is saved_state.Stored {
 
   // These are true of all the rows, and a new release tests them before it starts.
   fn invariants(before: State, after: State, edit checks: saved_state.Checks) {
+    checks.guard_rule(
+      "a request or a spare pair is saved under its own id",
+      rows_are_under_own_ids(before, after),
+    )
+
     checks.guard_rule(
       "an open chain gives each runner what they're asking for",
       open_chains_are_current(before, after),

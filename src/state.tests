@@ -75,6 +75,30 @@ test "only its runner changes what a request asks for" {
     == rule
 }
 
+test "only its runner takes back a pass" {
+  var before = sample_state()
+  _ = before.requests.update("ann", it => it.passed.push("sam's"))
+  expect broken_rule_from(before, "kim", :coach, db => pass_on(edit db, "ann", "shelved")) is none
+  expect broken_rule_from(before, "ann", :runner, forget_anns_passes) is none
+  expect broken_rule_from(before, "kim", :coach, forget_anns_passes)
+    == "only its runner changes what a request asks for"
+}
+
+fn pass_on(edit db: State, runner_id: Str, pair_id: Str) {
+  _ = db.requests.update(runner_id, it => it.passed.push(pair_id))
+}
+
+fn forget_anns_passes(edit db: State) { _ = db.requests.update("ann", it => it.passed.clear()) }
+
+test "a request or a spare pair is saved under its own id" {
+  rule = "a request or a spare pair is saved under its own id"
+  expect broken_rule("bo", :runner, db => db.requests.put("bo", request_by("cy"))) == rule
+  expect rule == broken_rule("kim", :coach, db => _ =
+    db.requests.update("ann", it => { it.runner_id = "cy" }))
+  expect broken_rule("sam", :supporter, db => db.spares.put("new", spare_from("sam", "other")))
+    == rule
+}
+
 test "only a runner gets in line" {
   role = each(Role.newcomer, Role.supporter, Role.coach)
   expect broken_rule("bo", role, db => db.requests.put("bo", request_by("bo")))
@@ -104,6 +128,14 @@ test "only its donor or a coach takes a spare pair away" {
     == "only its donor or a coach takes a spare pair away"
 }
 
+test "a spare pair is never edited or backdated" {
+  rule = "a spare pair is never edited or backdated"
+  early = Spare { ..spare_from("sam", "new"), since: now - 1s }
+  expect broken_rule("sam", :supporter, db => db.spares.put("new", early)) == rule
+  smaller = Spare { ..spare_from("sam", "shelved"), pair: pair("shelved", 16) }
+  expect broken_rule("sam", :supporter, db => db.spares.put("shelved", smaller)) == rule
+}
+
 test "an open chain gives each runner what they're asking for" {
   rule = "an open chain gives each runner what they're asking for"
   expect broken_rule("flo", :runner, db => _ = db.requests.update("flo", it => { it.needs = 21 }))
@@ -131,9 +163,78 @@ test "nobody agrees for someone else" {
   expect broken_rule("flo", :runner, db => edit_chain(edit db, it => it.agreed.push("flo"))) is none
   expect broken_rule("kim", :coach, db => edit_chain(edit db, it => it.agreed.push("flo")))
     == "nobody agrees for someone else"
+  expect broken_rule("ann", :runner, db => edit_chain(edit db, it => it.agreed.push("ann")))
+    == "nobody agrees for someone else"
   ended = Chain { ..sample_chain(), agreed: ["flo"], status: :called_off(now, :declined("flo")) }
   expect broken_rule("flo", :runner, db => db.chains.put("new", ended))
     == "nobody agrees for someone else"
+}
+
+test "a runner's yes is never dropped" {
+  (user_id, role) = each(("flo", Role.runner), ("gus", Role.runner), ("kim", Role.coach))
+  expect broken_rule_from(agreed_state(), user_id, role, db => edit_chain(edit db, it => {
+    it.agreed = ["flo"]
+  })) == "a runner's yes is never dropped"
+}
+
+fn mark_called_off(edit db: State, cause: Cause) {
+  edit_chain(edit db, it => { it.status = :called_off(now, cause) })
+}
+
+// Calls the chain off, and does what its cause says.
+fn call_off_for(edit db: State, cause: Cause) {
+  mark_called_off(edit db, cause)
+  match cause {
+    :declined(id) | :skipped(id) => pass_on(edit db, id, "flo's")
+    :request_changed(id) => _ = db.requests.update(id, it => { it.needs = 21 })
+    :left_line(id) => db.requests.remove(id)
+    :spare_withdrawn => db.spares.remove("sam's")
+  }
+}
+
+const people: List<(Text, Role)> = [
+  ("ann", :runner), ("flo", :runner), ("gus", :runner), ("sam", :supporter), ("sue", :supporter),
+  ("kim", :coach),
+]
+
+test "each cause for calling a chain off is open to just the people that it's about" {
+  cases: List<(Cause, List<Text>)> = [
+    (:declined("gus"), ["gus"]),
+    (:request_changed("gus"), ["gus"]),
+    (:left_line("gus"), ["gus", "kim"]),
+    (:skipped("gus"), ["kim"]),
+    (:spare_withdrawn, ["sam", "kim"]),
+
+    // Ann isn't in the chain.
+    (:declined("ann"), []),
+    (:request_changed("ann"), []),
+    (:left_line("ann"), []),
+    (:skipped("ann"), []),
+  ]
+
+  for (cause, allowed) in cases {
+    for (user_id, role) in people {
+      expect (broken_rule(user_id, role, db => call_off_for(edit db, cause)) is none)
+        == allowed.has(user_id)
+
+      // With no other edit, no rule about requests or pairs can be the one that objects.
+      if not allowed.has(user_id) {
+        expect broken_rule(user_id, role, db => mark_called_off(edit db, cause))
+          == "only its runners, its donor or a coach call a chain off"
+      }
+    }
+  }
+}
+
+test "a chain is called off for a reason that's true" {
+  rule = "a chain is called off for a reason that's true"
+  expect broken_rule("gus", :runner, db => mark_called_off(edit db, :declined("gus"))) == rule
+  cause = each(Cause.skipped("gus"), :left_line("gus"), :spare_withdrawn)
+  expect broken_rule("kim", :coach, db => mark_called_off(edit db, cause)) == rule
+  expect rule == broken_rule("gus", :runner, db => {
+    mark_called_off(edit db, :declined("gus"))
+    pass_on(edit db, "gus", "shelved")
+  })
 }
 
 test "a chain's steps never change, and an ended one stays ended" {
@@ -142,7 +243,7 @@ test "a chain's steps never change, and an ended one stays ended" {
   expect broken_rule("kim", :coach, db => db.chains.put("chain", shorter)) == rule
   expect broken_rule("kim", :coach, db => db.chains.remove("ended")) == rule
   expect rule == broken_rule("kim", :coach, db => {
-    edit_chain(edit db, it => { it.status = :called_off(now, :declined("flo")) })
+    call_off_for(edit db, :skipped("gus"))
     db.chains.put("ended", sample_chain())
   })
 }
@@ -192,4 +293,16 @@ test "only a coach plans a handover, and not for the past" {
   } else {
     expect broken == "only a coach plans a handover, and not for the past"
   }
+}
+
+test "only a coach clears a handover's time" {
+  var before = sample_state()
+  edit_chain(edit before, it => { it.meeting = Meeting { at: now + 1h, place: "The shed" } })
+  expect broken_rule_from(before, "kim", :coach, clear_meeting) is none
+  expect broken_rule_from(before, "flo", :runner, clear_meeting)
+    == "only a coach plans a handover, and not for the past"
+}
+
+fn clear_meeting(edit db: State) {
+  edit_chain(edit db, it => { it.meeting = none })
 }

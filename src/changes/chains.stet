@@ -94,7 +94,7 @@ fn State.move_pairs(edit self, chain: Chain, now: Moment) {
 
   @spares.remove(chain.spare.pair.id)
   if chain.left_over() is some(pair) {
-    @spares.put(pair.id, Spare { pair, donor_id: none, since: now })
+    @spares.insert(pair.id, Spare { pair, donor_id: none, since: now })
   }
 }
 
