@@ -57,6 +57,10 @@ pub fn Line.best_steps(self, spare: Pair) -> List<Step> {
     result[i].takes == if i == 0 { some(spare) } else { result[i - 1].gives }
   }
 
+  claim every step in result {
+    any request in @requests { step.answers(request) }
+  }
+
   claim every i in 1..result.size { result[i].needs < result[i - 1].needs }
   claim never panics
 

@@ -185,3 +185,36 @@ fn State.is_current(self, saved: Chain?) -> Bool {
       step => @requests.get(step.runner_id) is some(request) and step.answers(request)
     )
 }
+
+// ## The rows that a server starts on
+
+fn State.has_rows(self) -> Bool {
+  @requests.size() > 0 or @spares.size() > 0 or @chains.size() > 0
+}
+
+// This walks every table, so it's too slow for each change.
+fn State.has_valid_rows(self) -> Bool {
+  claim if result { @has_rows_under_own_ids() }
+  claim if result { @has_current_chains() }
+  claim if result { @has_separate_chains() }
+
+  @requests.all().to_list().all(((runner_id, request)) => request.runner_id == runner_id)
+    and @spares.all().to_list().all(((pair_id, spare)) => spare.pair.id == pair_id)
+    and @chains.all().to_list().all(((id, chain)) => @is_current(chain) and @is_alone(id, chain))
+}
+
+// The unique indexes refuse a second open chain too, but a proof doesn't know that they do.
+fn State.is_alone(self, id: Str, chain: Chain) -> Bool {
+  claim if result and chain.status is :open {
+    every other_id: Text {
+      if other_id != id and @chains.row(other_id) is some(other) and other.status is :open {
+        chain.spare.pair.id != other.spare.pair.id
+          and every step in chain.steps { not other.includes(step.runner_id) }
+      }
+    }
+  }
+
+  if chain.status is not :open { return true }
+  @open_chain_of_spare(chain.spare.pair.id)?.id == id
+    and chain.steps.all(step => @open_chain_of_runner(step.runner_id)?.id == id)
+}

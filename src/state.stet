@@ -1,6 +1,15 @@
 // What the server saves. Rows are held in memory, and each change is synced to a log on disk before
 // the reply is sent. This module's parts are the only code that can touch its private tables.
-part access, changes/chains, changes/requests, changes/spares, lookups, rules, showing, totals
+part access
+part changes/chains
+part changes/requests
+part changes/spares
+part lookups
+part promises
+part rules
+part showing
+part totals
+part validity
 
 import calls { Edit }
 import server/backend { Tx, User }
@@ -127,11 +136,9 @@ pub State is saved_state.Stored {
       tx.keeps_rule("a runner's yes is never dropped", agreements_are_kept(before, after))
     proved require kept_yeses
 
-    kept_callers = tx.keeps_rule(
-      "only its runners, its donor or a coach call a chain off",
-      call_offs_are_allowed(before, after, tx),
-    )
-    proved require kept_callers
+    // This is proved below, since it rests on a chain's donor being its spare pair's.
+    are_call_offs_allowed = call_offs_are_allowed(before, after, tx)
+    tx.guard_rule("only its runners, its donor or a coach call a chain off", are_call_offs_allowed)
 
     kept_causes = tx.keeps_rule(
       "a chain is called off for a reason that's true",
@@ -157,6 +164,13 @@ pub State is saved_state.Stored {
       chains_are_fixed(before, after),
     )
     proved require kept_steps
+
+    // Only tests skip a proof, which package.stet sees to.
+    if not tx.skips_proof {
+      proved require if before.is_valid() { are_call_offs_allowed }
+      proved require if before.is_valid() { after.is_valid() }
+      proved require if before.is_valid() { nobody_is_short_changed(before, after) }
+    }
   }
 
   // These are true of all the rows, and a new release tests them before it starts.
@@ -170,5 +184,12 @@ pub State is saved_state.Stored {
       "an open chain gives each runner what they're asking for",
       open_chains_are_current(before, after),
     )
+
+    // `before` is empty at a start. The proofs in `rules` begin from the rows that pass this.
+    checks.guard_rule(
+      "the saved rows agree with one another",
+      before.has_rows() or after.has_valid_rows(),
+    )
+    proved require if before.is_valid() and checks.have_passed() { after.is_valid() }
   }
 }

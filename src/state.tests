@@ -306,3 +306,17 @@ test "only a coach clears a handover's time" {
 fn clear_meeting(edit db: State) {
   edit_chain(edit db, it => { it.meeting = none })
 }
+
+test "a server starts only on rows that agree with one another" {
+  expect sample_state().has_valid_rows()
+
+  var db = sample_state()
+  match each(0..4) {
+    0 => db.requests.put("bo", request_by("cy"))
+    1 => db.spares.put("new", spare_from("sam", "other"))
+    2 => db.requests.remove("gus")
+    else => db.spares.remove("sam's")
+  }
+
+  expect not db.has_valid_rows()
+}

@@ -6,16 +6,34 @@ part of state
 fn State.start_chains(edit self, edit tx: Tx) {
   claim identical(@requests, old @requests) and identical(@spares, old @spares)
   claim @only_adds_open_chains(old self)
+  claim if succeeds and (old self).is_valid() { @is_valid() }
 
   var line = Line(@free_requests())
-  for spare in @free_spares() {
+  shelf = @free_spares()
+  for done, spare in shelf {
     invariant @only_adds_open_chains(old self)
+    invariant if (old self).is_valid() { @is_valid() }
+    invariant if (old self).is_valid() { @lists_free_requests(line.requests) }
+    invariant if (old self).is_valid() {
+      every i in done..shelf.size { @is_spare_free(shelf[i].pair.id) }
+    }
 
     steps = line.best_steps(spare.pair)
     if steps.is_empty() { continue }
     chain_id = tx.new_id()
     news.tell(edit tx, steps.map(step => step.runner_id), :step_to_answer, chain_id)
-    @chains.insert(chain_id, Chain { spare, steps, proposed: tx.now })
+    chain = Chain { spare, steps, proposed: tx.now }
+    prove if (old self).is_valid() {
+      every step in chain.steps {
+        @requests.row(step.runner_id) is some(request)
+          and step.answers(request)
+          and @is_runner_free(step.runner_id)
+      }
+    }
+
+    @chains.insert(chain_id, chain)
+    prove if (old self).is_valid() { @has_current_chains() }
+    prove if (old self).is_valid() { @has_separate_chains() }
     line = Line(@free_requests())
   }
 }
@@ -29,6 +47,8 @@ spec fn State.only_adds_open_chains(self, earlier: State) -> Bool {
 }
 
 pub fn State.agree(edit self, edit tx: Tx, chain_id: Str) {
+  claim if succeeds and (old self).is_valid() { @is_valid() }
+
   var chain = @chain_to_answer(tx.user_id, chain_id)
   if chain.agreed.has(tx.user_id) { return }
   chain.agreed.push(tx.user_id)
@@ -37,6 +57,8 @@ pub fn State.agree(edit self, edit tx: Tx, chain_id: Str) {
 }
 
 pub fn State.decline(edit self, edit tx: Tx, chain_id: Str) {
+  claim if succeeds and (old self).is_valid() { @is_valid() }
+
   chain = @chain_to_answer(tx.user_id, chain_id)
   @record_pass(chain, tx.user_id)
   @call_off(edit tx, chain_id, :declined(tx.user_id))
@@ -45,6 +67,8 @@ pub fn State.decline(edit self, edit tx: Tx, chain_id: Str) {
 
 // `had_agreed` is what the coach saw, so that they don't skip someone whose yes has just come in.
 pub fn State.skip_runner(edit self, edit tx: Tx, chain_id: Str, runner_id: Str, had_agreed: Bool) {
+  claim if succeeds and (old self).is_valid() { @is_valid() }
+
   chain = @chain_to_manage(tx.role, chain_id)
   if chain.agreed.has(runner_id) and not had_agreed {
     fail calls.invalid("They've just agreed, so there's no need.")
@@ -61,6 +85,8 @@ pub fn State.set_meeting(
   chain_id: Str,
   edited: Edit<Meeting?>,
 ) -> Meeting? {
+  claim if succeeds and (old self).is_valid() { @is_valid() }
+
   chain = @chain_to_manage(tx.role, chain_id)
   meeting = edited.over(chain.meeting)
   if meeting == chain.meeting { return meeting }
@@ -74,6 +100,8 @@ pub fn State.set_meeting(
 }
 
 pub fn State.complete(edit self, edit tx: Tx, chain_id: Str) {
+  claim if succeeds and (old self).is_valid() { @is_valid() }
+
   chain = @chain_to_manage(tx.role, chain_id)
   if not chain.is_agreed() { fail calls.invalid("Not everyone has agreed yet.") }
 
@@ -85,9 +113,23 @@ pub fn State.complete(edit self, edit tx: Tx, chain_id: Str) {
 
 fn State.move_pairs(edit self, chain: Chain, now: Moment) {
   claim is_carried_out(chain, @requests, @spares)
+  claim every id: Text {
+    @requests.row(id) == if chain.includes(id) { none } else { (old @requests).row(id) }
+  }
+
+  claim every id: Text {
+    if id != chain.spare.pair.id and (old @spares).row(id) is some(spare) {
+      @spares.row(id) == spare
+    }
+  }
+
+  claim if (old self).has_rows_under_own_ids() { @has_rows_under_own_ids() }
 
   for done, step in chain.steps {
     invariant every i in 0..done { not @requests.has(chain.steps[i].runner_id) }
+    invariant every id: Text {
+      chain.includes(id) or @requests.row(id) == (old @requests).row(id)
+    }
 
     @requests.remove(step.runner_id)
   }
@@ -100,12 +142,16 @@ fn State.move_pairs(edit self, chain: Chain, now: Moment) {
 
 // Without this, the runner would be offered the same step again at once.
 fn State.record_pass(edit self, chain: Chain, runner_id: Str) {
+  claim if succeeds and (old self).is_valid() { @is_valid() }
+
   step = chain.step_of(runner_id) else fail calls.invalid("That runner isn't in this chain.")
   _ = @requests.update(runner_id, request => request.passed.push(step.takes.id))
 }
 
 // Frees an open chain's runners and its spare pair. Nothing has changed hands.
 fn State.call_off(edit self, edit tx: Tx, chain_id: Str, take cause: Cause) {
+  claim if succeeds and (old self).is_valid() { @is_valid() }
+
   var chain = @chains.get(chain_id) else return
   if chain.status is not :open { return }
   if chain.meeting is some(meeting) and meeting.at > tx.now {

@@ -2,6 +2,8 @@
 part of state
 
 pub fn State.add_request(edit self, edit tx: Tx, needs: ShoeSize, outgrown: Shoes?) {
+  claim if succeeds and (old self).is_valid() { @is_valid() }
+
   check_runner(tx.role)
   if @requests.has(tx.user_id) { fail calls.invalid("You're already in line for a pair.") }
   has = pair_to_pass_on(tx.new_id(), outgrown, needs)
@@ -10,6 +12,8 @@ pub fn State.add_request(edit self, edit tx: Tx, needs: ShoeSize, outgrown: Shoe
 }
 
 pub fn State.change_request(edit self, edit tx: Tx, needs: ShoeSize, outgrown: Shoes?) {
+  claim if succeeds and (old self).is_valid() { @is_valid() }
+
   saved = @requests.get(tx.user_id) else fail calls.not_found()
 
   // The pair keeps its id, so that editing its description doesn't undo anyone's no.
@@ -20,22 +24,31 @@ pub fn State.change_request(edit self, edit tx: Tx, needs: ShoeSize, outgrown: S
 }
 
 pub fn State.withdraw_request(edit self, edit tx: Tx) {
+  claim if succeeds and (old self).is_valid() { @is_valid() }
+
   @remove_request(edit tx, tx.user_id)
   @start_chains(edit tx)
 }
 
 pub fn State.remove_from_line(edit self, edit tx: Tx, runner_id: Str) {
+  claim if succeeds and (old self).is_valid() { @is_valid() }
+
   check_coach(tx.role)
   @remove_request(edit tx, runner_id)
   @start_chains(edit tx)
 }
 
 fn State.remove_request(edit self, edit tx: Tx, runner_id: Str) {
+  claim if succeeds and (old self).is_valid() { @is_valid() }
+  claim @only_calls_off_for(old self, runner_id)
+
   @call_off_for_runner(edit tx, runner_id, :left_line(runner_id))
   @requests.remove(runner_id)
 }
 
 fn State.call_off_for_runner(edit self, edit tx: Tx, runner_id: Str, take cause: Cause) {
+  claim if succeeds and (old self).is_valid() { @is_valid() and @is_runner_free(runner_id) }
+
   if @open_chain_of_runner(runner_id) is some(saved) { @call_off(edit tx, saved.id, cause) }
 }
 
@@ -49,6 +62,8 @@ fn pair_to_pass_on(id: Str, outgrown: Shoes?, needs: ShoeSize) -> Pair? {
 }
 
 pub fn State.forget_passes(edit self, edit tx: Tx) {
+  claim if succeeds and (old self).is_valid() { @is_valid() }
+
   check_runner(tx.role)
   _ = @requests.update(tx.user_id, request => request.passed.clear())
   @start_chains(edit tx)
