@@ -3,6 +3,8 @@
 // Each runner frees a smaller pair than they take, so a chain never comes back to a size. The best
 // way to go on after a runner therefore doesn't depend on who came before them, and it's worked out
 // once for each runner, from the smallest size up.
+part proofs/matching
+
 import ../share/shoes
 import ./records { Pair, Request, Step }
 
@@ -49,8 +51,10 @@ pub fn Line.best_chain(self, spare: Pair) -> List<Int> {
 // The same chain, as what each runner takes and gives.
 pub fn Line.best_steps(self, spare: Pair) -> List<Step> {
   spec best = @best_chain(spare)
-  claim result.size == best.size
-  claim every i in 0..result.size { result[i].answers(@requests[best[i]]) }
+  claim is_best(@requests, spare, best) and result.size == best.size
+  claim every i in 0..result.size {
+    @requests.get(best[i]) is some(request) and result[i].answers(request)
+  }
 
   // Whatever "best" means, nobody may be promised a pair that isn't freed, or be served twice.
   claim every i in 0..result.size {
@@ -58,7 +62,9 @@ pub fn Line.best_steps(self, spare: Pair) -> List<Step> {
   }
 
   claim every step in result {
-    any request in @requests { step.answers(request) }
+    any request in @requests {
+      step.answers(request) and not request.passed.has(step.takes.id)
+    }
   }
 
   claim every i in 1..result.size { result[i].needs < result[i - 1].needs }
@@ -75,6 +81,7 @@ pub fn Line.best_steps(self, spare: Pair) -> List<Step> {
     }
 
     invariant every i in 0..done { steps[i].answers(@requests[chain[i]]) }
+    invariant every i in 0..done { not @requests[chain[i]].passed.has(steps[i].takes.id) }
     invariant every i in 1..done { steps[i].needs < steps[i - 1].needs }
 
     Request { runner_id, needs, has, .. } = @requests[position]
@@ -146,7 +153,7 @@ spec fn is_best_taker(
 // ## What "best" means
 // These are the brief's words, for the claims above. They never run.
 
-spec fn is_best(requests: [Request], pair: Pair?, chain: [Int]) -> Bool {
+pub spec fn is_best(requests: [Request], pair: Pair?, chain: [Int]) -> Bool {
   is_chain(requests, pair, chain) and every other: [Int] {
     if is_chain(requests, pair, other) {
       other.size < chain.size or (other.size == chain.size and is_fairer(requests, chain, other))
@@ -164,7 +171,7 @@ spec fn is_chain(requests: [Request], pair: Pair?, chain: [Int]) -> Bool {
     and is_chain(requests, requests[first].has, chain[1..])
 }
 
-spec fn accepts(request: Request, pair: Pair?) -> Bool {
+pub spec fn accepts(request: Request, pair: Pair?) -> Bool {
   pair is some(offered)
     and offered.shoes.size == request.needs
     and not request.passed.has(offered.id)

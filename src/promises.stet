@@ -32,3 +32,110 @@ spec fn newly_completed(before: State, after: State, id: Text) -> Chain? {
   was_completed = before.chains.row(id)?.status is some(:completed(_))
   if chain.status is :completed(_) and not was_completed { chain } else { none }
 }
+
+// ## Who gets a pair
+
+// What's true after any change that ends with `start_chains`.
+spec fn State.is_settled_since(self, before: State) -> Bool {
+  if before.is_valid() {
+    @is_valid() and @has_no_idle_pair() and pairs_are_shared_fairly(before, self)
+  } else {
+    true
+  }
+}
+
+spec fn pairs_are_shared_fairly(before: State, after: State) -> Bool {
+  opaque
+  new_chains_are_best(before, after) and no_pair_is_passed_over(before, after)
+}
+
+// A chain that the change started is the best that its spare pair could have started.
+spec fn new_chains_are_best(before: State, after: State) -> Bool {
+  every id: Text {
+    if before.chains.row(id) is none and after.chains.row(id) is some(chain) {
+      after.is_best_choice(before, chain.spare, chain.steps)
+    }
+  }
+}
+
+// For a pair that's left on the shelf, starting no chain was the best that could be done.
+spec fn no_pair_is_passed_over(before: State, after: State) -> Bool {
+  every pair_id: Text {
+    if after.spares.row(pair_id) is some(spare) and after.is_spare_free(pair_id) {
+      after.is_unwanted(before, spare)
+    }
+  }
+}
+
+spec fn State.is_unwanted(self, before: State, spare: Spare) -> Bool {
+  every runner_id: Text {
+    if @requests.row(runner_id) is some(request) and @was_free_for(before, spare, runner_id) {
+      not would_take(request, spare.pair)
+    }
+  }
+}
+
+// Whatever "best" means, no pair sits on the shelf while a runner is waiting for it.
+spec fn State.has_no_idle_pair(self) -> Bool {
+  every pair_id: Text {
+    every runner_id: Text {
+      if @spares.row(pair_id) is some(spare)
+          and @is_spare_free(pair_id)
+          and @requests.row(runner_id) is some(request)
+          and @is_runner_free(runner_id) {
+        request.needs != spare.pair.shoes.size or request.passed.has(pair_id)
+      }
+    }
+  }
+}
+
+pub proof fn new_state_has_no_idle_pair() { claim State {}.has_no_idle_pair() }
+
+// Nobody in `steps` has said no to their pair, and no other runners would have done better.
+spec fn State.is_best_choice(self, before: State, spare: Spare, steps: [Step]) -> Bool {
+  opaque
+  (every step in steps {
+    @requests.row(step.runner_id) is some(request) and would_take(request, step.takes)
+  })
+    and every rival: [Request] {
+      if could_pass_down(spare.pair, rival) and @were_free_for(before, spare, rival) {
+        @is_no_worse(steps, rival)
+      }
+    }
+}
+
+spec fn State.were_free_for(self, before: State, spare: Spare, runners: [Request]) -> Bool {
+  every request in runners {
+    @requests.row(request.runner_id) == request and @was_free_for(before, spare, request.runner_id)
+  }
+}
+
+// The oldest pair goes first. So a runner counts if they're in no open chain, or if this change has
+// just given them to this pair or to a newer one.
+spec fn State.was_free_for(self, before: State, spare: Spare, runner_id: Text) -> Bool {
+  every id: Text {
+    if @chains.row(id) is some(chain) and chain.status is :open and chain.includes(runner_id) {
+      before.chains.row(id) is none and (chain.spare == spare or chain.spare.since > spare.since)
+    }
+  }
+}
+
+spec fn would_take(request: Request, offered: Pair?) -> Bool {
+  offered is some(pair) and pair.shoes.size == request.needs and not request.passed.has(pair.id)
+}
+
+spec fn could_pass_down(spare: Pair, runners: [Request]) -> Bool {
+  every i in 0..runners.size {
+    would_take(runners[i], if i == 0 { some(spare) } else { runners[i - 1].has })
+  }
+}
+
+// It's longer, or it's as long and its runner has waited at least as long where they first differ.
+spec fn State.is_no_worse(self, steps: [Step], rival: [Request]) -> Bool {
+  if steps.size != rival.size { return steps.size > rival.size }
+  every i in 0..steps.size {
+    if every j in 0..i { steps[j].runner_id == rival[j].runner_id } {
+      @requests.row(steps[i].runner_id) is some(ours) and ours.since <= rival[i].since
+    }
+  }
+}

@@ -6,6 +6,7 @@ part changes/requests
 part changes/spares
 part lookups
 part promises
+part proofs/starting
 part rules
 part showing
 part totals
@@ -20,7 +21,7 @@ import ../share/meeting { Meeting }
 import ../share/shoes { Shoes, ShoeSize }
 import ./matching { Line }
 import ./news
-import ./records { Cause, Chain, Pair, Request, Spare, Status }
+import ./records { Cause, Chain, Pair, Request, Spare, Status, Step }
 import ./shown { Outcome, Runner, ShownChain, ShownPair, ShownStep }
 import ../share/roles
 import ../share/roles { Role }
@@ -165,11 +166,15 @@ pub State is saved_state.Stored {
     )
     proved require kept_steps
 
-    // Only tests skip a proof, which package.stet sees to.
+    // These are proved of every change, and never run. Only a test can skip a proof.
     if not tx.skips_proof {
       proved require if before.is_valid() { are_call_offs_allowed }
       proved require if before.is_valid() { after.is_valid() }
       proved require if before.is_valid() { nobody_is_short_changed(before, after) }
+
+      spec was_settled = before.is_valid() and before.has_no_idle_pair()
+      proved require if was_settled { after.has_no_idle_pair() }
+      proved require if was_settled { pairs_are_shared_fairly(before, after) }
     }
   }
 

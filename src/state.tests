@@ -1,8 +1,6 @@
 // These tests break each rule on purpose. The mutations never do, so nothing else would notice if a
 // rule were weakened or removed.
 
-import ./records { Step }
-
 const now = Moment.epoch() + 24h
 
 fn pair(id: Str, size: ShoeSize) -> Pair { Pair { id, shoes: Shoes { size, model: "Spikes" } } }

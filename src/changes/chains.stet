@@ -6,36 +6,72 @@ part of state
 fn State.start_chains(edit self, edit tx: Tx) {
   claim identical(@requests, old @requests) and identical(@spares, old @spares)
   claim @only_adds_open_chains(old self)
-  claim if succeeds and (old self).is_valid() { @is_valid() }
+  claim if succeeds and (old self).is_valid() { @is_valid() and @has_no_idle_pair() }
 
+  // `origin` is how things stood before the caller's own edits, which add and remove no chain.
+  claim every origin: State {
+    if succeeds and (old self).is_valid() and (old self).has_same_chain_ids(origin) {
+      pairs_are_shared_fairly(origin, self)
+    }
+  }
+
+  spec was_valid = @is_valid()
   var line = Line(@free_requests())
   shelf = @free_spares()
   for done, spare in shelf {
     invariant @only_adds_open_chains(old self)
-    invariant if (old self).is_valid() { @is_valid() }
-    invariant if (old self).is_valid() { @lists_free_requests(line.requests) }
-    invariant if (old self).is_valid() {
-      every i in done..shelf.size { @is_spare_free(shelf[i].pair.id) }
-    }
+    invariant if was_valid { @is_valid() }
+    invariant if was_valid { @lists_free_requests(line.requests) }
+    invariant if was_valid { @awaits_turns(old self, shelf, done) }
+    invariant if was_valid { new_chains_are_best(old self, self) }
+    invariant if was_valid { @has_had_turns(old self, shelf, done) }
 
     steps = line.best_steps(spare.pair)
-    if steps.is_empty() { continue }
-    chain_id = tx.new_id()
-    news.tell(edit tx, steps.map(step => step.runner_id), :step_to_answer, chain_id)
-    chain = Chain { spare, steps, proposed: tx.now }
-    prove if (old self).is_valid() {
-      every step in chain.steps {
-        @requests.row(step.runner_id) is some(request)
-          and step.answers(request)
-          and @is_runner_free(step.runner_id)
-      }
+    prove if was_valid {
+      @may_start(spare, steps)
+        and @is_best_choice(old self, spare, steps)
+        and (steps.size > 0 or @is_unwanted(old self, spare))
+    } by {
+      @search_is_best(old self, line.requests, line.best_chain(spare.pair), spare, steps)
     }
 
-    @chains.insert(chain_id, chain)
-    prove if (old self).is_valid() { @has_current_chains() }
-    prove if (old self).is_valid() { @has_separate_chains() }
+    if steps.is_empty() { continue }
+    spec earlier = self
+    @propose(edit tx, Chain { spare, steps, proposed: tx.now })
+    proof @choices_stay_best(earlier, old self)
     line = Line(@free_requests())
   }
+
+  prove if was_valid { no_pair_is_passed_over(old self, self) }
+  prove every origin: State {
+    if was_valid and (old self).has_same_chain_ids(origin) { pairs_are_shared_fairly(origin, self) }
+  } by {
+    @only_chain_ids_matter(old self, origin)
+  }
+}
+
+fn State.propose(edit self, edit tx: Tx, take chain: Chain) {
+  claim identical(@requests, old @requests) and identical(@spares, old @spares)
+  claim if succeeds {
+    every id: Text {
+      @chains.row(id) == (old @chains).row(id)
+        or ((old @chains).row(id) is none and @chains.row(id) == old chain)
+    }
+  }
+
+  claim if succeeds {
+    any id: Text { @chains.row(id) == old chain }
+  }
+
+  claim if succeeds
+      and (old self).is_valid()
+      and (old self).may_start((old chain).spare, (old chain).steps) {
+    @is_valid()
+  }
+
+  chain_id = tx.new_id()
+  news.tell(edit tx, chain.steps.map(step => step.runner_id), :step_to_answer, chain_id)
+  @chains.insert(chain_id, chain)
 }
 
 spec fn State.only_adds_open_chains(self, earlier: State) -> Bool {
@@ -57,7 +93,7 @@ pub fn State.agree(edit self, edit tx: Tx, chain_id: Str) {
 }
 
 pub fn State.decline(edit self, edit tx: Tx, chain_id: Str) {
-  claim if succeeds and (old self).is_valid() { @is_valid() }
+  claim if succeeds { @is_settled_since(old self) }
 
   chain = @chain_to_answer(tx.user_id, chain_id)
   @record_pass(chain, tx.user_id)
@@ -67,7 +103,7 @@ pub fn State.decline(edit self, edit tx: Tx, chain_id: Str) {
 
 // `had_agreed` is what the coach saw, so that they don't skip someone whose yes has just come in.
 pub fn State.skip_runner(edit self, edit tx: Tx, chain_id: Str, runner_id: Str, had_agreed: Bool) {
-  claim if succeeds and (old self).is_valid() { @is_valid() }
+  claim if succeeds { @is_settled_since(old self) }
 
   chain = @chain_to_manage(tx.role, chain_id)
   if chain.agreed.has(runner_id) and not had_agreed {
@@ -100,7 +136,7 @@ pub fn State.set_meeting(
 }
 
 pub fn State.complete(edit self, edit tx: Tx, chain_id: Str) {
-  claim if succeeds and (old self).is_valid() { @is_valid() }
+  claim if succeeds { @is_settled_since(old self) }
 
   chain = @chain_to_manage(tx.role, chain_id)
   if not chain.is_agreed() { fail calls.invalid("Not everyone has agreed yet.") }

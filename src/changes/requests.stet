@@ -2,7 +2,7 @@
 part of state
 
 pub fn State.add_request(edit self, edit tx: Tx, needs: ShoeSize, outgrown: Shoes?) {
-  claim if succeeds and (old self).is_valid() { @is_valid() }
+  claim if succeeds { @is_settled_since(old self) }
 
   check_runner(tx.role)
   if @requests.has(tx.user_id) { fail calls.invalid("You're already in line for a pair.") }
@@ -12,7 +12,7 @@ pub fn State.add_request(edit self, edit tx: Tx, needs: ShoeSize, outgrown: Shoe
 }
 
 pub fn State.change_request(edit self, edit tx: Tx, needs: ShoeSize, outgrown: Shoes?) {
-  claim if succeeds and (old self).is_valid() { @is_valid() }
+  claim if succeeds { @is_settled_since(old self) }
 
   saved = @requests.get(tx.user_id) else fail calls.not_found()
 
@@ -20,18 +20,19 @@ pub fn State.change_request(edit self, edit tx: Tx, needs: ShoeSize, outgrown: S
   has = pair_to_pass_on(saved.has?.id else tx.new_id(), outgrown, needs)
   @call_off_for_runner(edit tx, tx.user_id, :request_changed(tx.user_id))
   @requests.put(tx.user_id, Request { ..saved, needs, has })
+  prove @has_same_chain_ids(old self) and if (old self).is_valid() { @is_valid() }
   @start_chains(edit tx)
 }
 
 pub fn State.withdraw_request(edit self, edit tx: Tx) {
-  claim if succeeds and (old self).is_valid() { @is_valid() }
+  claim if succeeds { @is_settled_since(old self) }
 
   @remove_request(edit tx, tx.user_id)
   @start_chains(edit tx)
 }
 
 pub fn State.remove_from_line(edit self, edit tx: Tx, runner_id: Str) {
-  claim if succeeds and (old self).is_valid() { @is_valid() }
+  claim if succeeds { @is_settled_since(old self) }
 
   check_coach(tx.role)
   @remove_request(edit tx, runner_id)
@@ -62,7 +63,7 @@ fn pair_to_pass_on(id: Str, outgrown: Shoes?, needs: ShoeSize) -> Pair? {
 }
 
 pub fn State.forget_passes(edit self, edit tx: Tx) {
-  claim if succeeds and (old self).is_valid() { @is_valid() }
+  claim if succeeds { @is_settled_since(old self) }
 
   check_runner(tx.role)
   _ = @requests.update(tx.user_id, request => request.passed.clear())

@@ -2,7 +2,7 @@
 part of state
 
 pub fn State.add_spare(edit self, edit tx: Tx, offered: Shoes) {
-  claim if succeeds and (old self).is_valid() { @is_valid() }
+  claim if succeeds { @is_settled_since(old self) }
 
   check_let_in(tx.role)
   pair = Pair { id: tx.new_id(), shoes: offered }
@@ -11,7 +11,7 @@ pub fn State.add_spare(edit self, edit tx: Tx, offered: Shoes) {
 }
 
 pub fn State.withdraw_spare(edit self, edit tx: Tx, pair_id: Str) {
-  claim if succeeds and (old self).is_valid() { @is_valid() }
+  claim if succeeds { @is_settled_since(old self) }
 
   @check_may_withdraw(tx, pair_id)
   @remove_spare(edit tx, pair_id)
@@ -37,7 +37,7 @@ fn State.remove_spare(edit self, edit tx: Tx, pair_id: Str) {
 
 // For someone who has left the team, and so could neither answer a step nor bring a pair.
 pub fn State.remove_leaver(edit self, edit tx: Tx, user_id: Str) {
-  claim if succeeds and (old self).is_valid() { @is_valid() }
+  claim if succeeds { @is_settled_since(old self) }
 
   check_coach(tx.role)
   @remove_request(edit tx, user_id)
