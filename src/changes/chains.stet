@@ -82,7 +82,13 @@ spec fn State.only_adds_open_chains(self, earlier: State) -> Bool {
   }
 }
 
+spec fn State.is_in_open_chain(self, runner_id: Text, chain_id: Text) -> Bool {
+  @chains.row(chain_id) is some(chain) and chain.status is :open and chain.includes(runner_id)
+}
+
 pub fn State.agree(edit self, edit tx: Tx, chain_id: Str) {
+  claim succeeds == (old self).is_in_open_chain(old tx.user_id, chain_id)
+  claim if succeeds { @chains.row(chain_id)?.agreed.has(tx.user_id) == true }
   claim if succeeds and (old self).is_valid() { @is_valid() }
 
   var chain = @chain_to_answer(tx.user_id, chain_id)
@@ -93,6 +99,11 @@ pub fn State.agree(edit self, edit tx: Tx, chain_id: Str) {
 }
 
 pub fn State.decline(edit self, edit tx: Tx, chain_id: Str) {
+  claim succeeds == (old self).is_in_open_chain(old tx.user_id, chain_id)
+  claim if succeeds {
+    @chains.row(chain_id)?.status is some(:called_off(_, :declined(_)))
+  }
+
   claim if succeeds { @is_settled_since(old self) }
 
   chain = @chain_to_answer(tx.user_id, chain_id)
@@ -136,6 +147,12 @@ pub fn State.set_meeting(
 }
 
 pub fn State.complete(edit self, edit tx: Tx, chain_id: Str) {
+  claim succeeds
+    == (old tx.role >= Role.coach.rank
+      and (old @chains).row(chain_id) is some(saved)
+      and saved.status is :open
+      and every step in saved.steps { saved.agreed.has(step.runner_id) })
+  claim if succeeds { @chains.row(chain_id)?.status is some(:completed(_)) }
   claim if succeeds { @is_settled_since(old self) }
 
   chain = @chain_to_manage(tx.role, chain_id)

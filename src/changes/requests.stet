@@ -2,6 +2,11 @@
 part of state
 
 pub fn State.add_request(edit self, edit tx: Tx, needs: ShoeSize, outgrown: Shoes?) {
+  claim succeeds
+    == (old tx.role == Role.runner.rank
+      and (old @requests).row(old tx.user_id) is none
+      and is_moving_up(outgrown, needs))
+  claim if succeeds { @asks_for(tx.user_id, needs, outgrown) }
   claim if succeeds { @is_settled_since(old self) }
 
   check_runner(tx.role)
@@ -12,6 +17,9 @@ pub fn State.add_request(edit self, edit tx: Tx, needs: ShoeSize, outgrown: Shoe
 }
 
 pub fn State.change_request(edit self, edit tx: Tx, needs: ShoeSize, outgrown: Shoes?) {
+  claim succeeds
+    == ((old @requests).row(old tx.user_id) is not none and is_moving_up(outgrown, needs))
+  claim if succeeds { @asks_for(tx.user_id, needs, outgrown) }
   claim if succeeds { @is_settled_since(old self) }
 
   saved = @requests.get(tx.user_id) else fail calls.not_found()
@@ -24,7 +32,18 @@ pub fn State.change_request(edit self, edit tx: Tx, needs: ShoeSize, outgrown: S
   @start_chains(edit tx)
 }
 
+spec fn is_moving_up(outgrown: Shoes?, needs: ShoeSize) -> Bool {
+  outgrown is none or (outgrown is some(old_shoes) and old_shoes.size < needs)
+}
+
+spec fn State.asks_for(self, runner_id: Text, needs: ShoeSize, outgrown: Shoes?) -> Bool {
+  @requests.row(runner_id) is some(request)
+    and request.needs == needs
+    and request.has?.shoes == outgrown
+}
+
 pub fn State.withdraw_request(edit self, edit tx: Tx) {
+  claim succeeds and @requests.row(tx.user_id) is none
   claim if succeeds { @is_settled_since(old self) }
 
   @remove_request(edit tx, tx.user_id)
@@ -32,6 +51,7 @@ pub fn State.withdraw_request(edit self, edit tx: Tx) {
 }
 
 pub fn State.remove_from_line(edit self, edit tx: Tx, runner_id: Str) {
+  claim if old tx.role >= Role.coach.rank { succeeds and @requests.row(runner_id) is none }
   claim if succeeds { @is_settled_since(old self) }
 
   check_coach(tx.role)

@@ -2,6 +2,13 @@
 part of state
 
 pub fn State.add_spare(edit self, edit tx: Tx, offered: Shoes) {
+  claim succeeds == (old tx.role >= Role.supporter.rank)
+  claim if succeeds {
+    any id: Text {
+      (old @spares).row(id) is none and @spares.row(id)?.pair.shoes == offered
+    }
+  }
+
   claim if succeeds { @is_settled_since(old self) }
 
   check_let_in(tx.role)
@@ -11,6 +18,8 @@ pub fn State.add_spare(edit self, edit tx: Tx, offered: Shoes) {
 }
 
 pub fn State.withdraw_spare(edit self, edit tx: Tx, pair_id: Str) {
+  claim if (old @spares).row(pair_id)?.donor_id == old tx.user_id { succeeds }
+  claim if succeeds { @spares.row(pair_id) is none }
   claim if succeeds { @is_settled_since(old self) }
 
   @check_may_withdraw(tx, pair_id)
