@@ -78,6 +78,13 @@ pub fn Chain.includes(self, runner_id: Str) -> Bool {
   @steps.any(step => step.runner_id == runner_id)
 }
 
+// The ids of its runners and its donor.
+pub fn Chain.people(self) -> List<Text> {
+  var ids = @steps.map(step => step.runner_id)
+  if @spare.donor_id is some(donor_id) and not ids.has(donor_id) { ids.push(donor_id) }
+  ids
+}
+
 // The brief's promises about any chain that exists. If a `where` above is weakened, this fails.
 pub proof fn chains_keep_their_promises(chain: Chain) {
   claim every step in chain.steps { step.takes.shoes.size == step.needs }

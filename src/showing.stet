@@ -3,18 +3,38 @@
 part of state
 
 fn State.show_chains(self, viewer: Viewer, ids: [Text]) -> List<ShownChain> {
-  ids.filter_map(id => @chains.get(id).map(chain => @show_chain(viewer, SavedChain { id, chain })))
+  found = ids.filter_map(id => @chains.get(id).map(chain => SavedChain { id, chain }))
+  found.map(saved => @show_chain(viewer, saved))
 }
 
 fn State.show_chain(self, viewer: Viewer, saved: SavedChain) -> ShownChain {
+  claim if viewer.rank < Role.coach.rank { @names_nobody_but(viewer.id, result) }
   claim if viewer.rank < Role.coach.rank {
-    result.donor is none
-      and every step in result.steps { step.runner is none or step.runner?.id == viewer.id }
+    describes_only_own_pairs(viewer.id, saved.chain, result)
   }
 
+  show_with(@names_for(viewer, saved.chain), viewer, saved)
+}
+
+// The names that the viewer may read, by user id. Nothing below this is given any others.
+fn State.names_for(self, viewer: Viewer, chain: Chain) -> Map<Text, Text> {
+  var names = Map<Text, Text>()
+  if not viewer.is_coach() {
+    if @names.get(viewer.id) is some(name) { names[viewer.id] = name }
+    return names
+  }
+
+  for id in chain.people() {
+    if @names.get(id) is some(name) { names[id] = name }
+  }
+
+  names
+}
+
+fn show_with(names: Map<Text, Text>, viewer: Viewer, saved: SavedChain) -> ShownChain {
   SavedChain { id, chain } = saved
   steps = chain.steps.map(step => ShownStep {
-    runner: @show_runner(viewer, step.runner_id),
+    runner: show_runner(names, viewer, step.runner_id),
     is_mine: step.runner_id == viewer.id,
     has_agreed: chain.agreed.has(step.runner_id),
     takes: show_pair(viewer, chain, step.takes),
@@ -22,12 +42,12 @@ fn State.show_chain(self, viewer: Viewer, saved: SavedChain) -> ShownChain {
   })
 
   donor = if viewer.is_coach() and chain.spare.donor_id is some(donor_id) {
-    @names.get(donor_id)
+    names.get(donor_id)
   } else {
     none
   }
 
-  outcome = @show_outcome(viewer, chain.status)
+  outcome = show_outcome(names, viewer, chain.status)
   spare_id = if viewer.is_coach() { some(chain.spare.pair.id) } else { none }
   ShownChain {
     id,
@@ -40,9 +60,9 @@ fn State.show_chain(self, viewer: Viewer, saved: SavedChain) -> ShownChain {
   }
 }
 
-fn State.show_runner(self, viewer: Viewer, id: Str) -> Runner? {
+fn show_runner(names: Map<Text, Text>, viewer: Viewer, id: Str) -> Runner? {
   if not viewer.is_coach() and id != viewer.id { return none }
-  Runner { id, name: @names.get(id) else "" }
+  Runner { id, name: names.get(id) else "" }
 }
 
 fn show_pair(viewer: Viewer, chain: Chain, pair: Pair) -> ShownPair {
@@ -53,24 +73,63 @@ fn show_pair(viewer: Viewer, chain: Chain, pair: Pair) -> ShownPair {
   ShownPair { size: pair.shoes.size, shoes: if may_see { pair.shoes } else { none } }
 }
 
-fn State.show_outcome(self, viewer: Viewer, status: Status) -> Outcome {
+fn show_outcome(names: Map<Text, Text>, viewer: Viewer, status: Status) -> Outcome {
   match status {
     :open => :open
     :completed(at) => :completed(at)
-    :called_off(at, cause) => :called_off(at, @explain(viewer, cause))
+    :called_off(at, cause) => :called_off(at, explain(names, viewer, cause))
   }
 }
 
-fn State.explain(self, viewer: Viewer, cause: Cause) -> Text {
+fn explain(names: Map<Text, Text>, viewer: Viewer, cause: Cause) -> Text {
   match cause {
-    :declined(id) => "{@name_for(viewer, id, "You", "A runner")} said no"
-    :skipped(id) => "A coach went on without {@name_for(viewer, id, "you", "a runner")}"
-    :request_changed(id) => "{@name_for(viewer, id, "You", "A runner")} changed a request"
-    :left_line(id) => "{@name_for(viewer, id, "You", "A runner")} left the line"
+    :declined(id) => "{name_for(names, viewer, id, "You", "A runner")} said no"
+    :skipped(id) => "A coach went on without {name_for(names, viewer, id, "you", "a runner")}"
+    :request_changed(id) => "{name_for(names, viewer, id, "You", "A runner")} changed a request"
+    :left_line(id) => "{name_for(names, viewer, id, "You", "A runner")} left the line"
     :spare_withdrawn => "The spare pair was withdrawn"
   }
 }
 
-fn State.name_for(self, viewer: Viewer, id: Str, if_own: Str, if_hidden: Str) -> Text {
-  if id == viewer.id { if_own } else { @show_runner(viewer, id)?.name else if_hidden }
+fn name_for(names: Map<Text, Text>, viewer: Viewer, id: Str, if_own: Str, if_hidden: Str) -> Text {
+  if id == viewer.id { if_own } else { show_runner(names, viewer, id)?.name else if_hidden }
+}
+
+// ## What someone who isn't a coach may be shown
+
+const nameless_reasons: List<Text> = [
+  "You said no", "A runner said no",
+  "A coach went on without you", "A coach went on without a runner",
+  "You changed a request", "A runner changed a request",
+  "You left the line", "A runner left the line",
+  "The spare pair was withdrawn",
+]
+
+spec fn State.names_nobody_but(self, reader_id: Text, shown: ShownChain) -> Bool {
+  // A new field won't compile until it's listed here.
+  ShownChain { id: _, proposed: _, meeting: _, donor, spare_id, steps, outcome } = shown
+
+  donor is none
+    and spare_id is none
+    and (every step in steps {
+      if step.runner is some(runner) {
+        runner.id == reader_id and runner.name == (@names.row(reader_id) else "")
+      }
+    })
+    and if outcome is :called_off(_, why) { nameless_reasons.has(why) }
+}
+
+spec fn describes_only_own_pairs(reader_id: Text, chain: Chain, shown: ShownChain) -> Bool {
+  every step in shown.steps {
+    (if step.takes.shoes is some(described) { handles(reader_id, chain, described) })
+      and if step.gives?.shoes is some(described) { handles(reader_id, chain, described) }
+  }
+}
+
+spec fn handles(user_id: Text, chain: Chain, described: Shoes) -> Bool {
+  (chain.spare.donor_id == user_id and chain.spare.pair.shoes == described)
+    or any step in chain.steps {
+      step.runner_id == user_id
+        and (step.takes.shoes == described or step.gives?.shoes == described)
+    }
 }

@@ -219,9 +219,6 @@ fn coach_ids(tx: Tx) -> List<Text> {
   tx.members.list().items.filter(member => member.role >= Role.coach.rank).map(member => member.id)
 }
 
-// A chain's runners and its donor, apart from whoever is making the change.
 fn others_in(chain: Chain, user_id: Str) -> List<Text> {
-  var ids = chain.steps.map(step => step.runner_id)
-  if chain.spare.donor_id is some(donor_id) and not ids.has(donor_id) { ids.push(donor_id) }
-  ids.filter(id => id != user_id)
+  chain.people().filter(id => id != user_id)
 }
