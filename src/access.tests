@@ -5,9 +5,9 @@ import server/two_worlds
 import ../share/shoes { Model, Shoes }
 import ./requests { Wish }
 import ./account { joined, signed_in }
-import ./helpers { in_line, offer, size, spikes }
+import ./helpers { Ending, agree, end_chain, in_line, offer, size, spikes }
 import ./main { play }
-import ./people { invited, runner, supporter }
+import ./people { coach, invited, runner, supporter }
 import ./offers
 
 // This fails if a user can see or change what's another's, or use what's only for coaches. It
@@ -43,6 +43,55 @@ test "only a coach can tell which runner has asked for a pair" with scenarios {
     )
 
     offer(sam, 10.0)
+  })
+}
+
+test "nor can anyone else tell who was in a chain, however it ended" with scenarios {
+  set_time_limit(10m)
+  ending = each(Ending.all)
+
+  // Everyone in a scene has the same password, and with theirs Bo would find that they're disabled.
+  except: List<Str> = if ending is :is_disabled { ["POST /_calls/account/sign_in"] } else { [] }
+  two_worlds.run(play, except: except, worlds => {
+    (ann, amy, sam, kim) = (runner("ann"), runner("amy"), supporter("sam"), coach("kim"))
+    bo = in_line("bo", needs: 10.0, has: 9.0)
+    asking = Server.requests.ask(Wish { needs: size(9.0), outgrown: spikes(8.0, "Red") })
+    _ = worlds.secretly_either(
+      owner: kim,
+      outsiders: [copy bo, copy sam],
+      () => ann.post_call(asking),
+      () => amy.post_call(asking),
+    )
+
+    offer(sam, 10.0)
+    agree(bo)
+    _ = worlds.secretly_either(
+      owner: kim,
+      outsiders: [copy bo, sam],
+      () => end_chain(ending, "ann", ann, kim),
+      () => end_chain(ending, "amy", amy, kim),
+    )
+
+    // So that he has a request to try changing.
+    if ending is :is_handed_over { bo.send(asking) }
+  })
+}
+
+test "a runner can't tell who gave the pair that they were handed" with scenarios {
+  set_time_limit(5m)
+  two_worlds.run(play, worlds => {
+    (sam, sue, kim) = (supporter("sam"), supporter("sue"), coach("kim"))
+    bo = in_line("bo", needs: 10.0)
+    offering = Server.offers.offer(spikes(10.0, "Red"))
+    _ = worlds.secretly_either(
+      owner: kim,
+      outsiders: [copy bo],
+      () => sam.post_call(offering),
+      () => sue.post_call(offering),
+    )
+
+    _ = end_chain(:is_handed_over, "bo", bo, kim)
+    bo.send(Server.requests.ask(Wish { needs: size(11.0), outgrown: none }))
   })
 }
 

@@ -1,8 +1,11 @@
 // What the scenes share. Sizes here are as people write them, such as 8.5.
-import server/scenarios { TestClient, wait }
+import calls { Edit, Seen }
+import server/scenarios { Reply, TestClient, wait }
 import ../share/shoes { Model, Shoes, ShoeSize }
+import ./coaching
+import ./line
 import ./offers
-import ./people { runner }
+import ./people { id_of, runner }
 import ./requests { Wish }
 import ./shown { ShownChain }
 import ./steps
@@ -38,4 +41,32 @@ pub fn agree(client: TestClient) { client.send(Server.steps.agree(chain_id(clien
 pub fn sizes_taken(client: TestClient) -> List<F64> {
   chain = open_chain(client) else return []
   chain.steps.map(step => F64(step.takes.size) / 2.0)
+}
+
+// The ways in which a chain can end on account of one of its runners.
+pub type Ending = says_no | is_skipped | changes_request | leaves | is_removed | is_disabled | is_handed_over
+
+// For a handover, the chain's other runners have to have agreed.
+pub fn end_chain(ending: Ending, name: Str, member: TestClient, coach: TestClient) -> Reply {
+  own = member.send(Server.requests.mine()) else panic("not in line")
+  (chain, id) = (chain_id(member), id_of(coach, name))
+  reply = match ending {
+    :says_no => member.post_call(Server.steps.decline(chain))
+    :is_skipped => coach.post_call(Server.coaching.skip_runner(chain, id, false))
+    :changes_request =>
+      member.post_call(Server.requests.change(Edit.of(own.wish, Wish { ..own.wish, needs: size(16.0) })))
+    :leaves => member.post_call(Server.requests.withdraw(Seen.of(own.standing)))
+    :is_removed => {
+      entry = coach.send(Server.line.entries()).first_where(it => it.name == name) else never
+      coach.post_call(Server.line.remove(Seen.of(entry.place)))
+    }
+    :is_disabled => coach.post_call(Server.people.set_disabled(id, true))
+    :is_handed_over => {
+      agree(member)
+      coach.post_call(Server.coaching.confirm_handover(chain))
+    }
+  }
+
+  expect reply.status() == 200
+  reply
 }

@@ -1,11 +1,12 @@
 import calls { Seen }
 import test_tabs { css }
-import server/scenarios { wait }
+import server/scenarios { TestClient, wait }
 import ./coaching
-import ./helpers { agree, chain_id, in_line, offer, size }
+import ./helpers { Ending, agree, chain_id, end_chain, in_line, offer, size }
 import ./main { play }
 import ./people { coach, id_of, supporter }
 import ./requests { Wish }
+import ./offers
 import ./steps
 
 test "each person's history has their own pair, and only a coach's has names"
@@ -48,6 +49,61 @@ test "a runner whose chain has gone is told why, until they start afresh"
     bo.send(Server.requests.withdraw(Seen.of(bo.send(Server.requests.mine())?.standing else never)))
     bo.send(Server.requests.ask(Wish { needs: size(9.0), outgrown: none }))
     expect bo.send(Server.history.as_runner()).setback is none
+  })
+}
+
+fn reason(chain: ShownChain?) -> Text? {
+  some(:called_off(_, why)) = chain?.outcome else return none
+  why
+}
+
+fn setback_of(member: TestClient) -> Text? {
+  reason(member.send(Server.history.as_runner()).setback)
+}
+
+fn latest_reason(staff: TestClient) -> Text? {
+  reason(copy staff.send(Server.history.of_team(none)).chains.first())
+}
+
+test "only a coach reads whom a chain was called off for" with scenarios {
+  // What Bo, his teammate and a coach are told. Once he's out of line, he's told nothing.
+  cases: List<(Ending, Text?, Text, Text)> = [
+    (:says_no, "You said no", "A runner said no", "bo said no"),
+    (
+      :is_skipped,
+      "A coach went on without you",
+      "A coach went on without a runner",
+      "A coach went on without bo",
+    ),
+    (
+      :changes_request,
+      "You changed a request",
+      "A runner changed a request",
+      "bo changed a request",
+    ),
+    (:leaves, none, "A runner left the line", "bo left the line"),
+    (:is_removed, none, "A runner left the line", "bo left the line"),
+    (:is_disabled, none, "A runner left the line", "bo left the line"),
+  ]
+
+  (ending, for_bo, for_ann, for_kim) = each(cases)
+  play(() => {
+    (ann, bo) = (in_line("ann", needs: 10.0, has: 9.0), in_line("bo", needs: 9.0))
+    kim = coach("kim")
+    offer(supporter("sam"), 10.0)
+    _ = end_chain(ending, "bo", bo, kim)
+    expect setback_of(ann) == for_ann and latest_reason(kim) == for_kim
+    if ending is not :is_disabled { expect setback_of(bo) == for_bo }
+  })
+}
+
+test "nobody is told who withdrew a pair" with scenarios {
+  play(() => {
+    (ann, sam, kim) = (in_line("ann", needs: 10.0), supporter("sam"), coach("kim"))
+    offer(sam, 10.0)
+    sam.send(Server.offers.withdraw(Seen.of(sam.send(Server.offers.mine())[0].placement)))
+    expect setback_of(ann) == "The spare pair was withdrawn"
+    expect latest_reason(kim) == "The spare pair was withdrawn"
   })
 }
 
