@@ -1,3 +1,4 @@
+import tasks
 import test_tabs { css }
 import server/scenarios { TestClient, anonymous, becomes_true, checkpoint }
 import ./account { joined, mailed_code, signed_in }
@@ -90,5 +91,60 @@ test "a head coach can disable another, even the first, but not themselves" with
     ann.send(Server.people.set_disabled(id_of(ann, "admin"), true))
     expect first.send(Server.people.list()) fails e and e.kind is :signed_out
     expect ann.send(Server.people.set_disabled(ann_id, true)) fails e and e.kind is :forbidden
+  })
+}
+
+test "a withdrawn invitation's link is dead, and its address is free again"
+    with scenarios, test_tabs {
+  play(() => {
+    (kim, since) = (coach("kim"), checkpoint())
+    kim.send(Server.people.invite("Ann", "ann@example.com", :runner))
+    (code, id) = (mailed_code("ann", since), id_of(kim, "ann"))
+
+    office = kim.open_tab("/people")
+    office.click("Change Ann")
+    office.click("Withdraw invitation")
+    expect not office.is_visible("ann@example.com")
+    expect kim.send(Server.people.list()).map(it => it.name).sorted() == ["Head coach", "kim"]
+    expect anonymous().send(Server.reset.set_password(code, "a-password")) fails e
+      and e.kind is :invalid
+    expect kim.send(Server.people.withdraw(id)) fails e and e.kind is :not_found
+
+    // Whoever joins with that address gets neither the invitation's name nor its role.
+    me = joined("ann").send(Server.account.me())
+    expect me.name == "ann" and me.role is :newcomer
+  })
+}
+
+test "only a coach who outranks an invitation can withdraw it, and only until it's accepted"
+    with scenarios {
+  play(() => {
+    (admin, kim, (bo, bo_id)) = (signed_in("admin"), coach("kim"), invited("bo"))
+    admin.send(Server.people.invite("Ann", "ann@example.com", :runner))
+    admin.send(Server.people.invite("Lee", "lee@example.com", :coach))
+    before = admin.send(Server.people.list())
+
+    expect bo.send(Server.people.withdraw(id_of(kim, "ann"))) fails e and e.kind is :forbidden
+    expect kim.send(Server.people.withdraw(id_of(kim, "lee"))) fails e and e.kind is :forbidden
+    expect kim.send(Server.people.withdraw(bo_id)) fails e and e.code == "in_use"
+    expect admin.send(Server.people.list()) == before
+  })
+}
+
+test "if an invitation is accepted as it's withdrawn, just one of those happens" with scenarios {
+  play(() => {
+    (kim, since) = (coach("kim"), checkpoint())
+    kim.send(Server.people.invite("Ann", "ann@example.com", :runner))
+    (code, id) = (mailed_code("ann", since), id_of(kim, "ann"))
+    simulate(only: [], () => {
+      replies = tasks.map_index(2, i => match i {
+        0 => anonymous().post_call(Server.reset.set_password(code, "a-password"))
+        else => kim.post_call(Server.people.withdraw(id))
+      })
+
+      expect replies.count(reply => reply.status() == 200) == 1
+      expect kim.send(Server.people.list()).any(it => it.name == "Ann")
+        == (replies[0].status() == 200)
+    })
   })
 }
