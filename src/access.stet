@@ -24,6 +24,12 @@ fn check_runner(rank: Int) {
   if rank != Role.runner.rank { fail calls.forbidden("Only runners can ask for a pair.") }
 }
 
+// `tx.role` is from when the call arrived. The store refuses a call whose maker has been demoted
+// since then, but not one whose maker has become a coach.
+pub fn check_still_runner(tx: Tx) {
+  check_runner(tx.members.get(tx.user_id)?.role else Role.newcomer.rank)
+}
+
 fn check_coach(rank: Int) {
   if rank < Role.coach.rank { fail calls.forbidden("Only a coach can do that.") }
 }

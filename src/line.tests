@@ -1,9 +1,12 @@
+import tasks
 import test_tabs { css }
 import server/scenarios { wait }
+import ./account { signed_in }
 import ./coaching
 import ./helpers { agree, chain_id, in_line, offer, open_chain, sizes_taken }
 import ./main { play }
-import ./people { coach, id_of, supporter }
+import ./people { coach, id_of, invited, supporter }
+import ./requests { Wish }
 
 test "a coach reads the line and the shelf, and removes from each" with scenarios, test_tabs {
   play(() => {
@@ -71,5 +74,43 @@ test "a disabled donor's pairs are withdrawn" with scenarios {
     kim.send(Server.people.set_disabled(id_of(kim, "sam"), true))
     expect open_chain(ann) is none
     expect kim.send(Server.line.shelf()).map(pair => pair.shoes.model) == ["Kim's"]
+  })
+}
+
+test "a runner whose request races with a change to their account isn't left in line"
+    with scenarios {
+  play(() => {
+    ((ann, id), admin) = (invited("ann"), signed_in("admin"))
+    change = each(
+      Server.people.set_disabled(id, true),
+      Server.people.set_role(id, :supporter),
+      Server.people.set_role(id, :coach),
+    )
+
+    simulate(only: [], () => {
+      replies = tasks.map_index(2, i => match i {
+        0 => ann.post_call(Server.requests.ask(Wish { needs: 18, outgrown: none }))
+        else => admin.post_call(change)
+      })
+
+      expect replies[1].status() == 200
+      expect admin.send(Server.line.entries()).is_empty()
+    })
+  })
+}
+
+test "a request that's still arriving when its runner is made a coach is refused" with scenarios {
+  play(() => {
+    ((ann, id), admin) = (invited("ann"), signed_in("admin"))
+    replies = tasks.map_index(2, i => match i {
+      0 => ann.with_slow_body(2s).post_call(Server.requests.ask(Wish { needs: 18, outgrown: none }))
+      else => {
+        wait(1s)
+        admin.post_call(Server.people.set_role(id, :coach))
+      }
+    })
+
+    expect replies.map(reply => reply.status()) == [403, 200]
+    expect admin.send(Server.line.entries()).is_empty()
   })
 }

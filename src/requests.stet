@@ -32,6 +32,7 @@ export query mine(user: User, db: State) -> OwnRequest? {
 }
 
 export mutation ask(edit db: State, edit tx: Tx, wish: Wish) {
+  state.check_still_runner(tx)
   db.add_request(edit tx, wish.needs, wish.outgrown)
 }
 
