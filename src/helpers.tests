@@ -44,7 +44,14 @@ pub fn sizes_taken(client: TestClient) -> List<F64> {
 }
 
 // The ways in which a chain can end on account of one of its runners.
-pub type Ending = says_no | is_skipped | changes_request | leaves | is_removed | is_disabled | is_handed_over
+pub type Ending =
+  | says_no
+  | is_skipped
+  | changes_request
+  | leaves
+  | is_removed
+  | is_disabled
+  | is_handed_over
 
 // For a handover, the chain's other runners have to have agreed.
 pub fn end_chain(ending: Ending, name: Str, member: TestClient, coach: TestClient) -> Reply {
@@ -53,8 +60,10 @@ pub fn end_chain(ending: Ending, name: Str, member: TestClient, coach: TestClien
   reply = match ending {
     :says_no => member.post_call(Server.steps.decline(chain))
     :is_skipped => coach.post_call(Server.coaching.skip_runner(chain, id, false))
-    :changes_request =>
-      member.post_call(Server.requests.change(Edit.of(own.wish, Wish { ..own.wish, needs: size(16.0) })))
+    :changes_request => member.post_call(Server.requests.change(Edit.of(own.wish, Wish {
+      ..own.wish,
+      needs: size(16.0),
+    })))
     :leaves => member.post_call(Server.requests.withdraw(Seen.of(own.standing)))
     :is_removed => {
       entry = coach.send(Server.line.entries()).first_where(it => it.name == name) else never
