@@ -48,16 +48,7 @@ fn State.free_requests(self) -> List<Request> {
     every request in all { @requests.row(request.runner_id) == request }
   }
 
-  prove every id: Text {
-    if @requests.row(id) is some(request) { all.has(request) }
-  }
-
   free = all.filter(request => not @is_runner_in_chain(request.runner_id))
-  prove every request in free { all.has(request) and @is_runner_free(request.runner_id) }
-  prove every request in all {
-    if @is_runner_free(request.runner_id) { free.has(request) }
-  }
-
   free.sorted_by(request => request.since)
 }
 
@@ -79,26 +70,14 @@ fn State.free_spares(self) -> List<Spare> {
   }
 
   all = @spares.all().values()
-  prove if @has_rows_under_own_ids() {
-    every spare in all { @spares.row(spare.pair.id) == spare }
-  }
 
   prove if @has_rows_under_own_ids() {
     every i in 0..all.size { all[i].pair.id == @spares.entries()[i].0 }
   }
 
   prove if @has_rows_under_own_ids() { are_different_pairs(all) }
-  prove every id: Text {
-    if @spares.row(id) is some(spare) { all.has(spare) }
-  }
 
   free = all.filter(spare => not @is_spare_in_chain(spare.pair.id))
-  prove every spare in free { all.has(spare) and @is_spare_free(spare.pair.id) }
-  prove every spare in all {
-    if @is_spare_free(spare.pair.id) { free.has(spare) }
-  }
-
-  prove if @has_rows_under_own_ids() { are_different_pairs(free) }
   free.sorted_by(spare => spare.since)
 }
 

@@ -21,13 +21,12 @@ pub fn Line.new(take requests: List<Request>) -> Line {
 
   var onward = List.filled(requests.size, List<Int>())
   for size in 0..=shoes.largest_size {
-    invariant onward.size == requests.size
+    // Whoever could take a runner's old pair needs a smaller size, and so is done before them.
     invariant every j in 0..requests.size {
       if requests[j].needs < size { is_best(requests, requests[j].has, onward[j]) }
     }
 
     for i, request in requests {
-      invariant onward.size == requests.size
       invariant every j in 0..requests.size {
         if requests[j].needs < size or (requests[j].needs == size and j < i) {
           is_best(requests, requests[j].has, onward[j])
@@ -76,13 +75,6 @@ pub fn Line.best_steps(self, spare: Pair) -> List<Step> {
     invariant is_chain(@requests, freed, chain[done..])
     invariant steps.size == done
       and freed == if done == 0 { some(spare) } else { steps[done - 1].gives }
-    invariant every i in 0..done {
-      steps[i].takes == if i == 0 { some(spare) } else { steps[i - 1].gives }
-    }
-
-    invariant every i in 0..done { steps[i].answers(@requests[chain[i]]) }
-    invariant every i in 0..done { not @requests[chain[i]].passed.has(steps[i].takes.id) }
-    invariant every i in 1..done { steps[i].needs < steps[i - 1].needs }
 
     Request { runner_id, needs, has, .. } = @requests[position]
     takes = freed else panic("only a chain's last runner can have no pair")
@@ -116,6 +108,7 @@ fn best_taker(requests: [Request], onward: [List<Int>], pair: Pair) -> Size? {
 
   var best: Size? = none
   for i, request in requests {
+    // `best` is the answer for the runners so far.
     invariant is_best_taker(requests, onward, pair, best, among: i)
 
     if request.needs != pair.shoes.size or request.passed.has(pair.id) { continue }

@@ -18,12 +18,6 @@ pub proof fn best_beats(requests: [Request], pair: Pair, best: [Int], rival: [Re
   }
 
   spec other = range_list(0, rival.size).map(i => position_of(requests, rival[i], best.get(i)))
-  prove other.size == rival.size
-  prove every i in 0..other.size { requests.get(other[i]) == rival[i] }
-  prove every i in 0..other.size {
-    if i < best.size and requests.get(best[i]) == rival[i] { other[i] == best[i] }
-  }
-
   steps_make_a_chain(requests, pair, other)
   prove every i in 0..best.size {
     if rival.size == best.size and every j in 0..i { requests.get(best[j]) == rival[j] } {

@@ -55,12 +55,8 @@ proof fn State.search_is_best(
   }
 
   claim @may_start(spare, steps)
-  claim @is_best_choice(before, spare, steps) by { unfold @is_best_choice(before, spare, steps) }
+  claim @is_best_choice(before, spare, steps)
   claim if steps.is_empty() { @is_unwanted(before, spare) }
-
-  prove every runner_id: Text {
-    if @was_free_for(before, spare, runner_id) { @is_runner_free(runner_id) }
-  }
 
   prove every rival: [Request] {
     if could_pass_down(spare.pair, rival) and @were_free_for(before, spare, rival) {
@@ -91,18 +87,6 @@ proof fn State.choices_stay_best(self, earlier: State, before: State) {
   claim every spare: Spare {
     if earlier.is_unwanted(before, spare) { @is_unwanted(before, spare) }
   }
-
-  prove every spare: Spare {
-    every runner_id: Text {
-      if @was_free_for(before, spare, runner_id) { earlier.was_free_for(before, spare, runner_id) }
-    }
-  }
-
-  prove every spare: Spare {
-    every rival: [Request] {
-      if @were_free_for(before, spare, rival) { earlier.were_free_for(before, spare, rival) }
-    }
-  }
 }
 
 spec fn State.has_same_chain_ids(self, other: State) -> Bool {
@@ -114,25 +98,4 @@ proof fn State.only_chain_ids_matter(self, before: State, origin: State) {
   require before.has_same_chain_ids(origin)
   require new_chains_are_best(before, self) and no_pair_is_passed_over(before, self)
   claim pairs_are_shared_fairly(origin, self)
-
-  prove every spare: Spare {
-    every runner_id: Text {
-      if @was_free_for(origin, spare, runner_id) { @was_free_for(before, spare, runner_id) }
-    }
-  }
-
-  prove every spare: Spare {
-    every rival: [Request] {
-      if @were_free_for(origin, spare, rival) { @were_free_for(before, spare, rival) }
-    }
-  }
-
-  prove every spare: Spare {
-    every steps: [Step] {
-      if @is_best_choice(before, spare, steps) { @is_best_choice(origin, spare, steps) }
-    }
-  }
-
-  prove new_chains_are_best(origin, self)
-  prove no_pair_is_passed_over(origin, self)
 }
