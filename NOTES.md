@@ -17,12 +17,14 @@ The brief is silent on these. Each says what the app does until the owner decide
 1. Nobody gives up a pair without receiving one in the size that they asked for.
 2. Every runner in a chain moves up: the pair that they pass on is smaller than the one that they take. Someone who has no pair can only come last.
 3. A spare pair starts the longest chain that the free runners allow. Of equally long chains, it starts the one whose runner has waited longest at the first step where they differ.
-4. A chain completes only if every runner in it has agreed, and nobody can agree for someone else.
+4. A chain completes only if every runner in it has agreed. Nobody can agree for someone else, or drop a yes from a chain.
 5. Only a coach confirms a handover.
 6. A chain completes all at once. Every request in it is met and its spare pair is used up, or nothing changes.
 7. No runner and no pair is in two open chains.
 8. A chain's steps never change, so what a runner agreed to is what happens. One that has ended stays as it ended.
-9. Nobody jumps the line, or changes what another runner asked for.
+9. Nobody jumps the line, or changes what another runner asked for. A spare pair is never edited or backdated.
+10. No spare pair sits on the shelf while a free runner could take it.
+11. Only a chain's runners, its donor or a coach can call it off, and the reason that it shows is true.
 
 ### Who may see and do what
 
@@ -45,5 +47,6 @@ The brief is silent on these. Each says what the app does until the owner decide
 - Changing or withdrawing a request, or taking back a pair, calls off the chain that it's in.
 - A chain has no deadline. If a runner doesn't answer or turn up, a coach can go on without them, and if a donor doesn't, a coach can withdraw their pair.
 - A handover's time is optional, and can't be set in the past.
-- Someone who is disabled loses their request and their offers. Someone who stops being a runner loses their request.
+- Someone who is disabled loses their request and their offers. Someone who stops being a runner loses their request, and one that's still on its way is refused.
+- Coaches can withdraw an invitation until it's accepted, which ends its link and frees the address. Only a head coach can withdraw one to be a coach.
 - Runners get an email when they have a step to answer, and coaches when everyone has agreed. A chain's runners and its donor get one when its handover's time is set, or if it's called off before that time.

@@ -16,24 +16,37 @@ Open http://127.0.0.1:8081 and sign in with those, as the head coach. Anyone can
 
 ## What's proved and what's tested
 
-| Rule | How it's held |
-|-|-|
-| A pair starts the longest chain, and a tie goes to the longest wait at the first step that differs | Proved for the search, among the runners it's given and the pairs that they haven't said no to. Giving it just the free runners, oldest pair first, after every change that frees any, is only tested, against a plain model of whole seasons |
-| Nobody gives up a pair without receiving one in the size that they asked for | Proved of the steps that the search returns. A saved chain's type requires it too, and every change checks that an open chain's steps still match its runners' requests |
-| A chain completes only if all its runners have agreed | Required by the chain's type, which is checked whenever one is made or changed |
-| Nobody agrees for someone else, and only a coach confirms a handover | Proved for every mutation |
-| The change that completes a chain meets all its requests, uses up its spare pair and shelves the last pair | Proved for every mutation. That a crash saves all of it or none is tested |
-| A chain's steps never change, and one that has ended stays as it is | Proved for every mutation |
-| Nobody backdates their wait, or changes the size or the pair in another's request | Proved for every mutation |
-| No runner or spare pair is in two open chains | Checked on every change, by the store's unique indexes |
-| Only coaches learn who is in line | Proved that a chain's steps and donor, as shown to anyone else, name nobody but them. That no other reply gives it away is tested, by playing a scene with two different runners and comparing what outsiders are sent |
+These are proved for every mutation, including any that's added later.
 
-The proofs say what can't be saved, and take the store's own code on trust. That each allowed action goes through is only tested, as are the screens, the totals, the mail and who may manage accounts. The app can't hide who turns up at a handover, or a name that someone writes in a pair's description.
+| What's proved | Where the proof stops |
+|-|-|
+| A handover gives each of its runners the size that they're asking for, takes only the pair that they listed, and has had everyone's yes. No pair is shelved in nobody's name unless a handover left it over | That each pair in a chain comes from the step before, and is larger than the one that's passed on, is required by the chain's type and checked whenever one is made |
+| An open chain still matches its runners' requests, and its spare pair is still on offer. No runner or spare pair is in two open chains | |
+| A new chain is the longest that the free runners allow, and a tie goes to the longest wait at the first step that differs. It offers nobody a pair that they've passed on, and an older pair chooses before a newer one | Runners who asked in the same millisecond may go in either order, and so may pairs. That a pass lasts until its runner reconsiders is only tested |
+| No pair sits on the shelf while a free runner could take it | |
+| The change that completes a chain meets all its requests, uses up its spare pair and shelves the last pair | That it leaves other requests and pairs alone is only tested, and so is that a crash saves all of it or none |
+| Nobody agrees for someone else, no yes is dropped, and only a coach plans or confirms a handover | |
+| Only a chain's own runners, its donor or a coach call it off, and each only for a reason that's theirs to give. If it says that a runner said no, was skipped or left, or that the pair was withdrawn, that has happened | That a request really was changed is only tested |
+| A chain's steps never change, and one that has ended stays as it is | |
+| Nobody backdates a request or a pair, edits a spare pair, changes the size or the pair in another's request, or saves a request under another's id | They go by the server's clock |
+
+The first four rows, and who may call a chain off, are proved by showing that each change keeps them true, beginning from an empty store. A release also tests rows that another release saved, and won't start unless they meet the second row and are under their own ids. It doesn't look in those for an idle pair, so the third and fourth rows take for granted that there's none.
+
+These are proved of particular functions.
+
+| What's proved | Where the proof stops |
+|-|-|
+| A valid request, change of request, offer, yes, no or handover isn't refused, and is recorded as it was given. Nor is withdrawing one's own request or pair | This is about the State's methods, and calls that don't panic. The exports that call them also refuse a stale screen, and are only tested |
+| A chain that's shown to anyone but a coach has no other person's name or id, even in why it was called off, and describes only the pairs that they handle | |
+| None of the six queries that someone other than a coach may call depends on another person's name, even in a refusal | A new query has to be added to src/privacy.stet. That no id, email address or mutation's reply gives a person away is tested, by playing a scene with two different people and comparing what outsiders are sent. Those scenes have an open chain, and each way that one can end on account of a runner. They don't compare timing or mail |
+
+The proofs take the store's own code on trust, and the role that it gives for a caller. Everything else is only tested: the screens, the totals, the mail, who may manage accounts, and that someone who is disabled or changes role loses their request or their offers. Generated seasons compare the State, and also the whole server, with a plain model. The app can't hide who turns up at a handover, or a name that someone writes in a pair's description or a handover's place.
 
 ## Finding your way
 
 - src/matching.stet finds chains, and src/records.stet has the rows that are saved.
 - src/state.stet has the tables. Its parts are rules.stet, access.stet, showing.stet, lookups.stet, totals.stet and those in changes/. The tables are private to that module. They aren't `Private` rows, since those leave a row's owner public, and here that's the secret.
+- src/promises.stet and src/validity.stet, also parts of it, state what's proved of every change. src/privacy.stet has the proof about names, and src/proofs/ has lemmas. None of them runs.
 - The other files in src/ export what the screens in site/src/ call. share/ is for both sides.
 
 The page uses Stet's look, data tables, dialogs, menus, toasts, avatars, icons and relative times. A size is a plain select and not a combobox, since there are only 31 and a phone's own picker suits them. The history is a list that unfolds and not a data table, since each row opens into a drawing.

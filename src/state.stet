@@ -91,8 +91,8 @@ pub State is saved_state.Stored {
   staff_role = Role.coach.rank  // The lowest rank for an export that takes `Staff`.
 
   // This runs after every change, whichever mutation, job or sign-up made it. If a rule is broken,
-  // nothing is saved, and `stet prove` shows that none ever is. rules.stet says what each one
-  // means.
+  // nothing is saved, and `stet prove` shows that none ever is. rules.stet, validity.stet and
+  // promises.stet say what each one means.
   fn rules(before: State, after: State, edit tx: saved_state.Tx) {
     // A new table won't compile until it's listed here.
     State { names: _, requests: _, spares: _, chains: _ } = after
