@@ -38,7 +38,7 @@ These are proved of particular functions.
 |-|-|
 | A valid request, change of request, offer, yes, no or handover isn't refused, and is recorded as it was given. Nor is withdrawing one's own request or pair | This is about the State's methods, and calls that don't panic. The exports that call them also refuse a stale screen, and are only tested |
 | A chain that's shown to anyone but a coach has no other person's name or id, even in why it was called off, and describes only the pairs that they handle | |
-| None of the six queries that someone other than a coach may call depends on another person's name, even in a refusal | A new query has to be added to src/privacy.stet. That no id, email address or mutation's reply gives a person away is tested, by playing a scene with two different people and comparing what outsiders are sent. Those scenes have an open chain, and each way that one can end on account of a runner. They don't compare timing or mail |
+| None of the six queries that someone other than a coach may call depends on another person's name, even in a refusal | A new query has to be added to src/privacy.stet. That no id, email address or mutation's reply gives a person away is tested, by playing a scene with two different people and comparing what outsiders are sent. Those scenes have open chains, handovers, and each reason for calling a chain off that names a runner. They don't compare timing or mail |
 
 The proofs take the store's own code on trust, and the role that it gives for a caller. Everything else is only tested: the screens, the totals, the mail, who may manage accounts, and that someone who is disabled or changes role loses their request or their offers. Generated seasons compare the State, and also the whole server, with a plain model. The app can't hide who turns up at a handover, or a name that someone writes in a pair's description or a handover's place.
 
