@@ -70,6 +70,16 @@ test "a coach goes on without a runner who doesn't answer, but not one who just 
   })
 }
 
+test "the chain that goes on without a runner doesn't reach them by another pair" with scenarios {
+  play(() => {
+    Team { ann, bo, kim, chain, .. } = team()
+    cy = in_line("cy", needs: 10.0, has: 9.0)
+    kim.send(Server.coaching.skip_runner(chain, id_of(kim, "bo"), false))
+    expect open_chain(bo) is none
+    expect sizes_taken(ann) == [10.0] and open_chain(cy) is none
+  })
+}
+
 test "if a runner backs out as two coaches confirm, just one of them succeeds" with scenarios {
   play(() => {
     Team { ann, bo, kim, chain, .. } = team()
