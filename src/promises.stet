@@ -33,6 +33,21 @@ spec fn newly_completed(before: State, after: State, id: Text) -> Chain? {
   if chain.status is :completed(_) and not was_completed { chain } else { none }
 }
 
+// When a coach goes on without a runner, the chain that takes its place doesn't wait for them.
+spec fn skipped_runners_are_left_out(before: State, after: State) -> Bool {
+  every id: Text {
+    if before.chains.row(id)?.status is some(:open)
+        and after.chains.row(id) is some(chain)
+        and chain.status is :called_off(_, :skipped(runner_id)) {
+      every next_id: Text {
+        if after.chains.row(next_id) is some(next) and next.status is :open {
+          next.spare.pair.id != chain.spare.pair.id or not next.includes(runner_id)
+        }
+      }
+    }
+  }
+}
+
 // ## Who gets a pair
 
 // What's true after any change that ends with `start_chains`.

@@ -24,7 +24,16 @@ pub type Event =
   | set_disabled(Who, Bool)
 
 pub data Labeled { label: Text, size: Int }
-pub data Waiter { name: Text, needs: Int, has: Labeled?, turn: Int, passed: List<Text> = [] }
+
+pub data Waiter {
+  name: Text,
+  needs: Int,
+  has: Labeled?,
+  turn: Int,
+  passed: List<Text> = [],
+  missed: List<Labeled> = [],  // the spare pairs whose chains went on without them
+}
+
 pub data Proposal { spare: Labeled, names: List<Text>, agreed: List<Text> = [] }
 
 pub data Model {
@@ -54,7 +63,7 @@ fn every_chain(free: [Waiter], freed: Labeled?) -> List<List<Waiter>> {
 fn Model.propose(edit self) {
   for spare in copy @spares {
     if @proposals.any(it => it.spare == spare) { continue }
-    free = @line.filter(waiter => not @proposals.any(it => it.names.has(waiter.name)))
+    free = @line.filter(waiter => @proposal(waiter.name) is none and not waiter.missed.has(spare))
     best =
       every_chain(free, spare).min_by(chain => (-chain.size, chain.map(it => it.turn))) else never
     if not best.is_empty() {
@@ -115,6 +124,15 @@ fn Model.pass(edit self, name: Str) {
   @dissolve(name)
 }
 
+fn Model.skip(edit self, name: Str) {
+  spare = @proposal(name)?.spare else return
+  for edit waiter in @line {
+    if waiter.name == name { waiter.missed.push(spare) }
+  }
+
+  @pass(name)
+}
+
 fn Model.hand_over(edit self, name: Str) {
   Proposal { spare, names, .. } = @proposal(name) else return
   if @waiter(names[names.size - 1])?.has is some(last) { @spares.push(last) }
@@ -154,9 +172,10 @@ pub fn Model.play(edit self, event: Event, turn: Int) {
       @take_back(copy @spares[Int(pick) % @spares.size])
     }
     :agree(who) => @agree(who.name)
-    :decline(who) | :skip(who) => @pass(who.name)
+    :decline(who) => @pass(who.name)
+    :skip(who) => @skip(who.name)
     :reconsider(who) => for edit waiter in @line {
-      if waiter.name == who.name { waiter.passed.clear() }
+      if waiter.name == who.name { waiter = Waiter { ..waiter, passed: [], missed: [] } }
     }
     :confirm(who, everyone_agrees) => if everyone_agrees or @is_agreed(who.name) {
       @hand_over(who.name)
