@@ -25,7 +25,8 @@ export mutation confirm_handover(_: Staff, edit db: State, edit tx: Tx, chain_id
   db.complete(edit tx, chain_id)
 }
 
-// For a runner who doesn't answer, or doesn't turn up. It has the same effect as their no.
+// For a runner who doesn't answer, or doesn't turn up. It counts as their no, and also
+// leaves them out of any other chain that the same spare pair starts.
 export mutation skip_runner(
   _: Staff,
   edit db: State,

@@ -80,6 +80,23 @@ test "the chain that goes on without a runner doesn't reach them by another pair
   })
 }
 
+test "a skipped runner can join another pair's chain, or the same one's once they reconsider"
+    with scenarios {
+  play(() => {
+    Team { ann, bo, sam, kim, chain } = team()
+    cy = in_line("cy", needs: 10.0, has: 9.0)
+    kim.send(Server.coaching.skip_runner(chain, id_of(kim, "bo"), false))
+    if each(true, false) {
+      offer(sam, 10.0)
+    } else {
+      bo.send(Server.steps.reconsider())
+      ann.send(Server.steps.decline(chain_id(ann)))
+    }
+
+    expect sizes_taken(cy) == [10.0, 9.0] and chain_id(bo) == chain_id(cy)
+  })
+}
+
 test "if a runner backs out as two coaches confirm, just one of them succeeds" with scenarios {
   play(() => {
     Team { ann, bo, kim, chain, .. } = team()

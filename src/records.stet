@@ -6,17 +6,21 @@ import ../share/shoes { Shoes, ShoeSize }
 pub data Pair { id: Text, shoes: Shoes }
 
 // A runner's place in line. `has` is the pair that they'll pass on once they have another, and
-// `passed` has the ids of the pairs that they aren't to be offered again.
+// `passed` has the ids of the pairs that they aren't to be offered again. `left_out_of` has those
+// of the spare pairs whose chains a coach has had go on without them.
 pub data Request {
   runner_id: Text,
   needs: ShoeSize,
   has: Pair?,
   since: Moment,
   passed: List<Text> = [],
+  left_out_of: List<Text> = [],
 } where has is none or (has is some(pair) and pair.shoes.size < needs)
 
 // A pair that nobody has to get something back for. It has no donor if a chain left it over.
 pub data Spare { pair: Pair, donor_id: Text?, since: Moment }
+
+pub fn Request.may_join(self, spare: Spare) -> Bool { not @left_out_of.has(spare.pair.id) }
 
 // One runner's part in a chain. They take a pair in the size that they asked for, so there's no way
 // to write a step in which someone only gives.

@@ -6,7 +6,7 @@ fn names_are_own(before: State, after: State, tx: Tx) -> Bool {
     or after.names.all_changes(before.names, (user_id, _, _) => user_id == tx.user_id)
 }
 
-// A coach can also remove a request, or add a pass to it.
+// A coach can also remove a request, add a pass to it, or leave it out of a pair's chains.
 fn requests_are_own(before: State, after: State, tx: Tx) -> Bool {
   after.requests.all_changes(before.requests, (runner_id, old_request, new_request) => {
     if runner_id == tx.user_id { return true }
@@ -16,6 +16,7 @@ fn requests_are_own(before: State, after: State, tx: Tx) -> Bool {
       and request.needs == previous.needs
       and request.has == previous.has
       and previous.passed.all(pair_id => request.passed.has(pair_id))
+      and previous.left_out_of.all(pair_id => request.left_out_of.has(pair_id))
   })
 }
 

@@ -82,6 +82,16 @@ test "only its runner takes back a pass" {
     == "only its runner changes what a request asks for"
 }
 
+test "only its runner gets back into the chains that they were left out of" {
+  var before = sample_state()
+  _ = before.requests.update("ann", it => it.left_out_of.push("sam's"))
+  expect broken_rule_from(before, "ann", :runner, let_ann_back_in) is none
+  expect broken_rule_from(before, "kim", :coach, let_ann_back_in)
+    == "only its runner changes what a request asks for"
+}
+
+fn let_ann_back_in(edit db: State) { _ = db.requests.update("ann", it => it.left_out_of.clear()) }
+
 fn pass_on(edit db: State, runner_id: Str, pair_id: Str) {
   _ = db.requests.update(runner_id, it => it.passed.push(pair_id))
 }

@@ -16,16 +16,19 @@ fn State.start_chains(edit self, edit tx: Tx) {
   }
 
   spec was_valid = @is_valid()
-  var line = Line(@free_requests())
+  var free = @free_requests()
   shelf = @free_spares()
   for done, spare in shelf {
     invariant @only_adds_open_chains(old self)
     invariant if was_valid { @is_valid() }
-    invariant if was_valid { @lists_free_requests(line.requests) }
+    invariant if was_valid { @lists_free_requests(free) }
     invariant if was_valid { @awaits_turns(old self, shelf, done) }
     invariant if was_valid { new_chains_are_best(old self, self) }
     invariant if was_valid { @has_had_turns(old self, shelf, done) }
 
+    // Most pairs on the shelf are in a size that nobody needs, and this saves a search for each.
+    if not free.any(request => request.needs == spare.pair.shoes.size) { continue }
+    line = Line(free.filter(request => request.may_join(spare)))
     steps = line.best_steps(spare.pair)
     prove if was_valid {
       @may_start(spare, steps)
@@ -39,7 +42,7 @@ fn State.start_chains(edit self, edit tx: Tx) {
     spec earlier = self
     @propose(edit tx, Chain { spare, steps, proposed: tx.now })
     proof @choices_stay_best(earlier, old self)
-    line = Line(@free_requests())
+    free = @free_requests()
   }
 
   prove if was_valid { no_pair_is_passed_over(old self, self) }
@@ -122,6 +125,9 @@ pub fn State.skip_runner(edit self, edit tx: Tx, chain_id: Str, runner_id: Str, 
   }
 
   @record_pass(chain, runner_id)
+
+  // Otherwise the next chain could reach them by someone else's pair.
+  _ = @requests.update(runner_id, request => request.left_out_of.push(chain.spare.pair.id))
   @call_off(edit tx, chain_id, :skipped(runner_id))
   @start_chains(edit tx)
 }

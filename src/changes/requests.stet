@@ -86,6 +86,10 @@ pub fn State.forget_passes(edit self, edit tx: Tx) {
   claim if succeeds { @is_settled_since(old self) }
 
   check_runner(tx.role)
-  _ = @requests.update(tx.user_id, request => request.passed.clear())
+  _ = @requests.update(tx.user_id, request => {
+    request.passed.clear()
+    request.left_out_of.clear()
+  })
+
   @start_chains(edit tx)
 }

@@ -33,6 +33,20 @@ spec fn State.has_had_turns(self, before: State, shelf: [Spare], done: Int) -> B
   }
 }
 
+// `listed` has just the free runners who may join the pair's chain.
+spec fn State.lists_candidates(self, listed: [Request], spare: Spare) -> Bool {
+  (every request in listed {
+    @requests.row(request.runner_id) == request
+      and @is_runner_free(request.runner_id)
+      and request.may_join(spare)
+  })
+    and every id: Text {
+      if @requests.row(id) is some(request) and @is_runner_free(id) and request.may_join(spare) {
+        listed.has(request)
+      }
+    }
+}
+
 proof fn State.search_is_best(
   self,
   before: State,
@@ -41,7 +55,7 @@ proof fn State.search_is_best(
   spare: Spare,
   steps: [Step],
 ) {
-  require @is_valid() and @lists_free_requests(line) and @awaits_turn(before, spare)
+  require @is_valid() and @lists_candidates(line, spare) and @awaits_turn(before, spare)
   require line.size <= Size.max_items()
   require matching.is_best(line, spare.pair, best) and steps.size == best.size
   require every i in 0..steps.size {
