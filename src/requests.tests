@@ -1,5 +1,5 @@
 import test_tabs { css }
-import server/scenarios { anonymous }
+import server/scenarios { TestClient, anonymous }
 import ./people { runner, supporter }
 import ./account { joined }
 import ./helpers { agree, chain_id, in_line, offer, open_chain, size, sizes_taken, spikes }
@@ -88,18 +88,33 @@ test "a save that changes nothing, or that's refused, leaves the chain alone" wi
   })
 }
 
+fn change_to(member: TestClient, wish: Wish) {
+  saved = member.send(Server.requests.mine())?.wish else panic("not in line")
+  _ = member.send(Server.requests.change(Edit.of(saved, wish)))
+}
+
 test "editing a pair's description doesn't offer it again to someone who said no" with scenarios {
   play(() => {
     (ann, bo) = (in_line("ann", needs: 9.0, has: 8.0), in_line("bo", needs: 8.0))
     offer(supporter("sam"), 9.0)
     bo.send(Server.steps.decline(chain_id(bo)))
-    saved = ann.send(Server.requests.mine())?.wish else never
-    _ = ann.send(Server.requests.change(Edit.of(saved, Wish {
-      ..saved,
-      outgrown: spikes(8.0, "Renamed"),
-    })))
-
+    change_to(ann, Wish { needs: size(9.0), outgrown: spikes(8.0, "Renamed") })
     expect sizes_taken(ann) == [9.0]
+  })
+}
+
+test "a no to a runner's old pair doesn't count against one in another size that they list later"
+    with scenarios {
+  play(() => {
+    (ann, bo) = (in_line("ann", needs: 9.0, has: 8.0), in_line("bo", needs: 8.0))
+    sam = supporter("sam")
+    offer(sam, 9.0)
+    bo.send(Server.steps.decline(chain_id(bo)))
+
+    change_to(ann, Wish { needs: size(10.0), outgrown: spikes(9.5, "Ann's next pair") })
+    change_to(bo, Wish { needs: size(9.5), outgrown: none })
+    offer(sam, 10.0)
+    expect sizes_taken(bo) == [10.0, 9.5]
   })
 }
 
