@@ -34,6 +34,14 @@ fn places_are_kept(before: State, after: State, tx: Tx) -> Bool {
   })
 }
 
+// A no is recorded under a pair's id, so that id can't be handed on to a pair in another size.
+fn pairs_keep_their_sizes(before: State, after: State) -> Bool {
+  after.requests.all_changes(before.requests, (_, old_request, new_request) => {
+    (some(previous), some(pair)) = (old_request?.has, new_request?.has) else return true
+    pair.id != previous.id or pair.shoes.size == previous.shoes.size
+  })
+}
+
 fn offers_are_own(before: State, after: State, tx: Tx) -> Bool {
   after.spares.all_new_values(
     before.spares,

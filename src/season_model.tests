@@ -141,10 +141,11 @@ fn Model.hand_over(edit self, name: Str) {
   @dissolve(name)
 }
 
-// The pair that they'd list, which keeps its label when they change their request.
+// The pair that they'd list, which is the one that they've listed if it's the same size.
 pub fn Model.outgrown(self, name: Str, needs: Int, old_size: Int, turn: Int) -> Labeled? {
   if old_size >= needs { return none }
-  Labeled { label: @waiter(name)?.has?.label else "{turn}", size: old_size }
+  if @waiter(name)?.has is some(listed) and listed.size == old_size { return listed }
+  Labeled { label: "{turn}", size: old_size }
 }
 
 pub fn Model.is_asking(self, name: Str, needs: Int, has: Labeled?) -> Bool {

@@ -113,6 +113,10 @@ pub State is saved_state.Stored {
     kept_places = tx.keeps_rule("nobody jumps the line", places_are_kept(before, after, tx))
     proved require kept_places
 
+    kept_sizes =
+      tx.keeps_rule("a pair in another size is another pair", pairs_keep_their_sizes(before, after))
+    proved require kept_sizes
+
     kept_offers =
       tx.keeps_rule("nobody offers a pair in another's name", offers_are_own(before, after, tx))
     proved require kept_offers

@@ -120,6 +120,18 @@ test "nobody jumps the line" {
     == "nobody jumps the line"
 }
 
+test "a pair in another size is another pair" {
+  var before = sample_state()
+  list_pair(edit before, "ann's", 14)
+  expect broken_rule_from(before, "ann", :runner, db => list_pair(edit db, "new", 15)) is none
+  expect broken_rule_from(before, "ann", :runner, db => list_pair(edit db, "ann's", 15))
+    == "a pair in another size is another pair"
+}
+
+fn list_pair(edit db: State, id: Str, size: ShoeSize) {
+  _ = db.requests.update("ann", it => { it.has = pair(id, size) })
+}
+
 test "nobody offers a pair in another's name" {
   rule = "nobody offers a pair in another's name"
   expect broken_rule("sam", :supporter, db => db.spares.put("new", spare_from("sam", "new")))
