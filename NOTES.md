@@ -44,6 +44,7 @@ The brief is silent on these. Each says what the app does until the owner decide
 - A runner in an open chain isn't free for another, even a longer one. Someone who lists a request later doesn't join an open chain.
 - A runner can say no until the handover, even after saying yes. That calls the chain off, everyone keeps their place, and the app looks again.
 - A runner isn't offered a pair again once they've said no to it, or a coach has gone on without them, unless they ask to reconsider. Until then, a runner whom a coach has gone on without is also left out of every chain that the same spare pair starts.
+- If a runner changes the size of the pair that they've listed, it counts as another pair, which nobody has said no to.
 - Changing or withdrawing a request, or taking back a pair, calls off the chain that it's in.
 - A chain has no deadline. If a runner doesn't answer or turn up, a coach can go on without them, and if a donor doesn't, a coach can withdraw their pair.
 - A handover's time is optional, and can't be set in the past.

@@ -91,8 +91,8 @@ pub State is saved_state.Stored {
   staff_role = Role.coach.rank  // The lowest rank for an export that takes `Staff`.
 
   // This runs after every change, whichever mutation, job or sign-up made it. If a rule is broken,
-  // nothing is saved, and `stet prove` shows that none ever is. rules.stet, validity.stet and
-  // promises.stet say what each one means.
+  // nothing is saved, and `stet prove` shows that those with a `proved require` never are.
+  // rules.stet, validity.stet and promises.stet say what each one means.
   fn rules(before: State, after: State, edit tx: saved_state.Tx) {
     // A new table won't compile until it's listed here.
     State { names: _, requests: _, spares: _, chains: _ } = after
@@ -113,9 +113,8 @@ pub State is saved_state.Stored {
     kept_places = tx.keeps_rule("nobody jumps the line", places_are_kept(before, after, tx))
     proved require kept_places
 
-    kept_sizes =
-      tx.keeps_rule("a pair in another size is another pair", pairs_keep_their_sizes(before, after))
-    proved require kept_sizes
+    // This is only checked, since a proof doesn't know that a new id hasn't been used.
+    tx.guard_rule("a pair in another size is another pair", pairs_keep_their_sizes(before, after))
 
     kept_offers =
       tx.keeps_rule("nobody offers a pair in another's name", offers_are_own(before, after, tx))

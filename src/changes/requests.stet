@@ -24,8 +24,14 @@ pub fn State.change_request(edit self, edit tx: Tx, needs: ShoeSize, outgrown: S
 
   saved = @requests.get(tx.user_id) else fail calls.not_found()
 
-  // The pair keeps its id, so that editing its description doesn't undo anyone's no.
-  has = pair_to_pass_on(saved.has?.id else tx.new_id(), outgrown, needs)
+  // In the same size the pair keeps its id, so that editing its description doesn't undo a no.
+  pair_id = if saved.has is some(listed) and listed.shoes.size == outgrown?.size {
+    listed.id
+  } else {
+    tx.new_id()
+  }
+
+  has = pair_to_pass_on(pair_id, outgrown, needs)
   @call_off_for_runner(edit tx, tx.user_id, :request_changed(tx.user_id))
   @requests.put(tx.user_id, Request { ..saved, needs, has })
   prove @has_same_chain_ids(old self) and if (old self).is_valid() { @is_valid() }
