@@ -24,7 +24,7 @@ These are proved for every mutation, including any that's added later.
 | An open chain still matches its runners' requests, and its spare pair is still on offer. No runner or spare pair is in two open chains | |
 | A new chain is the longest that the free runners allow, and a tie goes to the longest wait at the first step that differs. It offers nobody a pair that they've passed on, and an older pair chooses before a newer one | Runners who asked in the same millisecond may go in either order, and so may pairs. That a pass lasts until its runner reconsiders is only tested |
 | No pair sits on the shelf while a free runner could take it | |
-| The change that completes a chain meets all its requests, uses up its spare pair and shelves the last pair | That it leaves other requests and pairs alone is only tested, and so is that a crash saves all of it or none |
+| The change that completes a chain meets all its requests, uses up its spare pair and shelves the last pair | That a crash saves all of it or none is only tested |
 | Nobody agrees for someone else, no yes is dropped, and only a coach plans or confirms a handover | |
 | Only a chain's own runners, its donor or a coach call it off, and each only for a reason that's theirs to give. If it says that a runner said no, was skipped or left, or that the pair was withdrawn, that has happened | That a request really was changed is only tested |
 | A chain's steps never change, and one that has ended stays as it is | |
@@ -37,6 +37,7 @@ These are proved of particular functions.
 | What's proved | Where the proof stops |
 |-|-|
 | A valid request, change of request, offer, yes, no or handover isn't refused, and is recorded as it was given. Nor is withdrawing one's own request or pair | This is about the State's methods, and calls that don't panic. The exports that call them also refuse a stale screen, and are only tested |
+| A handover leaves everyone else's request, and every other spare pair, as it was. Changing a request doesn't undo the runner's no, or a coach's going on without them | |
 | A chain that's shown to anyone but a coach has no other person's name or id, even in why it was called off, and describes only the pairs that they handle | |
 | None of the six queries that someone other than a coach may call depends on another person's name, even in a refusal | A new query has to be added to src/privacy.stet. That no id, email address or mutation's reply gives a person away is tested, by playing a scene with two different people and comparing what outsiders are sent. Those scenes have open chains, handovers, and each reason for calling a chain off that names a runner. They don't compare timing or mail |
 

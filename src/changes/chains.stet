@@ -161,6 +161,18 @@ pub fn State.complete(edit self, edit tx: Tx, chain_id: Str) {
   claim if succeeds { @chains.row(chain_id)?.status is some(:completed(_)) }
   claim if succeeds { @is_settled_since(old self) }
 
+  // Everyone else stays in line as they were, and every other pair stays on offer.
+  claim if succeeds and (old @chains).row(chain_id) is some(saved) {
+    (every id: Text {
+      saved.includes(id) or @requests.row(id) == (old @requests).row(id)
+    })
+      and every id: Text {
+        if id != saved.spare.pair.id and (old @spares).row(id) is some(spare) {
+          @spares.row(id) == spare
+        }
+      }
+  }
+
   chain = @chain_to_manage(tx.role, chain_id)
   if not chain.is_agreed() { fail calls.invalid("Not everyone has agreed yet.") }
 

@@ -22,6 +22,13 @@ pub fn State.change_request(edit self, edit tx: Tx, needs: ShoeSize, outgrown: S
   claim if succeeds { @asks_for(tx.user_id, needs, outgrown) }
   claim if succeeds { @is_settled_since(old self) }
 
+  // A change doesn't undo the runner's no, or a coach's going on without them.
+  claim if succeeds and (old @requests).row(tx.user_id) is some(previous) {
+    @requests.row(tx.user_id) is some(request)
+      and request.passed == previous.passed
+      and request.left_out_of == previous.left_out_of
+  }
+
   saved = @requests.get(tx.user_id) else fail calls.not_found()
 
   // In the same size the pair keeps its id, so that editing its description doesn't undo a no.
