@@ -9,6 +9,12 @@ The brief is silent on these. Each says what the app does until the owner decide
 - **Does changing a request lose the runner's place?** No, since feet grow while you wait. Withdrawing it does.
 - **What happens to the last pair if the last runner has one?** The coach keeps it on the team's shelf, where it can start another chain.
 - **Does the kind of spike matter?** No. Pairs are matched by size alone, and a runner can say no to one that doesn't suit their event.
+- **When is it the same pair, for someone who said no to it?** For as long as it stays listed in the same size. So a runner who replaces their listed pair with another of that size keeps each no that it had, and a pair that's taken off and listed again is offered afresh.
+- **Should a no outlast the runner's request?** It doesn't. Someone who leaves the line and rejoins is offered everything again, even a chain that a coach had left them out of.
+- **May a runner be offered their own spare pair?** Yes, if it's in the size that they need. If they agree, they pass on their old pair for one that was already theirs.
+- **Should there be a limit on what one member can set off?** There's none. Each edit of a request that's in a chain asks all its runners again by email, and adds a chain to the history for good. A coach can disable whoever does it.
+- **May teammates and supporters see sizes?** Yes, as soon as they're listed. On a small team, a size or the moment that it appears can show who has asked.
+- **Can a coach take back a handover's time?** The page only lets them change it. The server also accepts a direct call that clears it, and its email then still says that there's a new time.
 
 ## Rules that always hold
 
@@ -23,7 +29,7 @@ The brief is silent on these. Each says what the app does until the owner decide
 7. No runner and no pair is in two open chains.
 8. A chain's steps never change, so what a runner agreed to is what happens. One that has ended stays as it ended.
 9. Nobody jumps the line, or changes what another runner asked for. A spare pair is never edited or backdated.
-10. No spare pair sits on the shelf while a free runner could take it.
+10. No spare pair sits on the shelf while a free runner could take it, unless they've said no to it or a coach has left them out of its chains.
 11. Only a chain's runners, its donor or a coach can call it off, and the reason that it shows is true.
 
 ### Who may see and do what

@@ -22,22 +22,23 @@ These are proved for every mutation, including any that's added later.
 |-|-|
 | A handover gives each of its runners the size that they're asking for, takes only the pair that they listed, and has had everyone's yes. No pair is shelved in nobody's name unless a handover left it over | That each pair in a chain comes from the step before, and is larger than the one that's passed on, is required by the chain's type and checked whenever one is made |
 | An open chain still matches its runners' requests, and its spare pair is still on offer. No runner or spare pair is in two open chains | |
-| A new chain is the longest that the free runners allow, and a tie goes to the longest wait at the first step that differs. It offers nobody a pair that they've passed on, and an older pair chooses before a newer one | Runners who asked in the same millisecond may go in either order, and so may pairs. That a pass lasts until its runner reconsiders is only tested |
-| No pair sits on the shelf while a free runner could take it | |
+| A new chain is the longest that the free runners allow, and a tie goes to the longest wait at the first step that differs. It offers nobody a pair that they've passed on, includes nobody whom a coach has left out of that spare pair's chains, and an older pair chooses before a newer one | Runners who asked in the same millisecond may go in either order, and so may pairs. That nobody is recorded as having passed or been left out when they weren't is only tested. That a no isn't carried over to a pair in another size is checked on every change |
+| No pair sits on the shelf while a free runner could take it, unless they've passed on it or been left out of its chains | |
+| When a coach goes on without a runner, the chain that the same spare pair then starts doesn't have them in it | |
 | The change that completes a chain meets all its requests, uses up its spare pair and shelves the last pair | That a crash saves all of it or none is only tested |
 | Nobody agrees for someone else, no yes is dropped, and only a coach plans or confirms a handover | |
 | Only a chain's own runners, its donor or a coach call it off, and each only for a reason that's theirs to give. If it says that a runner said no, was skipped or left, or that the pair was withdrawn, that has happened | That a request really was changed is only tested |
 | A chain's steps never change, and one that has ended stays as it is | |
 | Nobody backdates a request or a pair, edits a spare pair, changes the size or the pair in another's request, or saves a request under another's id | They go by the server's clock |
 
-The first four rows, and who may call a chain off, are proved by showing that each change keeps them true, beginning from an empty store. A release also tests rows that another release saved, and won't start unless they meet the second row and are under their own ids. It doesn't look in those for an idle pair, so the third and fourth rows take for granted that there's none.
+The first five rows, and who may call a chain off, are proved by showing that each change keeps them true, beginning from an empty store. A release also tests rows that another release saved, and won't start unless they meet the second row and are under their own ids. It doesn't look in those for an idle pair, so the third and fourth rows take for granted that there's none. If there were one, the next change to a request or a pair would start its chain.
 
 These are proved of particular functions.
 
 | What's proved | Where the proof stops |
 |-|-|
 | A valid request, change of request, offer, yes, no or handover isn't refused, and is recorded as it was given. Nor is withdrawing one's own request or pair | This is about the State's methods, and calls that don't panic. The exports that call them also refuse a stale screen, and are only tested |
-| A handover leaves everyone else's request, and every other spare pair, as it was. Changing a request doesn't undo the runner's no, or a coach's going on without them | |
+| A handover leaves everyone else's request, and every other spare pair, as it was. Changing a request doesn't undo the runner's no, or a coach's going on without them | That no other action undoes those, apart from reconsidering or leaving the line, is only tested |
 | A chain that's shown to anyone but a coach has no other person's name or id, even in why it was called off, and describes only the pairs that they handle | |
 | None of the six queries that someone other than a coach may call depends on another person's name, even in a refusal | A new query has to be added to src/privacy.stet. That no id, email address or mutation's reply gives a person away is tested, by playing a scene with two different people and comparing what outsiders are sent. Those scenes have open chains, handovers, and each reason for calling a chain off that names a runner. They don't compare timing or mail |
 
@@ -59,5 +60,5 @@ For a hosting service, run `stet release --verify --target x86_64-linux-gnu` and
 - HOST=0.0.0.0 serves other machines, and PORT is 8080 by default. HOSTS lists the names that people call it by, separated by commas, such as notes.example.com or a router's nas.lan or nas.fritz.box. The server refuses any other, apart from an address or a local name such as localhost.
 - STET_BEHIND_PROXY=https says that a proxy in front of it handles TLS. With no proxy, as on a local network, set it to `none`. Passwords and cookies then travel unencrypted.
 - DATA is the folder that it saves in, which has to be on a disk that lasts. After the first start, set DATA_THERE=1, so that it won't start empty if that disk is missing. Back it up with `out/backup --from FOLDER --to NEW_FOLDER`, and never with cp.
-- ADMIN_EMAIL and ADMIN_PASSWORD add a head coach. Use an address that's yours, since its mail can reset the password. If no head coach can sign in, a new address adds another.
+- ADMIN_EMAIL and ADMIN_PASSWORD add a head coach. Use an address that's yours, since its mail can reset the password. Starting with a new address adds another head coach and keeps the old ones, which is the way back in if none of them can sign in.
 - SMTP is the mail relay's HOST:PORT, and SMTP_LOGIN is user:password@HOST if it needs a login. MAIL_FROM is the sender's address, and SITE_URL is where a mail's links lead.

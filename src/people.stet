@@ -16,8 +16,8 @@ import ../share/roles
 import ../share/roles { Role }
 import ./state { database, State }
 
-// If the role went to whoever joined first, a stranger could take over a new server. If no head
-// coach can sign in, a new ADMIN_EMAIL adds another, who can then disable the old ones.
+// If the role went to whoever joined first, a stranger could take over a new server. A new
+// ADMIN_EMAIL adds another head coach, who can then disable the old ones.
 pub fn add_first_head_coach() {
   members.add_admin_from_env_with(
     "ADMIN_EMAIL",
