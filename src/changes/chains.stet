@@ -129,6 +129,7 @@ pub fn State.skip_runner(edit self, edit tx: Tx, chain_id: Str, runner_id: Str, 
   // Otherwise the next chain could reach them by someone else's pair.
   _ = @requests.update(runner_id, request => request.left_out_of.push(chain.spare.pair.id))
   @call_off(edit tx, chain_id, :skipped(runner_id))
+  prove @has_same_chain_ids(old self) and if (old self).is_valid() { @is_valid() }
   @start_chains(edit tx)
 }
 
