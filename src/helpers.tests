@@ -37,6 +37,13 @@ pub fn chain_id(client: TestClient) -> Text { open_chain(client)?.id else panic(
 
 pub fn agree(client: TestClient) { client.send(Server.steps.agree(chain_id(client))) }
 
+// Edits the description of the runner's old pair, which replaces any chain that they're in.
+pub fn describe_pair(client: TestClient, model: Str) {
+  saved = client.send(Server.requests.mine())?.wish else panic("not in line")
+  outgrown = saved.outgrown.map(pair => Shoes { ..pair, model: Model(model) })
+  _ = client.send(Server.requests.change(Edit.of(saved, Wish { ..saved, outgrown })))
+}
+
 // The size that each runner takes, in the client's open chain.
 pub fn sizes_taken(client: TestClient) -> List<F64> {
   chain = open_chain(client) else return []

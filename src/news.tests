@@ -1,9 +1,10 @@
-import calls { Edit }
-import server/scenarios { Checkpoint, checkpoint, last_as_reply, wait }
+import calls { Edit, Seen }
+import server/scenarios { Checkpoint, TestClient, checkpoint, kill, last_as_reply, start, wait }
 import ../share/meeting { Meeting }
 import ./coaching
-import ./helpers { agree, chain_id, in_line, offer }
+import ./helpers { agree, chain_id, describe_pair, in_line, offer }
 import ./main { play }
+import ./offers
 import ./people { coach, supporter }
 import ./steps
 
@@ -38,5 +39,103 @@ test "each person is mailed once when a chain needs them, and nobody else is" wi
       == ["ann", "bo", "sam"].map(name => "{name}: Your handover has a new time.")
     expect mail_after(() => ann.send(Server.steps.decline(chain_id(ann))))
       == ["bo: Your handover is off.", "sam: Your handover is off."]
+  })
+}
+
+// ## The hourly limit
+
+// These scenes tell the time as if it were 9:00 at `since`.
+data Morning { since: Checkpoint }
+
+fn Morning.wait_until(self, hour: Int, minute: Int) {
+  wait(1h * (hour - 9) + 1m * minute - Duration.from_ms(checkpoint().since - @since.since))
+}
+
+// The times at which the person was sent that news.
+fn Morning.mail_to(self, name: Str, news: News = :step_to_answer) -> List<Text> {
+  sent = @since.outgoing_calls("MAIL {name}@example.com")
+  sent.filter(call => call.header("subject") == news.subject).map(call => {
+    minutes = (call.at - @since.since) / 60_000
+    "{9 + minutes / 60}:{(minutes % 60).zero_pad(2)}"
+  })
+}
+
+// Sam's offer at 9:00 starts a chain of Ann, Bo and Cy, which Cy has replaced ten times by 9:15.
+data Flood { morning: Morning, bo: TestClient, sam: TestClient }
+
+const trio: List<Text> = ["ann", "bo", "cy"]
+
+fn flood() -> Flood {
+  (_, bo) = (in_line("ann", needs: 10.0, has: 9.0), in_line("bo", needs: 9.0, has: 8.0))
+  (cy, sam) = (in_line("cy", needs: 8.0, has: 7.0), supporter("sam"))
+  morning = Morning { since: checkpoint() }
+  offer(sam, 10.0)
+  for minute in 5..15 {
+    morning.wait_until(9, minute)
+    replaced = chain_id(bo)
+    describe_pair(cy, "Edit {minute}")
+    expect chain_id(bo) != replaced
+  }
+
+  Flood { morning, bo, sam }
+}
+
+test "ten edits of a request send each runner one more email, when their hour is up"
+    with scenarios {
+  play(() => {
+    Flood { morning, .. } = flood()
+    morning.wait_until(12, 0)
+    for name in trio { expect morning.mail_to(name) == ["9:00", "10:00"] }
+  })
+}
+
+test "a held email outlasts a restart, and doesn't go to a runner who has answered" with scenarios {
+  play(() => {
+    Flood { morning, bo, .. } = flood()
+    morning.wait_until(9, 30)
+    agree(bo)
+    morning.wait_until(9, 45)
+    kill()
+    start([])
+    morning.wait_until(12, 0)
+    expect trio.map(name => morning.mail_to(name))
+      == [["9:00", "10:00"], ["9:00"], ["9:00", "10:00"]]
+  })
+}
+
+test "an hour that ends with nothing to say sends nothing, and doesn't start another"
+    with scenarios {
+  play(() => {
+    Flood { morning, sam, .. } = flood()
+    morning.wait_until(9, 40)
+    sam.send(Server.offers.withdraw(Seen.of(sam.send(Server.offers.mine())[0].placement)))
+    morning.wait_until(10, 20)
+    offer(sam, 10.0)
+    morning.wait_until(12, 0)
+    for name in trio { expect morning.mail_to(name) == ["9:00", "10:20"] }
+  })
+}
+
+test "each coach hears once an hour that a chain is ready, unless it's been handed over"
+    with scenarios {
+  play(() => {
+    (ann, sam, kim) = (in_line("ann", needs: 10.0, has: 9.0), supporter("sam"), coach("kim"))
+    morning = Morning { since: checkpoint() }
+    offer(sam, 10.0)
+    morning.wait_until(9, 1)
+    agree(ann)
+    for minute in 5..10 {
+      morning.wait_until(9, minute)
+      describe_pair(ann, "Edit {minute}")
+      agree(ann)
+    }
+
+    morning.wait_until(9, 30)
+    is_handed_over = each(false, true)
+    if is_handed_over { kim.send(Server.coaching.confirm_handover(chain_id(ann))) }
+    morning.wait_until(12, 0)
+    expect morning.mail_to("ann") == ["9:00"]
+    expected: List<Text> = if is_handed_over { ["9:01"] } else { ["9:01", "10:01"] }
+    for name in ["admin", "kim"] { expect morning.mail_to(name, :all_agreed) == expected }
   })
 }
