@@ -2,7 +2,7 @@ import calls { Edit, Seen }
 import server/scenarios { Checkpoint, TestClient, checkpoint, kill, last_as_reply, start, wait }
 import ../share/meeting { Meeting }
 import ./coaching
-import ./helpers { agree, chain_id, describe_pair, in_line, offer }
+import ./helpers { agree, chain_id, describe_pair, in_line, offer, spikes }
 import ./main { play }
 import ./offers
 import ./people { coach, supporter }
@@ -48,7 +48,8 @@ test "each person is mailed once when a chain needs them, and nobody else is" wi
 data Morning { since: Checkpoint }
 
 fn Morning.wait_until(self, hour: Int, minute: Int) {
-  wait(1h * (hour - 9) + 1m * minute - Duration.from_ms(checkpoint().since - @since.since))
+  passed = Duration.from_ms(checkpoint().since - @since.since)
+  wait(1h * (hour - 9) + 1m * minute - passed, jumps: 500)  // so that each is well under a minute
 }
 
 // The times at which the person was sent that news.
@@ -137,5 +138,29 @@ test "each coach hears once an hour that a chain is ready, unless it's been hand
     expect morning.mail_to("ann") == ["9:00"]
     expected: List<Text> = if is_handed_over { ["9:01"] } else { ["9:01", "10:01"] }
     for name in ["admin", "kim"] { expect morning.mail_to(name, :all_agreed) == expected }
+  })
+}
+
+test "whatever fails as an email goes, the next is an hour away, and the last chain's isn't lost"
+    with scenarios {
+  set_time_limit(5m)
+  play(() => {
+    (ann, sam) = (in_line("ann", needs: 10.0, has: 9.0), supporter("sam"))
+    (since, same_call) = (checkpoint(), sam.with_header("idempotency-key", "offer"))
+
+    // The hour has to outlast a restart, so it goes by the date, where a jump looks like a wait.
+    simulate(except: [:clock_jump], () => {
+      _ = same_call.post_call(Server.offers.offer(spikes(10.0, "Zoom Rival")))
+      wait(1s)
+    })
+
+    offer(same_call, 10.0)
+    wait(1m)
+    replaced = checkpoint()
+    describe_pair(ann, "Edited")
+    wait(61m)
+    sent = since.outgoing_calls("MAIL ann@example.com").map(call => call.at)
+    for i in 1..sent.size { expect Duration.from_ms(sent[i] - sent[i - 1]) >= 1h }
+    expect sent.any(at => at >= replaced.since)
   })
 }

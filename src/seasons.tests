@@ -1,7 +1,8 @@
 // Plays generated seasons through the server's exports, and compares what a coach is shown with a
 // plain model after each event. This covers the code between a call and the State's own methods.
 import calls { Edit, Seen }
-import server/scenarios { TestClient, wait }
+import random
+import server/scenarios { Checkpoint, TestClient, checkpoint, kill, set_peer, start, wait }
 import ../share/roles { Role }
 import ../share/shoes { Shoes }
 import ./account { signed_in }
@@ -9,6 +10,7 @@ import ./coaching
 import ./helpers { agree, chain_id }
 import ./line
 import ./main { play }
+import ./news { News }
 import ./offers { Placement }
 import ./people { invited, supporter }
 import ./requests { Wish }
@@ -133,6 +135,160 @@ test "a season on the whole server goes as the brief says" (seed: u32) with scen
       model.play(event, turn)
       expect_alike(team.admin, model)
       wait(1s)
+    }
+  })
+}
+
+// ## The mail that a season sends
+// Times here are in milliseconds since the scene began.
+
+const hour = 3_600_000
+
+// A time during which a person has something to hear about one chain.
+data Reason { name: Text, news: News, chain_id: Text, from: Int, until: Int? = none }
+
+// `outages` has the times at which the relay was out of order.
+data Season { since: Checkpoint, reasons: List<Reason> = [], outages: List<(Int, Int)> = [] }
+
+// The head coach stands for the coaches, since the others come and go.
+fn Season.note_reasons(edit self, coach: TestClient, now: Int) {
+  var current = List<(Text, News, Text)>()
+  for chain in coach.send(Server.coaching.open_chains()) {
+    awaited = chain.steps.filter(step => not step.has_agreed).filter_map(step => step.runner?.name)
+    for name in awaited { current.push((name, :step_to_answer, chain.id)) }
+    if awaited.is_empty() { current.push(("admin", :all_agreed, chain.id)) }
+  }
+
+  for edit reason in @reasons {
+    if reason.until is not none { continue }
+    match current.find((reason.name, reason.news, reason.chain_id)) {
+      some(at) => _ = current.remove(at)
+      none => reason.until = now
+    }
+  }
+
+  for (name, news, chain_id) in current {
+    @reasons.push(Reason { name, news, chain_id, from: now })
+  }
+}
+
+fn Season.mail_to(self, name: Str, news: News) -> List<Int> {
+  sent = @since.outgoing_calls("MAIL {name}@example.com")
+  sent.filter(call => call.header("subject") == news.subject).map(call => call.at)
+}
+
+// An event comes every seven minutes and a second, so that none comes just as an hour ends.
+fn play_mailed_season(seed: u32, has_outages: Bool) -> Season {
+  members = Who.all.map(who => invited(who.name))
+  var team = Team { admin: signed_in("admin"), sam: supporter("sam"), members }, model = Model {}
+  var season = Season { since: checkpoint() }, rng = random.new(seed), is_down = false
+  var events = List<Event>()
+  for who in Who.all {
+    needs = season_model.SmallSize(3 + rng.below(3))
+    events.push(:ask(who, needs, needs - 1))
+  }
+
+  events.extend([:offer(5), :offer(4)])
+  opening = events.size
+  events.extend(season_model.busy_season(seed, 40))
+  for turn, event in events {
+    now = checkpoint().since
+
+    // A chain that's agreed stays ready for a while, and isn't handed over at once.
+    acts: List<Event> = match event {
+      :confirm(who, true) => (model.proposal(who.name)?.names else []).map(
+        name => :agree(Who.from_name(name) else never)
+      )
+      else => [event]
+    }
+
+    for act in acts {
+      team.play(act, turn, model)
+      model.play(act, turn)
+    }
+
+    season.note_reasons(team.admin, now)
+    if turn < opening - 2 {
+      wait(1s)
+      continue
+    }
+
+    wait(10s)
+    if rng.below(10) == 0 {
+      kill()
+      start([])
+    }
+
+    if has_outages and rng.below(10) == 0 {
+      is_down = not is_down
+      set_peer("smtp", if is_down { :down } else { :ok }, optional: true)
+    }
+
+    wait(421s - Duration.from_ms(checkpoint().since - now))
+    if is_down { season.outages.push((now, checkpoint().since)) }
+  }
+
+  set_peer("smtp", :ok, optional: true)
+  for _ in 0..12 { wait(10m) }  // A longer wait moves the clock in jumps.
+  season
+}
+
+// When one person should be sent one kind of mail, up to `end`.
+fn expected_mail(reasons: [Reason], end: Int) -> List<Int> {
+  var times = List<Int>()
+  loop {
+    last = times.last() else -hour
+    due = reasons.filter_map(reason => {
+      at = max(reason.from, last + hour)
+      if reason.from > last and at < (reason.until else end) { at } else { none }
+    })
+
+    times.push(due.min() else return times)
+  }
+}
+
+// The server's own work takes a little time, which the model leaves out.
+const leeway = 5_000
+
+test "a season's mail goes at once, or else once for all that was held and is still true" (
+  seed: u32,
+) with scenarios {
+  set_time_limit(10m)
+  play(() => {
+    season = play_mailed_season(seed, has_outages: false)
+    var readers = Who.all.map(who => (Text(who.name), News.step_to_answer))
+    readers.push(("admin", :all_agreed))
+    for (name, news) in readers {
+      expected = expected_mail(season.reasons.filter(it => it.name == name), checkpoint().since)
+      sent = season.mail_to(name, news)
+      expect sent.size == expected.size
+      for i, at in sent { expect expected[i] <= at < expected[i] + leeway }
+    }
+  })
+}
+
+test "even if the relay comes and goes, nobody is mailed twice in an hour, or left unaware" (
+  seed: u32,
+) with scenarios {
+  set_time_limit(10m)
+  play(() => {
+    season = play_mailed_season(seed, has_outages: true)
+    for name in Who.all.map(who => Text(who.name)) + ["admin"] {
+      for news in [News.step_to_answer, :all_agreed] {
+        sent = season.mail_to(name, news)
+        for i in 1..sent.size { expect sent[i] - sent[i - 1] >= hour }
+      }
+    }
+
+    for reason in season.reasons {
+      // After an outage, the hour is counted from when the relay came back.
+      var deadline = reason.from + hour + leeway
+      for (from, until) in season.outages {
+        if from < deadline and until > reason.from { deadline = until + hour + leeway }
+      }
+
+      if (reason.until else checkpoint().since) < deadline { continue }
+      expect season.mail_to(reason.name, reason.news).any(at => reason.from <= at <= deadline)
     }
   })
 }
