@@ -12,7 +12,6 @@ The brief is silent on these. Each says what the app does until the owner decide
 - **When is it the same pair, for someone who said no to it?** For as long as it stays listed in the same size. So a runner who replaces their listed pair with another of that size keeps each no that it had, and a pair that's taken off and listed again is offered afresh.
 - **Should a no outlast the runner's request?** It doesn't. Someone who leaves the line and rejoins is offered everything again, even a chain that a coach had left them out of.
 - **May a runner be offered their own spare pair?** Yes, if it's in the size that they need. If they agree, they pass on their old pair for one that was already theirs.
-- **Should there be a limit on what one member can set off?** There's none. Each edit of a request that's in a chain asks all its runners again by email, and adds a chain to the history for good. A coach can disable whoever does it.
 - **May teammates and supporters see sizes?** Yes, as soon as they're listed. On a small team, a size or the moment that it appears can show who has asked.
 - **Can a coach take back a handover's time?** The page only lets them change it. The server also accepts a direct call that clears it, and its email then still says that there's a new time.
 
@@ -31,6 +30,11 @@ The brief is silent on these. Each says what the app does until the owner decide
 9. Nobody jumps the line, or changes what another runner asked for. A spare pair is never edited or backdated.
 10. No spare pair sits on the shelf while a free runner could take it, unless they've said no to it or a coach has left them out of its chains.
 11. Only a chain's runners, its donor or a coach can call it off, and the reason that it shows is true.
+
+### Mail
+
+1. Whatever anyone does, nobody is sent "There's a pair of spikes for you" twice within an hour, or "A chain is ready for its handover" twice within an hour.
+2. So long as mail can be sent, a runner whose step has gone unanswered for an hour has been emailed since it was proposed.
 
 ### Who may see and do what
 
@@ -57,3 +61,6 @@ The brief is silent on these. Each says what the app does until the owner decide
 - Someone who is disabled loses their request and their offers. Someone who stops being a runner loses their request, and one that's still on its way is refused.
 - Coaches can withdraw an invitation until it's accepted, which ends its link and frees the address. Only a head coach can withdraw one to be a coach.
 - Runners get an email when they have a step to answer, and coaches when everyone has agreed. A chain's runners and its donor get one when its handover's time is set, or if it's called off before that time.
+- The first two of those emails are limited, each separately for each person. One goes at once, unless that person was sent it less than an hour ago, and then it's held. When the hour is up, one email goes in place of all that were held, and starts another hour. None goes unless one of those steps still awaits their answer, or one of those chains is still ready and they're still a coach.
+- The hour runs from when the relay took the email, and a restart neither ends it nor loses what's held. An email that the relay turned down doesn't count. If a crash or a lost reply leaves it unknown whether one went, it counts, and is held to go again 61 minutes later.
+- No action is refused or delayed to limit mail, and the history keeps every chain.

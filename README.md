@@ -42,13 +42,14 @@ These are proved of particular functions.
 | A chain that's shown to anyone but a coach has no other person's name or id, even in why it was called off, and describes only the pairs that they handle | |
 | None of the six queries that someone other than a coach may call depends on another person's name, even in a refusal | A new query has to be added to src/privacy.stet. That no id, email address or mutation's reply gives a person away is tested, by playing a scene with two different people and comparing what outsiders are sent. Those scenes have open chains, handovers, and each reason for calling a chain off that names a runner. They don't compare timing or mail |
 
-The proofs take the store's own code on trust, and the role that it gives for a caller. Everything else is only tested: the screens, the totals, the mail, who may manage accounts, and that someone who is disabled or changes role loses their request or their offers. Generated seasons compare the State, and also the whole server, with a plain model. The app can't hide who turns up at a handover, or a name that someone writes in a pair's description or a handover's place.
+The proofs take the store's own code on trust, and the role that it gives for a caller. Everything else is only tested: the screens, the totals, the mail, who may manage accounts, and that someone who is disabled or changes role loses their request or their offers. Generated seasons compare the State, the whole server and its mail with plain models. The hourly limit on mail is also tested with crashes and with a relay that fails, and goes by the server's clock. The app can't hide who turns up at a handover, or a name that someone writes in a pair's description or a handover's place.
 
 ## Finding your way
 
 - src/matching.stet finds chains, and src/records.stet has the rows that are saved.
 - src/state.stet has the tables. Its parts are rules.stet, access.stet, showing.stet, lookups.stet, totals.stet and those in changes/. The tables are private to that module. They aren't `Private` rows, since those leave a row's owner public, and here that's the secret.
 - src/promises.stet and src/validity.stet, also parts of it, state what's proved of every change. src/privacy.stet has the proof about names, and src/proofs/ has lemmas. None of them runs.
+- src/news.stet sends the mail about chains, and src/changes/quiet_hours.stet keeps track of its hourly limit.
 - The other files in src/ export what the screens in site/src/ call. share/ is for both sides.
 
 The page uses Stet's look, data tables, dialogs, menus, toasts, avatars, icons and relative times. A size is a plain select and not a combobox, since there are only 31 and a phone's own picker suits them. The history is a list that unfolds and not a data table, since each row opens into a drawing.

@@ -24,6 +24,9 @@ test "each route keeps users apart" with scenarios {
     :shared_reply("/_calls/requests/mine"),
     :shared_reply("/_calls/history/as_runner"),
     :shared_reply("/_calls/history/as_donor"),
+
+    // Any runner's yes can add to the mail that's held for a coach. No query reads these rows.
+    :shared_table("quiet_hours"),
   ])
 }
 

@@ -6,8 +6,10 @@ import smtp
 import server/backend { Tx }
 import server/jobs
 import server/mail
+import server/rules { no_caller }
+import ../share/roles { Role }
 import ./mail_settings { Mailer }
-import ./state { database }
+import ./state { State, database }
 
 pub table News   | subject: Str                        | advice: Str {
   step_to_answer | "There's a pair of spikes for you"  | "Have a look, and say yes or no"
@@ -18,9 +20,15 @@ pub table News   | subject: Str                        | advice: Str {
 
 pub News is Json
 
-data Notice { news: News, user_id: Text, chain_id: Text }
+// Any member can set these off again and again, so each goes to a person at most once an hour.
+fn News.is_limited(self) -> Bool { self is :step_to_answer | :all_agreed }
+
+// One that goes in place of several that were held has the rest in `other_chain_ids`.
+data Notice { news: News, user_id: Text, chain_id: Text, other_chain_ids: List<Text> = [] }
 
 Notice is Json { is_saved = true }
+
+fn Notice.chain_ids(self) -> List<Text> { [@chain_id] + @other_chain_ids }
 
 data Notices {}
 
@@ -39,15 +47,21 @@ pub fn tell(edit tx: Tx, user_ids: [Text], news: News, chain_id: Str) {
 // Sends the mail until the server stops. account_mail.stet logs what's wrong with the settings.
 pub fn send_all() {
   (mailer, site_url) = (mail_settings.mailer(), mail_settings.site_url()) catch _ { return }
-  Notices {}.run_calls(database, :one_peer, job => send(mailer, site_url, job))
+  Notices {}.run(database, :one_peer, job => send(mailer, site_url, job), save_fate)
 }
 
+type Fate = sent | held | dropped
+
 // If this fails, it's called again later, by when the news may be out of date.
-fn send(mailer: Mailer, site_url: Href, job: jobs.Job<Notice>) {
-  Notice { news, user_id, chain_id } = job.value
-  if news is not :meeting_off and not database.state().is_open(chain_id) { return }
-  member = database.members().get(user_id) else return
-  if member.disabled { return }
+fn send(mailer: Mailer, site_url: Href, job: jobs.Job<Notice>) -> Fate {
+  Notice { news, user_id, .. } = job.value
+  if not job.value.chain_ids().any(id => database.state().is_still_true(user_id, news, id)) {
+    return :dropped
+  }
+
+  if database.state().is_quiet(user_id, news) { return :held }
+  member = database.members().get(user_id) else return :dropped
+  if member.disabled or (news is :all_agreed and member.role < Role.coach.rank) { return :dropped }
 
   address =
     smtp.Address.parse_international(member.name) else fail jobs.give_up(error.other("bad address"))
@@ -58,7 +72,48 @@ fn send(mailer: Mailer, site_url: Href, job: jobs.Job<Notice>) {
     text: "{news.subject}.\n\n{news.advice}: {site_url}\n",
   }
 
+  if news.is_limited() { return send_limited(mailer.relay, job, message) }
   with mail.Transport = mailer.relay {
     jobs.require_sent(mail.try_send(job.idempotency_key, message))
   }
+
+  :sent
+}
+
+// The hour is saved just before the relay gets the email's last line, so neither a crash nor
+// another job can send a second. If it's then unknown whether the email went, the next try is held.
+fn send_limited(relay: mail.Relay, job: jobs.Job<Notice>, take message: smtp.Mail) -> Fate {
+  Notice { news, user_id, .. } = job.value
+  var has_begun: Bool? = none
+  verdict = mail.try_send_smtp_if(relay, job.idempotency_key, message, () => {
+    has_begun = database.change(no_caller(), (db, tx) => db.begin_quiet_hour(user_id, news, tx.now))
+    has_begun == true
+  })
+
+  if has_begun == false { return :held }
+  if has_begun == true and verdict is :retry(_) | :busy(_) | :give_up(_, _) {
+    database.change(no_caller(), (db, tx) => db.record_not_sent(user_id, news, tx.now))
+  }
+
+  jobs.require_sent(verdict)
+  :sent
+}
+
+fn save_fate(edit db: State, edit tx: Tx, notice: Notice, fate: Fate) {
+  Notice { news, user_id, .. } = notice
+  match fate {
+    :sent => if news.is_limited() { db.record_sent(user_id, news, tx.now) }
+    :held => db.hold_news(user_id, news, notice.chain_ids(), tx.now)
+    :dropped => {}
+  }
+}
+
+// Until the server stops, this ends each hour that's up, and adds one job for all that it held.
+pub fn release_held() { jobs.when_due(database, db => db.quiet_hour_ends(), release) }
+
+fn release(edit db: State, edit tx: Tx, key: (Text, Text)) {
+  (user_id, news) = (key.0, News.from_name(key.1) else panic("a row's key names its news"))
+  held = db.end_quiet_hour(user_id, news)
+  chain_id = held.first() else return
+  Notices {}.add(edit tx, user_id, Notice { news, user_id, chain_id, other_chain_ids: held[1..] })
 }

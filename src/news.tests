@@ -1,11 +1,16 @@
 import calls { Edit, Seen }
-import server/scenarios { Checkpoint, TestClient, checkpoint, kill, last_as_reply, start, wait }
+import tasks
+import server/scenarios {
+  Checkpoint, TestClient, checkpoint, close, kill, last_as_reply, listen_at, set_peer, start, wait,
+  write,
+}
 import ../share/meeting { Meeting }
+import ./account { signed_in }
 import ./coaching
 import ./helpers { agree, chain_id, describe_pair, in_line, offer, spikes }
 import ./main { play }
 import ./offers
-import ./people { coach, supporter }
+import ./people { coach, id_of, supporter }
 import ./steps
 
 // The first line of the latest mail to each of Ann, Bo, Cy, Sam and Kim that `act` causes.
@@ -162,5 +167,126 @@ test "whatever fails as an email goes, the next is an hour away, and the last ch
     sent = since.outgoing_calls("MAIL ann@example.com").map(call => call.at)
     for i in 1..sent.size { expect Duration.from_ms(sent[i] - sent[i - 1]) >= 1h }
     expect sent.any(at => at >= replaced.since)
+  })
+}
+
+// Each of three runners is alone in a chain, and none has agreed yet.
+fn three_chains() -> List<TestClient> {
+  (runners, sam) = (trio.map(name => in_line(name, needs: 10.0)), supporter("sam"))
+  for _ in runners { offer(sam, 10.0) }
+  wait(1s)
+  runners
+}
+
+test "a held email goes if any chain that it was held for is still ready, and for no other"
+    with scenarios {
+  play(() => {
+    (runners, morning) = (three_chains(), Morning { since: checkpoint() })
+    for i, runner in runners {
+      agree(runner)
+      morning.wait_until(9, i + 1)
+    }
+
+    // Ann's chain stays ready, but the coach has already been told about that one.
+    handed_over: List<Int> = each([1], [2], [1, 2])
+    admin = signed_in("admin")
+    for i in handed_over {
+      admin.send(Server.coaching.confirm_handover(chain_id(runners[i])))
+    }
+
+    morning.wait_until(12, 0)
+    expected: List<Text> = if handed_over.size == 2 { ["9:00"] } else { ["9:00", "10:00"] }
+    expect morning.mail_to("admin", :all_agreed) == expected
+  })
+}
+
+test "three chains that are ready at once send a coach one email, and one more after an hour"
+    with scenarios {
+  set_time_limit(5m)
+  play(() => {
+    (runners, morning) = (three_chains(), Morning { since: checkpoint() })
+    simulate(only: [], () => {
+      _ = tasks.map_index(runners.size, i => agree(runners[i]))
+      wait(1s)
+    })
+
+    morning.wait_until(11, 5)
+    expect morning.mail_to("admin", :all_agreed) == ["9:00", "10:00"]
+  })
+}
+
+test "a held email doesn't go to someone who is no longer a coach" with scenarios {
+  play(() => {
+    (runners, _, admin) = (three_chains(), coach("kim"), signed_in("admin"))
+    morning = Morning { since: checkpoint() }
+    for runner in runners { agree(runner) }
+    morning.wait_until(9, 30)
+    admin.send(Server.people.set_role(id_of(admin, "kim"), :supporter))
+    morning.wait_until(12, 0)
+    expect morning.mail_to("kim", :all_agreed) == ["9:00"]
+    expect morning.mail_to("admin", :all_agreed) == ["9:00", "10:00"]
+  })
+}
+
+test "an hour that's up while the server is down sends its email at the start, and runs from then"
+    with scenarios {
+  play(() => {
+    Flood { morning, bo, .. } = flood()
+    kill()
+    morning.wait_until(10, 30)
+    start([])
+    morning.wait_until(10, 40)
+    describe_pair(bo, "Edited")
+    morning.wait_until(13, 0)
+    for name in trio { expect morning.mail_to(name) == ["9:00", "10:30", "11:30"] }
+  })
+}
+
+test "an email that the relay turns down doesn't use up the hour, and one that it may have does"
+    with scenarios {
+  play(() => {
+    (_, sam) = (in_line("ann", needs: 10.0), supporter("sam"))
+    morning = Morning { since: checkpoint() }
+    is_refused = each(true, false)
+    set_peer("smtp", if is_refused { :status(451) } else { :drop })
+    offer(sam, 10.0)
+    morning.wait_until(9, 1)
+    set_peer("smtp", :ok)
+    morning.wait_until(12, 0)
+
+    // With no answer from the relay, the hour runs from the latest that the email can have gone.
+    expected: List<Text> = if is_refused { ["9:05"] } else { ["9:00", "10:01"] }
+    expect morning.mail_to("ann") == expected
+  })
+}
+
+// The scene's own relay can only refuse an address, so this plays one that reads the whole email.
+test "nor does one use it up that the relay turns down at its last line" with scenarios {
+  play(() => {
+    (_, sam) = (in_line("ann", needs: 10.0), supporter("sam"))
+    listen_at("relay", 2525)
+    start(["SMTP=127.0.0.1:2525"])
+    morning = Morning { since: checkpoint() }
+    offer(sam, 10.0)
+    for reply in ["220", "250", "250", "250"] { _ = write("relay", "{reply} Go on\r\n", 1s) }
+    expect write("relay", "354 Go on\r\n", 1s).last()?.body.ends_with("\r\n.\r\n") == true
+    _ = write("relay", "451 Try again later\r\n", 1s)
+    close("relay")
+    start(["SMTP={scenarios.mail_relay_address("smtp")}"])
+    morning.wait_until(12, 0)
+    expect morning.mail_to("ann") == ["9:05"]
+  })
+}
+
+test "other mail isn't held with it" with scenarios {
+  play(() => {
+    Flood { morning, bo, .. } = flood()
+    meeting: Meeting? = Meeting { at: Clock.now() + 24h, place: "The gym" }
+    _ = signed_in("admin").send(Server.coaching.set_meeting(chain_id(bo), Edit.of(none, meeting)))
+    morning.wait_until(9, 20)
+    describe_pair(bo, "Edited")
+    morning.wait_until(9, 21)
+    expect morning.mail_to("ann", :meeting_set) == ["9:14"]
+    expect morning.mail_to("ann", :meeting_off) == ["9:20"]
   })
 }

@@ -89,6 +89,10 @@ pub fn Chain.people(self) -> List<Text> {
   ids
 }
 
+// The time after an email in which its reader isn't sent the same news again. `held` has the ids of
+// the chains that they'd otherwise have been told about.
+pub data QuietHour { until: Moment, held: List<Text> = [] }
+
 // The brief's promises about any chain that exists. If a `where` above is weakened, this fails.
 pub proof fn chains_keep_their_promises(chain: Chain) {
   claim every step in chain.steps { step.takes.shoes.size == step.needs }

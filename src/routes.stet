@@ -39,6 +39,7 @@ pub fn add(edit router: backend.Router) {
   router.background(() => account_mail.send_codes(database))
   router.background(() => account_mail.send_links(database))
   router.background(() => news.send_all())
+  router.background(() => news.release_held())
 }
 
 // Says who sent each request.

@@ -2,6 +2,7 @@
 // the reply is sent. This module's parts are the only code that can touch its private tables.
 part access
 part changes/chains
+part changes/quiet_hours
 part changes/requests
 part changes/spares
 part lookups
@@ -20,8 +21,8 @@ import server/store
 import ../share/meeting { Meeting }
 import ../share/shoes { Shoes, ShoeSize }
 import ./matching { Line }
-import ./news
-import ./records { Cause, Chain, Pair, Request, Spare, Status, Step }
+import ./news { News }
+import ./records { Cause, Chain, Pair, QuietHour, Request, Spare, Status, Step }
 import ./shown { Outcome, Runner, ShownChain, ShownPair, ShownStep }
 import ../share/roles
 import ../share/roles { Role }
@@ -34,6 +35,10 @@ pub type State {
   requests: store.Table<Text, Request> = store.Table(),    // by runner id, so each has at most one
   spares: store.Table<Text, Spare> = store.Table(),        // by pair id
   chains: store.Table<Text, Chain, store.InMemory, ChainIndexes> = store.Table(),
+
+  // The key is a user's id and the name of the news.
+  quiet_hours: store.Table<(Text, Text), QuietHour, store.InMemory, QuietHourIndexes> =
+    store.Table(),
 }
 
 pub State is store.Tables
@@ -74,6 +79,12 @@ pub ChainIndexes is store.Indexes<Text, Chain> {
   }
 }
 
+pub data QuietHourIndexes { ends: store.Due }
+
+pub QuietHourIndexes is store.Indexes<(Text, Text), QuietHour> {
+  fn add_keys(edit self, _key: (Text, Text), hour: QuietHour) { @ends.add(hour.until) }
+}
+
 pub const database = saved_state.Database<State>.new()
 
 // Users sign in with an email address that they've shown is theirs. Their session is in a cookie.
@@ -95,7 +106,7 @@ pub State is saved_state.Stored {
   // rules.stet, validity.stet and promises.stet say what each one means.
   fn rules(before: State, after: State, edit tx: saved_state.Tx) {
     // A new table won't compile until it's listed here.
-    State { names: _, requests: _, spares: _, chains: _ } = after
+    State { names: _, requests: _, spares: _, chains: _, quiet_hours: _ } = after
 
     kept_names =
       tx.keeps_rule("only a coach can set someone else's name", names_are_own(before, after, tx))
