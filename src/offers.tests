@@ -1,10 +1,12 @@
 import tasks
 import test_tabs { css }
-import server/scenarios { anonymous, becomes_true, kill, start, wait }
+import server/scenarios { TestClient, anonymous, becomes_true, kill, start, wait }
 import ./account { joined }
 import ./helpers { agree, in_line, offer, open_chain, sizes_taken, spikes }
 import ./main { play }
 import ./people { coach, supporter }
+import ./requests
+import ./steps
 
 test "an offer starts the longest chain, which can end with someone who has no pair"
     with scenarios {
@@ -37,6 +39,31 @@ test "pairs that nobody needs wait on the shelf, and the oldest goes first" with
     offer(sam, 7.0, "Second")
     chain = open_chain(in_line("ann", needs: 7.0)) else never
     expect chain.steps[0].takes.shoes == spikes(7.0, "First")
+  })
+}
+
+test "a runner's own spare pair waits for someone else, even if they reconsider or rejoin"
+    with scenarios {
+  play(() => {
+    ann = in_line("ann", needs: 10.0)
+    offer(ann, 10.0)
+    expect open_chain(ann) is none
+    ann.send(Server.steps.reconsider())
+    expect open_chain(ann) is none
+
+    own = ann.send(Server.requests.mine()) else never
+    ann.send(Server.requests.withdraw(Seen.of(own.standing)))
+    ann.send(Server.requests.ask(own.wish))
+    expect ann.send(Server.offers.mine()).map(it => it.chain) == [none]
+    expect sizes_taken(in_line("bo", needs: 10.0)) == [10.0] and open_chain(ann) is none
+  })
+}
+
+test "its donor can still come later in a pair's chain" with scenarios {
+  play(() => {
+    (ann, bo) = (in_line("ann", needs: 9.0, has: 8.0), in_line("bo", needs: 10.0, has: 9.0))
+    offer(ann, 10.0)
+    expect sizes_taken(ann) == [10.0, 9.0] and open_chain(bo)?.id == open_chain(ann)?.id
   })
 }
 
@@ -129,6 +156,39 @@ test "a supporter offers a pair, and watches its chain appear" with scenarios, t
     expect becomes_true(15s, () => tab.is_visible("It has started a chain of 2 runners."))
     expect tab.texts(css(".who")) == ["A runner", "A runner"]
     expect tab.texts(css(".leg")) == ["takes 10 and passes on 9½", "takes 9½ and shelves 8"]
+  })
+}
+
+fn forecast_for(donor: TestClient, written_size: Str) -> List<Text> {
+  tab = donor.open_tab("/give")
+  tab.type("Size", written_size)
+  tab.texts(css("form [role=status].primary"))
+}
+
+test "a runner's own pair starts the best chain that begins with someone else, as forecast"
+    with scenarios, test_tabs {
+  play(() => {
+    (ann, bo) = (in_line("ann", needs: 10.0, has: 9.0), in_line("bo", needs: 10.0))
+    (cy, sam) = (in_line("cy", needs: 9.0), supporter("sam"))
+    expect forecast_for(sam, "10") == ["That would start a chain of 2 runners."]
+    expect forecast_for(ann, "10") == ["That would start a chain of 1 runner."]
+    expect ann.open_tab("/give").texts(css(".bar")) == ["2 runners", "1 runner"]
+
+    offer(ann, 10.0)
+    expect sizes_taken(bo) == [10.0] and open_chain(ann) is none
+    offer(sam, 10.0)
+    expect sizes_taken(ann) == [10.0, 9.0] and open_chain(cy)?.id == open_chain(ann)?.id
+  })
+}
+
+test "a forecast leaves its donor out of the first step, and of no other"
+    with scenarios, test_tabs {
+  play(() => {
+    ann = in_line("ann", needs: 10.0)
+    expect forecast_for(ann, "10")
+      == ["Nobody else needs that size today, so it would wait on the shelf."]
+    _ = in_line("bo", needs: 11.0, has: 10.0)
+    expect forecast_for(ann, "11") == ["That would start a chain of 2 runners."]
   })
 }
 
