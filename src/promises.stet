@@ -48,6 +48,17 @@ spec fn skipped_runners_are_left_out(before: State, after: State) -> Bool {
   }
 }
 
+// No new chain asks a runner to take a spare pair that they offered.
+spec fn nobody_takes_own_spare(before: State, after: State) -> Bool {
+  every id: Text {
+    if before.chains.row(id) is none and after.chains.row(id) is some(chain) {
+      every step in chain.steps {
+        step.takes != chain.spare.pair or chain.spare.donor_id != step.runner_id
+      }
+    }
+  }
+}
+
 // ## Who gets a pair
 
 // What's true after any change that ends with `start_chains`.

@@ -64,8 +64,9 @@ fn Model.propose(edit self) {
   for spare in copy @spares {
     if @proposals.any(it => it.spare == spare) { continue }
     free = @line.filter(waiter => @proposal(waiter.name) is none and not waiter.missed.has(spare))
-    best =
-      every_chain(free, spare).min_by(chain => (-chain.size, chain.map(it => it.turn))) else never
+    donor = @donors.get(spare.label)
+    allowed = every_chain(free, spare).filter(chain => chain.is_empty() or chain[0].name != donor)
+    best = allowed.min_by(chain => (-chain.size, chain.map(it => it.turn))) else never
     if not best.is_empty() {
       @proposals.push(Proposal { spare, names: best.map(it => it.name) })
     }

@@ -186,6 +186,7 @@ pub State is saved_state.Stored {
       proved require if before.is_valid() { after.is_valid() }
       proved require if before.is_valid() { nobody_is_short_changed(before, after) }
       proved require if before.is_valid() { skipped_runners_are_left_out(before, after) }
+      proved require if before.is_valid() { nobody_takes_own_spare(before, after) }
 
       spec was_settled = before.is_valid() and before.has_no_idle_pair()
       proved require if was_settled { after.has_no_idle_pair() }
