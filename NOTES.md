@@ -11,7 +11,6 @@ The brief is silent on these. Each says what the app does until the owner decide
 - **Does the kind of spike matter?** No. Pairs are matched by size alone, and a runner can say no to one that doesn't suit their event.
 - **When is it the same pair, for someone who said no to it?** For as long as it stays listed in the same size. So a runner who replaces their listed pair with another of that size keeps each no that it had, and a pair that's taken off and listed again is offered afresh.
 - **Should a no outlast the runner's request?** It doesn't. Someone who leaves the line and rejoins is offered everything again, even a chain that a coach had left them out of.
-- **May a runner be offered their own spare pair?** Yes, if it's in the size that they need. If they agree, they pass on their old pair for one that was already theirs.
 - **May teammates and supporters see sizes?** Yes, as soon as they're listed. On a small team, a size or the moment that it appears can show who has asked.
 - **Can a coach take back a handover's time?** The page only lets them change it. The server also accepts a direct call that clears it, and its email then still says that there's a new time.
 
@@ -28,8 +27,9 @@ The brief is silent on these. Each says what the app does until the owner decide
 7. No runner and no pair is in two open chains.
 8. A chain's steps never change, so what a runner agreed to is what happens. One that has ended stays as it ended.
 9. Nobody jumps the line, or changes what another runner asked for. A spare pair is never edited or backdated.
-10. No spare pair sits on the shelf while a free runner could take it, unless they've said no to it or a coach has left them out of its chains.
+10. No spare pair sits on the shelf while a free runner could take it, unless they offered it, they've said no to it or a coach has left them out of its chains.
 11. Only a chain's runners, its donor or a coach can call it off, and the reason that it shows is true.
+12. No new chain asks a runner to take a spare pair that they offered, even after they reconsider or rejoin. That pair starts the best chain that begins with someone else, in which its donor may still come later.
 
 ### Mail
 
@@ -51,6 +51,7 @@ The brief is silent on these. Each says what the app does until the owner decide
 
 - Sizes are US unisex, from 1 to 16 in halves, and have to match exactly.
 - A chain is looked for whenever something changes, so a pair that nobody needs today waits on the shelf for someone who does. If several pairs could start one, the pair that was offered first goes first.
+- The offer form forecasts the chain that this person's pair would start. The list of wanted sizes is the same for everyone, and counts them too.
 - A runner in an open chain isn't free for another, even a longer one. Someone who lists a request later doesn't join an open chain.
 - A runner can say no until the handover, even after saying yes. That calls the chain off, everyone keeps their place, and the app looks again.
 - A runner isn't offered a pair again once they've said no to it, or a coach has gone on without them, unless they ask to reconsider. Until then, a runner whom a coach has gone on without is also left out of every chain that the same spare pair starts.

@@ -22,8 +22,9 @@ These are proved for every mutation, including any that's added later.
 |-|-|
 | A handover gives each of its runners the size that they're asking for, takes only the pair that they listed, and has had everyone's yes. No pair is shelved in nobody's name unless a handover left it over | That each pair in a chain comes from the step before, and is larger than the one that's passed on, is required by the chain's type and checked whenever one is made |
 | An open chain still matches its runners' requests, and its spare pair is still on offer. No runner or spare pair is in two open chains | |
-| A new chain is the longest that the free runners allow, and a tie goes to the longest wait at the first step that differs. It offers nobody a pair that they've passed on, includes nobody whom a coach has left out of that spare pair's chains, and an older pair chooses before a newer one | Runners who asked in the same millisecond may go in either order, and so may pairs. That nobody is recorded as having passed or been left out when they weren't is only tested. That a no isn't carried over to a pair in another size is checked on every change |
-| No pair sits on the shelf while a free runner could take it, unless they've passed on it or been left out of its chains | |
+| A new chain is the longest that the free runners allow, apart from those that begin with its pair's donor, and a tie goes to the longest wait at the first step that differs. It offers nobody a pair that they've passed on, includes nobody whom a coach has left out of that spare pair's chains, and an older pair chooses before a newer one | Runners who asked in the same millisecond may go in either order, and so may pairs. That nobody is recorded as having passed or been left out when they weren't is only tested. That a no isn't carried over to a pair in another size is checked on every change |
+| No pair sits on the shelf while a free runner could take it, unless they offered it, or have passed on it or been left out of its chains | |
+| No new chain asks a runner to take a spare pair that they offered | A chain that an earlier release began that way stays open. The offer form's forecast is only tested |
 | When a coach goes on without a runner, the chain that the same spare pair then starts doesn't have them in it | |
 | The change that completes a chain meets all its requests, uses up its spare pair and shelves the last pair | That a crash saves all of it or none is only tested |
 | Nobody agrees for someone else, no yes is dropped, and only a coach plans or confirms a handover | |
@@ -31,7 +32,7 @@ These are proved for every mutation, including any that's added later.
 | A chain's steps never change, and one that has ended stays as it is | |
 | Nobody backdates a request or a pair, edits a spare pair, changes the size or the pair in another's request, or saves a request under another's id | They go by the server's clock |
 
-The first five rows, and who may call a chain off, are proved by showing that each change keeps them true, beginning from an empty store. A release also tests rows that another release saved, and won't start unless they meet the second row and are under their own ids. It doesn't look in those for an idle pair, so the third and fourth rows take for granted that there's none. If there were one, the next change to a request or a pair would start its chain.
+The first six rows, and who may call a chain off, are proved by showing that each change keeps them true, beginning from an empty store. A release also tests rows that another release saved, and won't start unless they meet the second row and are under their own ids. It doesn't look in those for an idle pair, so the third and fourth rows take for granted that there's none. If there were one, the next change to a request or a pair would start its chain.
 
 These are proved of particular functions.
 

@@ -142,9 +142,13 @@ fn set_up_users(name: Str) -> Customer {
     (invited("clerk-{name}", :coach), invited("left-{name}", :coach))
   outgrown = Shoes { size: 16, model: Model("Outgrown by {name}") }
   user.send(Server.requests.ask(Wish { needs: 18, outgrown }))
-  user.send(Server.offers.offer(Shoes { size: 18, model: Model("Offered by {name}") }))
+  user.send(Server.offers.offer(Shoes { size: 24, model: Model("Spare of {name}") }))
+
+  // Nobody is offered their own pair, so the user's chain needs a donor.
+  donor = supporter("donor-{name}")
+  donor.send(Server.offers.offer(Shoes { size: 18, model: Model("Offered by {name}") }))
   Customer {
-    people: [user],
+    people: [user, donor],
     staff: [copy admin, copy clerk],  // They may see every user's data.
     staff_only: [
       "/_calls/people/*", "/_calls/coaching/*", "/_calls/history/of_team", "/_calls/line/*",

@@ -112,6 +112,7 @@ spec fn State.has_no_idle_pair(self) -> Bool {
         request.needs != spare.pair.shoes.size
           or request.passed.has(pair_id)
           or request.left_out_of.has(pair_id)
+          or spare.donor_id == runner_id
       }
     }
   }
@@ -119,14 +120,15 @@ spec fn State.has_no_idle_pair(self) -> Bool {
 
 pub proof fn new_state_has_no_idle_pair() { claim State {}.has_no_idle_pair() }
 
-// Nobody in `steps` has said no to their pair or been left out, and no other runners would have
-// done better.
+// Nobody in `steps` has said no to their pair, offered it or been left out, and no other runners
+// would have done better.
 spec fn State.is_best_choice(self, before: State, spare: Spare, steps: [Step]) -> Bool {
   opaque
   (every step in steps {
     @requests.row(step.runner_id) is some(request)
       and would_take(request, step.takes)
       and not request.left_out_of.has(spare.pair.id)
+      and (step.takes != spare.pair or spare.donor_id != step.runner_id)
   })
     and every rival: [Request] {
       if could_pass_down(spare.pair, rival) and @were_free_for(before, spare, rival) {
@@ -142,8 +144,13 @@ spec fn State.were_free_for(self, before: State, spare: Spare, runners: [Request
 }
 
 // The oldest pair goes first. So a runner counts if they're in no open chain, or if this change has
-// just given them to this pair or to a newer one, unless a coach has left them out of its chains.
+// just given them to this pair or to a newer one, unless a coach has left them out of its chains,
+// or they offered it and it's in the size that they need.
 spec fn State.was_free_for(self, before: State, spare: Spare, runner_id: Text) -> Bool {
+  if spare.donor_id == runner_id and @requests.row(runner_id)?.needs == spare.pair.shoes.size {
+    return false
+  }
+
   @requests.row(runner_id)?.left_out_of.has(spare.pair.id) != true and every id: Text {
     if @chains.row(id) is some(chain) and chain.status is :open and chain.includes(runner_id) {
       before.chains.row(id) is none and (chain.spare == spare or chain.spare.since > spare.since)

@@ -20,7 +20,12 @@ pub data Request {
 // A pair that nobody has to get something back for. It has no donor if a chain left it over.
 pub data Spare { pair: Pair, donor_id: Text?, since: Moment }
 
-pub fn Request.may_join(self, spare: Spare) -> Bool { not @left_out_of.has(spare.pair.id) }
+// Sizes only go down along a chain, so a donor who needs their own pair's size could only be the
+// one to take it. With any other size they may still come later.
+pub fn Request.may_join(self, spare: Spare) -> Bool {
+  would_take_own = spare.donor_id == @runner_id and @needs == spare.pair.shoes.size
+  not would_take_own and not @left_out_of.has(spare.pair.id)
+}
 
 // One runner's part in a chain. They take a pair in the size that they asked for, so there's no way
 // to write a step in which someone only gives.

@@ -6,6 +6,7 @@ import server/scenarios { Checkpoint, TestClient, checkpoint, kill, set_peer, st
 import ../share/roles { Role }
 import ../share/shoes { Shoes }
 import ./account { signed_in }
+import ./board { Board }
 import ./coaching
 import ./helpers { agree, chain_id }
 import ./line
@@ -70,8 +71,17 @@ fn Team.play(edit self, event: Event, turn: Int, model: Model) {
     :offer(size) => @sam.send(Server.offers.offer(shoes_for(Labeled { label: "{turn}", size })))
     :give(who, size) => {
       offering = Server.offers.offer(shoes_for(Labeled { label: "{turn}", size }))
-      is_refused = @client(who).send(offering) fails _
-      expect is_refused == (model.part(who.name) is :newcomer)
+      if model.part(who.name) is :newcomer {
+        expect @client(who).send(offering) fails _
+        return
+      }
+
+      // The pair starts a chain of the length that was forecast for its donor.
+      Board { wanted, own_size, .. } = @client(who).send(Server.board.summary())
+      reach = wanted.first_where(it => it.size == size)?.reach else 0
+      forecast = if own_size is some(own) and own.size == size { own.reach } else { reach }
+      @client(who).send(offering)
+      expect (@client(who).send(Server.offers.mine())[0].chain?.steps.size else 0) == forecast
     }
     :take_back(pick) => if not model.spares.is_empty() {
       spare = model.spares[Int(pick) % model.spares.size]

@@ -327,6 +327,19 @@ fn clear_meeting(edit db: State) {
   edit_chain(edit db, it => { it.meeting = none })
 }
 
+test "a chain that an earlier release began with its pair's donor stays open, and can complete" {
+  var db = agreed_state(), tx = saved_state.fake_tx("kim", now, Role.coach.rank)
+  db.spares.put("sam's", spare_from("flo", "sam's"))
+  edit_chain(edit db, it => { it.spare = spare_from("flo", "sam's") })
+  expect db.has_valid_rows()
+
+  before = copy db
+  db.remove_from_line(edit tx, "ann")
+  db.complete(edit tx, "chain")
+  saved_state.run_rules(before, db, edit tx)
+  expect tx.broken_rule is none and db.chains.get("chain")?.status == :completed(now)
+}
+
 test "a server starts only on rows that agree with one another" {
   expect sample_state().has_valid_rows()
 

@@ -25,7 +25,18 @@ pub fn State.demand(self, _viewer: Viewer) -> List<Demand> {
   shoes.all_sizes.filter_map(size => {
     waiting = line.requests.count(request => request.needs == size)
     if waiting == 0 { return none }
-    new_pair = Pair { id: "", shoes: Shoes { size, model: "Any" } }
-    Demand { size, waiting, reach: line.best_chain(new_pair).size }
+    Demand { size, waiting, reach: line.best_chain(new_pair(size)).size }
   })
 }
+
+// The length of the chain that a runner would start by offering a pair in the size that they need.
+pub data OwnSize { size: ShoeSize, reach: Int }
+
+// That's the one size at which it matters who offers a pair, since nobody takes their own.
+pub fn State.own_size(self, viewer: Viewer) -> OwnSize? {
+  size = try @requests.get(viewer.id)?.needs
+  others = Line(@free_requests().filter(request => request.runner_id != viewer.id))
+  OwnSize { size, reach: others.best_chain(new_pair(size)).size }
+}
+
+fn new_pair(size: ShoeSize) -> Pair { Pair { id: "", shoes: Shoes { size, model: "Any" } } }

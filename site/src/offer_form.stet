@@ -32,5 +32,10 @@ pub view OfferForm(summary: Board) {
 fn forecast(summary: Board, size: ShoeSize) -> Text {
   demand = summary.wanted.first_where(it => it.size == size)
     else return "Nobody needs that size today, so it would wait on the shelf."
-  "That would start a chain of {demand.reach.with_noun("runner", "runners")}."
+  reach = if summary.own_size is some(own) and own.size == size { own.reach } else { demand.reach }
+  if reach == 0 {
+    return "Nobody else needs that size today, so it would wait on the shelf."
+  }
+
+  "That would start a chain of {reach.with_noun("runner", "runners")}."
 }
