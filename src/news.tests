@@ -7,7 +7,7 @@ import server/scenarios {
 import ../share/meeting { Meeting }
 import ./account { signed_in }
 import ./coaching
-import ./helpers { agree, chain_id, describe_pair, in_line, offer, spikes }
+import ./helpers { agree, chain_id, describe_pair, in_line, offer, open_chain, spikes }
 import ./main { play }
 import ./offers
 import ./people { coach, id_of, supporter }
@@ -44,6 +44,27 @@ test "each person is mailed once when a chain needs them, and nobody else is" wi
       == ["ann", "bo", "sam"].map(name => "{name}: Your handover has a new time.")
     expect mail_after(() => ann.send(Server.steps.decline(chain_id(ann))))
       == ["bo: Your handover is off.", "sam: Your handover is off."]
+  })
+}
+
+test "a handover's time can be moved, which is announced at once, but not cleared" with scenarios {
+  play(() => {
+    (ann, sam, kim) = (in_line("ann", needs: 10.0), supporter("sam"), coach("kim"))
+    offer(sam, 10.0)
+    at_three: Meeting? = Meeting { at: Clock.now() + 30h, place: "The gym" }
+    at_four: Meeting? = Meeting { at: Clock.now() + 31h, place: "The gym" }
+    for change in [Edit.of(none, at_three), Edit.of(at_three, at_four)] {
+      expect mail_after(() => _ = kim.send(Server.coaching.set_meeting(chain_id(ann), change)))
+        == ["ann", "sam"].map(name => "{name}: Your handover has a new time.")
+    }
+
+    clearing = Server.coaching.set_meeting(chain_id(ann), Edit.of(at_four, none))
+    expect mail_after(() => {
+      expect kim.send(clearing) fails e
+        and e.message == "A handover's time can be changed, but not cleared."
+    }).is_empty()
+
+    expect open_chain(ann)?.meeting == at_four
   })
 }
 
