@@ -141,6 +141,14 @@ fn coaches_plan(before: State, after: State, tx: Tx) -> Bool {
   })
 }
 
+// People have been told to come, so they're always left with a time.
+fn meetings_are_kept(before: State, after: State) -> Bool {
+  after.chains.all_changes(before.chains, (_, old_chain, new_chain) => {
+    (some(previous), some(chain)) = (old_chain, new_chain) else return true
+    previous.meeting is none or chain.meeting is not none
+  })
+}
+
 // The change that completes a chain also meets its requests, uses up its spare pair, and shelves
 // the pair that's left over.
 fn handovers_are_whole(before: State, after: State) -> Bool {

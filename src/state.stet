@@ -171,6 +171,10 @@ pub State is saved_state.Stored {
     )
     proved require kept_plans
 
+    kept_meetings =
+      tx.keeps_rule("a handover's time is never cleared", meetings_are_kept(before, after))
+    proved require kept_meetings
+
     kept_whole = tx.keeps_rule("a chain completes all at once", handovers_are_whole(before, after))
     proved require kept_whole
 

@@ -315,10 +315,11 @@ test "only a coach plans a handover, and not for the past" {
   }
 }
 
-test "only a coach clears a handover's time" {
+test "a handover's time is never cleared" {
   var before = sample_state()
   edit_chain(edit before, it => { it.meeting = Meeting { at: now + 1h, place: "The shed" } })
-  expect broken_rule_from(before, "kim", :coach, clear_meeting) is none
+  expect broken_rule_from(before, "kim", :coach, clear_meeting)
+    == "a handover's time is never cleared"
   expect broken_rule_from(before, "flo", :runner, clear_meeting)
     == "only a coach plans a handover, and not for the past"
 }
