@@ -12,7 +12,6 @@ The brief is silent on these. Each says what the app does until the owner decide
 - **When is it the same pair, for someone who said no to it?** For as long as it stays listed in the same size. So a runner who replaces their listed pair with another of that size keeps each no that it had, and a pair that's taken off and listed again is offered afresh.
 - **Should a no outlast the runner's request?** It doesn't. Someone who leaves the line and rejoins is offered everything again, even a chain that a coach had left them out of.
 - **May teammates and supporters see sizes?** Yes, as soon as they're listed. On a small team, a size or the moment that it appears can show who has asked.
-- **Can a coach take back a handover's time?** The page only lets them change it. The server also accepts a direct call that clears it, and its email then still says that there's a new time.
 
 ## Rules that always hold
 
@@ -30,6 +29,7 @@ The brief is silent on these. Each says what the app does until the owner decide
 10. No spare pair sits on the shelf while a free runner could take it, unless they offered it, they've said no to it or a coach has left them out of its chains.
 11. Only a chain's runners, its donor or a coach can call it off, and the reason that it shows is true.
 12. No new chain asks a runner to take a spare pair that they offered, even after they reconsider or rejoin. That pair starts the best chain that begins with someone else, in which its donor may still come later.
+13. Once a handover's time is set, it can be changed but never cleared.
 
 ### Mail
 

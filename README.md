@@ -28,6 +28,7 @@ These are proved for every mutation, including any that's added later.
 | When a coach goes on without a runner, the chain that the same spare pair then starts doesn't have them in it | |
 | The change that completes a chain meets all its requests, uses up its spare pair and shelves the last pair | That a crash saves all of it or none is only tested |
 | Nobody agrees for someone else, no yes is dropped, and only a coach plans or confirms a handover | |
+| A handover's time is never cleared once it's set | That the refusal sends no mail is only tested |
 | Only a chain's own runners, its donor or a coach call it off, and each only for a reason that's theirs to give. If it says that a runner said no, was skipped or left, or that the pair was withdrawn, that has happened | That a request really was changed is only tested |
 | A chain's steps never change, and one that has ended stays as it is | |
 | Nobody backdates a request or a pair, edits a spare pair, changes the size or the pair in another's request, or saves a request under another's id | They go by the server's clock |

@@ -144,9 +144,8 @@ pub fn State.set_meeting(
   chain = @chain_to_manage(tx.role, chain_id)
   meeting = edited.over(chain.meeting)
   if meeting == chain.meeting { return meeting }
-  if meeting is some(planned) and planned.at <= tx.now {
-    fail calls.invalid("That time has already passed.")
-  }
+  planned = meeting else fail calls.invalid("A handover's time can be changed, but not cleared.")
+  if planned.at <= tx.now { fail calls.invalid("That time has already passed.") }
 
   news.tell(edit tx, others_in(chain, tx.user_id), :meeting_set, chain_id)
   @chains.put(chain_id, Chain { ..chain, meeting })
