@@ -1,18 +1,5 @@
 # Notes
 
-## Open questions
-
-The brief is silent on these. Each says what the app does until the owner decides otherwise.
-
-- **Who may know that a runner needs shoes?** Only coaches. These are school students, and having no spikes can be embarrassing, so teammates and supporters see sizes and never names.
-- **Does an agreement carry over when a chain is replaced?** No. Everyone is asked again, even if their own step looks the same.
-- **Does changing a request lose the runner's place?** No, since feet grow while you wait. Withdrawing it does.
-- **What happens to the last pair if the last runner has one?** The coach keeps it on the team's shelf, where it can start another chain.
-- **Does the kind of spike matter?** No. Pairs are matched by size alone, and a runner can say no to one that doesn't suit their event.
-- **When is it the same pair, for someone who said no to it?** For as long as it stays listed in the same size. So a runner who replaces their listed pair with another of that size keeps each no that it had, and a pair that's taken off and listed again is offered afresh.
-- **Should a no outlast the runner's request?** It doesn't. Someone who leaves the line and rejoins is offered everything again, even a chain that a coach had left them out of.
-- **May teammates and supporters see sizes?** Yes, as soon as they're listed. On a small team, a size or the moment that it appears can show who has asked.
-
 ## Rules that always hold
 
 ### Chains
@@ -38,6 +25,8 @@ The brief is silent on these. Each says what the app does until the owner decide
 
 ### Who may see and do what
 
+Only coaches learn who has asked for a pair. Everyone who's let in sees sizes, as soon as they're listed.
+
 | Person | Sees | Does |
 |-|-|-|
 | Visitor | The sign-in page | Joins |
@@ -49,13 +38,16 @@ The brief is silent on these. Each says what the app does until the owner decide
 
 ## Other rules
 
-- Sizes are US unisex, from 1 to 16 in halves, and have to match exactly.
+- Sizes are US unisex, from 1 to 16 in halves, and have to match exactly. Pairs are matched by size alone, and a runner can say no to one that doesn't suit their event.
 - A chain is looked for whenever something changes, so a pair that nobody needs today waits on the shelf for someone who does. If several pairs could start one, the pair that was offered first goes first.
 - The offer form forecasts the chain that this person's pair would start. The list of wanted sizes is the same for everyone, and counts them too.
 - A runner in an open chain isn't free for another, even a longer one. Someone who lists a request later doesn't join an open chain.
+- Everyone is asked again for a new chain, even if their own step looks the same.
+- If a chain's last runner has a pair, it goes on the team's shelf, where it can start another chain.
+- Changing a request keeps the runner's place in line, and withdrawing it doesn't.
 - A runner can say no until the handover, even after saying yes. That calls the chain off, everyone keeps their place, and the app looks again.
 - A runner isn't offered a pair again once they've said no to it, or a coach has gone on without them, unless they ask to reconsider. Until then, a runner whom a coach has gone on without is also left out of every chain that the same spare pair starts.
-- If a runner changes the size of the pair that they've listed, it counts as another pair, which nobody has said no to.
+- A no lasts while the request stands and the pair stays listed in the same size. So someone who leaves the line and rejoins is offered pairs afresh, even in a chain that a coach had left them out of. A pair that's taken off and listed again, or whose size is changed, counts as another pair. One that replaces it in the same size doesn't.
 - Changing or withdrawing a request, or taking back a pair, calls off the chain that it's in.
 - A chain has no deadline. If a runner doesn't answer or turn up, a coach can go on without them, and if a donor doesn't, a coach can withdraw their pair.
 - A handover's time is optional, and can't be set in the past.
