@@ -12,6 +12,7 @@ URL = os.environ["URL"]
 PASSWORD = "a-long-password"
 SIZES = range(2, 33)  # in halves
 RUNNERS_PER_SIZE = 5
+STEP_MAIL = "There's a pair of spikes for you"
 
 
 class Person:
@@ -64,6 +65,18 @@ def add_runners(coach):
     return runners
 
 
+def count_mail(subject):
+    with open("server.log") as log:
+        return log.read().count(f"{subject}.")
+
+
+def replace_chain(runner, times):
+    for edit in range(times):
+        was = runner.call("requests/mine")["wish"]
+        now = was | {"outgrown": was["outgrown"] | {"model": f"Edit {edit}"}}
+        runner.call("requests/change", edited={"was": was, "now": now})
+
+
 def play():
     eventually(is_serving)
     coach = Person()
@@ -74,6 +87,9 @@ def play():
     coach.call("offers/offer", shoes={"size": SIZES[-1], "model": "New"})
     print(f"found a chain among {len(runners)} runners in {time.monotonic() - started:.3f} s")
 
+    eventually(lambda: count_mail(STEP_MAIL) == len(SIZES))
+    replace_chain(runners[f"r{SIZES[-1]}-0"], times=20)
+
     [chain] = coach.call("coaching/open_chains")
     names = [step["runner"]["name"] for step in chain["steps"]]
     assert names == [f"r{size}-0" for size in reversed(SIZES)], names
@@ -83,6 +99,7 @@ def play():
 
     totals = coach.call("board/summary")["totals"]
     assert (totals["runners_moved"], totals["in_line"]) == (31, 124), totals
+    assert count_mail(STEP_MAIL) == len(SIZES), "the edits sent more mail"
 
 
 settings = {"ADMIN_EMAIL": "coach@example.com", "ADMIN_PASSWORD": PASSWORD, "SMTP": "log"}
