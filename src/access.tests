@@ -7,7 +7,7 @@ import ./requests { Wish }
 import ./account { joined, signed_in }
 import ./helpers { Ending, agree, end_chain, in_line, offer, size, spikes }
 import ./main { play }
-import ./people { coach, invited, runner, supporter }
+import ./people { coach, id_of, invited, runner, supporter }
 import ./offers
 
 // This fails if a user can see or change what's another's, or use what's only for coaches. It
@@ -145,7 +145,8 @@ fn set_up_users(name: Str) -> Customer {
   user.send(Server.offers.offer(Shoes { size: 24, model: Model("Spare of {name}") }))
 
   // Nobody is offered their own pair, so the user's chain needs a donor.
-  donor = supporter("donor-{name}")
+  donor = joined("donor-{name}")
+  admin.send(Server.people.let_in(id_of(admin, "donor-{name}"), :supporter))
   donor.send(Server.offers.offer(Shoes { size: 18, model: Model("Offered by {name}") }))
   Customer {
     people: [user, donor],
