@@ -1,4 +1,4 @@
-// Shoe sizes and descriptions, which the server and the page both use.
+// Shoe sizes, kinds and descriptions, which the server and the page both use.
 
 pub const largest_size = 32
 
@@ -14,6 +14,18 @@ pub fn size_text(size: ShoeSize) -> Text {
 expect size_text(16) == "8" and size_text(17) == "8½"
 expect all_sizes.first() == 2 and all_sizes.last() == 32
 
+pub table Kind | label: Str {
+  sprint       | "Sprint"
+  distance     | "Distance"
+  jumps        | "Jumps"
+  all_round    | "All-round"
+}
+
+// What can be said of a pair's kind. It's none if nobody is sure.
+pub const kind_choices: List<Kind?> = Kind.all.map(kind => some(kind)) + [none]
+
+pub fn kind_text(kind: Kind?) -> Text { kind?.label else "Not sure" }
+
 // A form shows the message that follows each `where`.
 pub type Model = Text
   where not it.is_blank() and it.char_count() <= 60,
@@ -22,4 +34,4 @@ pub type Model = Text
 pub type Note = Text where it.char_count() <= 200, "Keep the note to 200 characters."
 
 // What its owner says about a pair.
-pub data Shoes { size: ShoeSize, model: Model, note: Note = "" }
+pub data Shoes { size: ShoeSize, model: Model, note: Note = "", kind: Kind? = none }

@@ -38,6 +38,7 @@ main > .alert { max-width: none }
 }
 
 .size-tag .spike { width: 1.9rem; height: auto }
+.kind-tag { display: inline-block; padding: 0 .5rem; border: 1px solid; border-radius: 1rem; color: var(--primary-text); font-size: .8rem; font-weight: 600; white-space: nowrap }
 .pair { --tag: #fde4da; display: flex; align-items: center; gap: .75rem; min-width: 0; overflow-wrap: anywhere }
 .pair small { display: block; color: var(--muted-foreground) }
 .swap { display: grid; grid-template-columns: repeat(auto-fit, minmax(15rem, 1fr)); gap: .75rem }

@@ -12,7 +12,8 @@ import ./offers
 data Team { ann: TestClient, bo: TestClient, sam: TestClient, kim: TestClient, chain: Text }
 
 fn team() -> Team {
-  (ann, bo) = (in_line("ann", needs: 10.0, has: 9.0), in_line("bo", needs: 9.0, has: 8.0))
+  (ann, bo) =
+    (in_line("ann", needs: 10.0, has: 9.0, kind: :sprint), in_line("bo", needs: 9.0, has: 8.0))
   sam = supporter("sam")
   offer(sam, 10.0)
   Team { ann, bo, sam, kim: coach("kim"), chain: chain_id(ann) }
@@ -163,8 +164,11 @@ test "a coach ticks off each pair and confirms, once, whatever the network does"
     tab.click("Hand over")
     routes: List<Text> = ["sam → ann", "ann → bo", "bo → The shelf"]
     expect tab.texts(css(".transfer strong")) == routes
-    expect tab.texts(css(".transfer small"))
-      == ["Size 10, Zoom Rival", "Size 9, ann's old pair", "Size 8, bo's old pair"]
+    expect tab.texts(css(".transfer small")) == [
+      "Size 10, Zoom Rival (Not sure)",
+      "Size 9, ann's old pair (Sprint)",
+      "Size 8, bo's old pair (Not sure)",
+    ]
     for route in routes {
       expect tab.is_disabled("Confirm handover")
       tab.click(css(".transfer", showing: route))

@@ -1,7 +1,7 @@
 // What the scenes share. Sizes here are as people write them, such as 8.5.
 import calls { Edit, Seen }
 import server/scenarios { Reply, TestClient, wait }
-import ../share/shoes { Model, Shoes, ShoeSize }
+import ../share/shoes { Kind, Model, Shoes, ShoeSize }
 import ./coaching
 import ./line
 import ./offers
@@ -14,21 +14,21 @@ pub fn size(written: F64) -> ShoeSize {
   ShoeSize((written * 2.0).to_int() else panic("not a size"))
 }
 
-pub fn spikes(written_size: F64, model: Str) -> Shoes {
-  Shoes { size: size(written_size), model: Model(model) }
+pub fn spikes(written_size: F64, model: Str, kind: Kind? = none) -> Shoes {
+  Shoes { size: size(written_size), model: Model(model), kind }
 }
 
-// Adds a runner, who gets in line after everyone who is there already.
-pub fn in_line(name: Str, needs: F64, has: F64? = none) -> TestClient {
+// Adds a runner, who gets in line after everyone who is there already. `kind` is their old pair's.
+pub fn in_line(name: Str, needs: F64, has: F64? = none, kind: Kind? = none) -> TestClient {
   client = runner(name)
-  outgrown = has.map(old_size => spikes(old_size, "{name}'s old pair"))
+  outgrown = has.map(old_size => spikes(old_size, "{name}'s old pair", kind: kind))
   client.send(Server.requests.ask(Wish { needs: size(needs), outgrown }))
   wait(1s)
   client
 }
 
-pub fn offer(donor: TestClient, written_size: F64, model: Str = "Zoom Rival") {
-  donor.send(Server.offers.offer(spikes(written_size, model)))
+pub fn offer(donor: TestClient, written_size: F64, model: Str = "Zoom Rival", kind: Kind? = none) {
+  donor.send(Server.offers.offer(spikes(written_size, model, kind: kind)))
 }
 
 pub fn open_chain(client: TestClient) -> ShownChain? { client.send(Server.requests.mine())?.chain }

@@ -12,9 +12,9 @@ import ./steps
 test "each person's history has their own pair, and only a coach's has names"
     with scenarios, test_tabs {
   play(() => {
-    (ann, bo) = (in_line("ann", needs: 10.0, has: 9.0), in_line("bo", needs: 9.0))
+    (ann, bo) = (in_line("ann", needs: 10.0, has: 9.0, kind: :jumps), in_line("bo", needs: 9.0))
     (cy, sam, kim) = (in_line("cy", needs: 9.0), supporter("sam"), coach("kim"))
-    offer(sam, 10.0)
+    offer(sam, 10.0, kind: :sprint)
     bo.send(Server.steps.decline(chain_id(bo)))
     wait(24h)
     for member in [copy ann, copy cy] { agree(member) }
@@ -23,6 +23,8 @@ test "each person's history has their own pair, and only a coach's has names"
     (for_cy, for_sam) = (cy.open_tab("/"), sam.open_tab("/"))
     expect for_cy.texts(css(".past summary strong")) == ["ann's old pair"]
     expect for_sam.texts(css(".past summary strong")) == ["Zoom Rival"]
+    expect for_cy.texts(css(".past summary .kind-tag")) == ["Jumps"]
+    expect for_sam.texts(css(".past summary .kind-tag")) == ["Sprint"]
     expect for_sam.texts(css(".past .badge")) == ["2 runners moved up"]
     expect bo.open_tab("/").count(css(".past")) == 0
       and kim.open_tab("/give").count(css(".past")) == 0

@@ -2,7 +2,7 @@
 import calls { Seen }
 import fields
 import server/backend { Staff, Tx, User }
-import ../share/shoes { Shoes, ShoeSize }
+import ../share/shoes { Shoes, ShoeSize, kind_text }
 import ./account
 import ./offers { Placement }
 import ./records { Request }
@@ -11,7 +11,15 @@ import ./state { State, Viewer }
 // What a coach's decision to remove a request depends on.
 pub data Place { runner_id: Text, since: Moment, chain_id: Text? }
 
-pub data Entry { place: Place, name: Text, needs: ShoeSize, has: ShoeSize?, model: Text }
+// `model` and `kind` are those of their outgrown pair, and are blank if they have none.
+pub data Entry {
+  place: Place,
+  name: Text,
+  needs: ShoeSize,
+  has: ShoeSize?,
+  model: Text,
+  kind: Text,
+}
 
 pub Entry is fields.Fields  // for the page's table
 
@@ -24,6 +32,7 @@ export query entries(staff: Staff, db: State) -> List<Entry> {
     needs: request.needs,
     has: request.has?.shoes.size,
     model: request.has?.shoes.model else "",
+    kind: request.has.map(pair => kind_text(pair.shoes.kind)) else "",
   })
 }
 

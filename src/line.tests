@@ -10,11 +10,12 @@ import ./requests { Wish }
 
 test "a coach reads the line and the shelf, and removes from each" with scenarios, test_tabs {
   play(() => {
-    (kim, sam, cy) = (coach("kim"), supporter("sam"), in_line("cy", needs: 7.0, has: 6.0))
+    (kim, sam, cy) =
+      (coach("kim"), supporter("sam"), in_line("cy", needs: 7.0, has: 6.0, kind: :jumps))
     offer(sam, 7.0)
     agree(cy)
     kim.send(Server.coaching.confirm_handover(chain_id(cy)))
-    _ = in_line("zoe", needs: 9.5, has: 8.5)
+    _ = in_line("zoe", needs: 9.5, has: 8.5, kind: :all_round)
     wait(48h)
     _ = in_line("bo", needs: 10.0)
     offer(sam, 10.0)
@@ -22,15 +23,17 @@ test "a coach reads the line and the shelf, and removes from each" with scenario
 
     tab = kim.open_tab("/line")
     expect tab.texts(css("tbody td")) == [
-      "zoe", "9½", "8½", "zoe's old pair", "Mar 1, 2027", "Waiting", "",
-      "bo", "10", "None", "", "Mar 3, 2027", "In a chain", "",
+      "zoe", "9½", "8½", "zoe's old pair", "All-round", "Mar 1, 2027", "Waiting", "",
+      "bo", "10", "None", "", "", "Mar 3, 2027", "In a chain", "",
     ]
     expect tab.texts(css(".list strong")) == ["Tiny", "cy's old pair"]
+    expect tab.texts(css(".list .kind-tag")) == ["Not sure", "Jumps"]
     expect tab.texts(css(".list .end")) == ["Offered by sam", "Left over from a chain"]
 
     tab.click("Remove bo")
     tab.click(css("dialog button", text: "Remove"))
     tab.click("Remove cy's old pair")
+    expect tab.is_visible("Withdraw cy's old pair (Jumps)?")
     tab.click("Withdraw")
     expect tab.count(css("tbody tr")) == 1
       and tab.texts(css(".list strong")) == ["Tiny", "Zoom Rival"]

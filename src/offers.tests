@@ -148,14 +148,17 @@ test "a supporter offers a pair, and watches its chain appear" with scenarios, t
     tab = supporter("sam").open_tab("/")
     tab.type("Size", "10")
     tab.type("Make or model", "Zoom Rival")
+    kind = each("Distance", "Not sure")
+    tab.type("Kind", kind)
     tab.click("Offer this pair")
+    expect tab.texts(css(".kind-tag")) == [kind]
     expect tab.has_text(css("article"), "Nobody can take it yet.")
       and tab.value("Make or model") == ""
 
     _ = in_line("bo", needs: 10.0, has: 9.5)
     expect becomes_true(15s, () => tab.is_visible("It has started a chain of 2 runners."))
     expect tab.texts(css(".who")) == ["A runner", "A runner"]
-    expect tab.texts(css(".leg")) == ["takes 10 and passes on 9½", "takes 9½ and shelves 8"]
+    expect tab.texts(css(".leg")) == ["takes 10 {kind} and passes on 9½", "takes 9½ and shelves 8"]
   })
 }
 

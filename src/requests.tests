@@ -19,10 +19,12 @@ test "a runner lists the size that they need and the pair that they've outgrown"
     expect tab.is_visible("The size you need has to be larger than the pair you've outgrown.")
 
     tab.type("Size", "8")
+    tab.type("Kind", "Jumps")
     tab.click("Get in line")
     expect tab.is_visible("You're in line for a size 8½")
     expect ann.send(Server.requests.mine())?.wish.outgrown
-      == Shoes { size: 16, model: "Zoom Rival" }
+      == Shoes { size: 16, model: "Zoom Rival", kind: :jumps }
+    expect tab.texts(css(".kind-tag")) == ["Jumps"]
   })
 }
 

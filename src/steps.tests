@@ -54,14 +54,16 @@ test "a runner who says no keeps their place for another pair" with scenarios {
 
 test "a runner sees their swap, says yes, and sees the others answer" with scenarios, test_tabs {
   play(() => {
-    (ann, bo) = (in_line("ann", needs: 10.0, has: 9.5), in_line("bo", needs: 9.5, has: 8.0))
+    (ann, bo) =
+      (in_line("ann", needs: 10.0, has: 9.5), in_line("bo", needs: 9.5, has: 8.0, kind: :jumps))
     cy = in_line("cy", needs: 8.0)
     offer(supporter("sam"), 10.0)
     tab = bo.open_tab("/")
     expect tab.texts(css(".swap strong")) == ["ann's old pair", "bo's old pair"]
     expect tab.texts(css(".swap .size-tag")) == ["9½", "8"]
+    expect tab.texts(css(".swap .kind-tag")) == ["Not sure", "Jumps"]
     expect tab.texts(css(".who")) == ["A runner", "You", "A runner"]
-    expect tab.texts(css(".leg"))[2] == "takes 8 Finish"
+    expect tab.texts(css(".leg"))[2] == "takes 8 Jumps Finish"
 
     tab.click("Yes, I'm in")
     expect tab.is_visible("Waiting for 2 more runners to agree.")

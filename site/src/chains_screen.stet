@@ -61,7 +61,7 @@ view ChainCard(chain: ShownChain) {
         if chain.spare_id is some(pair_id) and @spare is some(spare) {
           <WithdrawButton
             placement={Placement { pair_id, chain_id: chain.id }}
-            model={spare.model}
+            shoes={spare}
             label="Withdraw pair"
           />
         }

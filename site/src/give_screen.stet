@@ -58,7 +58,7 @@ view OfferCard(offer: Offer) {
         <span class="status">"Waiting for a runner"</span>
       }
       <span class="end">
-        <WithdrawButton placement={offer.placement} model={offer.shoes.model} label="Take back"/>
+        <WithdrawButton placement={offer.placement} shoes={offer.shoes} label="Take back"/>
       </span>
     </div>
   </article>

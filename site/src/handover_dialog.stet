@@ -1,7 +1,7 @@
 // The coach ticks off every pair before any changes hands, so nobody is left with an empty bag.
 import widgets/dialog
 import widgets/toasts
-import ../../share/shoes { size_text }
+import ../../share/shoes { kind_text, size_text }
 import ../../src/coaching
 import ../../src/shown { ShownChain, ShownPair }
 
@@ -38,7 +38,8 @@ pub view HandoverDialog(chain: ShownChain, on.close) {
           <span>
             <strong>"{transfer.from} → {transfer.to}"</strong>
             <small>
-              "Size {size_text(transfer.pair.size)}, {transfer.pair.shoes?.model else ""}"
+              "Size {size_text(transfer.pair.size)}"
+              if transfer.pair.shoes is some(shoes) { ", {shoes.model} ({kind_text(shoes.kind)})" }
             </small>
           </span>
         </label>

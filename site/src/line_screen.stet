@@ -34,6 +34,7 @@ view LineTable(entries: List<Entry>) {
     data_table.column("needs", "Needs", searchable: false),
     data_table.column("has", "Has", searchable: false),
     data_table.column("model", "Their pair", cell_class: "wrap"),
+    data_table.column("kind", "Its kind"),
     data_table.column("place.since", "In line since"),
     data_table.column("status", "Status", has_data: false),
     data_table.actions_column("Remove"),
@@ -87,6 +88,6 @@ view ShelfRow(pair: ShelvedPair) {
     <small class="muted end">
       if pair.donor is some(name) { "Offered by {name}" } else { "Left over from a chain" }
     </small>
-    <WithdrawButton placement={pair.placement} model={pair.shoes.model} label="Remove"/>
+    <WithdrawButton placement={pair.placement} shoes={pair.shoes} label="Remove"/>
   </li>
 }

@@ -20,7 +20,12 @@ pub view OfferForm(summary: Board) {
     }
   >
     <h2>"Your spare pair"</h2>
-    <ShoesFields size={edit @draft.size} model={edit @draft.model} note={edit @draft.note}/>
+    <ShoesFields
+      size={edit @draft.size}
+      model={edit @draft.model}
+      kind={edit @draft.kind}
+      note={edit @draft.note}
+    />
     <SizeHint/>
     <p role="status" class="primary">
       if @draft.size.value() is some(size) { {forecast(summary, size)} }

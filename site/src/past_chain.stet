@@ -1,7 +1,7 @@
 // A chain that has ended, as one line that opens to show its track.
 import locale
 import ../../src/shown { ShownChain, ShownPair }
-import ./spike { SizeTag }
+import ./spike { KindTag, SizeTag }
 import ./track { Track }
 
 // `pair` is the one that the reader knows the chain by.
@@ -12,7 +12,11 @@ pub view PastChain(chain: ShownChain, pair: ShownPair?) {
     <summary>
       <span class="pair">
         <SizeTag size={size}/>
-        <span><strong>{shoes?.model else "A pair"}</strong><small>{ending(chain)}</small></span>
+        <span>
+          <strong>{shoes?.model else "A pair"}</strong>
+          if shoes is some(described) { " " <KindTag kind={described.kind}/> }
+          <small>{ending(chain)}</small>
+        </span>
       </span>
       if chain.outcome is :completed(_) {
         <span class="badge success">

@@ -1,5 +1,5 @@
 // The drawing of a racing shoe, and the ways that a pair is shown with it.
-import ../../share/shoes { Shoes, ShoeSize, size_text }
+import ../../share/shoes { Kind, Shoes, ShoeSize, kind_text, size_text }
 
 pub view Spike() {
   <svg class="spike" viewBox="0 0 64 32" aria-hidden="true">
@@ -20,11 +20,13 @@ pub view SizeTag(size: ShoeSize) {
   <span class="size-tag"><Spike/><b>{size_text(size)}</b></span>
 }
 
+pub view KindTag(kind: Kind?) { <span class="kind-tag">{kind_text(kind)}</span> }
+
 pub view PairSummary(shoes: Shoes) {
   <div class="pair">
     <SizeTag size={shoes.size}/>
     <div>
-      <strong>{shoes.model}</strong>
+      <strong>{shoes.model}</strong> " " <KindTag kind={shoes.kind}/>
       if not shoes.note.is_blank() { <small>{shoes.note}</small> }
     </div>
   </div>

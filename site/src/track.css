@@ -30,12 +30,14 @@ figcaption { margin-top: .4rem; color: var(--muted-foreground); font-size: .85re
 .leg {
   display: grid;
   grid-template-columns: 5rem 1.75rem 5rem;
+  grid-template-rows: 2.1rem auto;  /* The sizes line up, whether or not a kind is under them. */
   place-items: center;
   margin-inline-start: calc(var(--lane) * min(var(--stride), (100% - 11.75rem) / var(--gaps)));
 }
 
 .leg small { justify-self: start; color: inherit }
-.given { display: flex }
+.baton, .given { display: grid; grid-row: span 2; align-self: start; justify-items: center }
+.baton :global(.kind-tag) { padding: .15rem 0 0; border: 0; color: inherit }
 .given :global(.size-tag) { --tag: var(--tartan); color: white; box-shadow: inset 0 0 0 1.5px white }
 
 .answer {

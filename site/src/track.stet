@@ -1,8 +1,8 @@
 // Draws a chain as a track with a lane for each runner. The starts are staggered, so the pair that
 // one runner passes on is above the pair that the next one takes.
 import icons { Icon }
-import ../../src/shown { ShownChain, ShownStep }
-import ./spike { SizeTag }
+import ../../src/shown { ShownChain, ShownPair, ShownStep }
+import ./spike { KindTag, SizeTag }
 
 pub view Track(chain: ShownChain) {
   <figure>
@@ -41,19 +41,27 @@ view Leg(step: ShownStep, is_last: Bool) {
   <div class="course">
     <div class="leg">
       <span class="sr-only">"takes "</span>
-      <SizeTag size={step.takes.size}/>
+      <Baton pair={step.takes}/>
       if step.gives is some(pair) {
         <Icon name={icons.chevrons_right}/>
         <span class="sr-only">
           if is_last { " and shelves " } else { " and passes on " }
         </span>
-        <span class="given"><SizeTag size={pair.size}/></span>
+        <span class="given"><Baton pair={pair}/></span>
       } else {
         <Icon name={icons.flag}/>
         <small>" Finish"</small>
       }
     </div>
   </div>
+}
+
+// A pair's kind is there only if the reader may see its description.
+view Baton(pair: ShownPair) {
+  <span class="baton">
+    <SizeTag size={pair.size}/>
+    if pair.shoes is some(described) { " " <KindTag kind={described.kind}/> }
+  </span>
 }
 
 view Answer(has_agreed: Bool) {

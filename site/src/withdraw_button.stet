@@ -1,9 +1,10 @@
 // Takes a spare pair off offer, once the person has confirmed it.
 import calls
 import widgets/dialog
+import ../../share/shoes { Shoes, kind_text }
 import ../../src/offers { Placement }
 
-pub view WithdrawButton(placement: Placement, model: Str, label: Str) {
+pub view WithdrawButton(placement: Placement, shoes: Shoes, label: Str) {
   live decision = calls.deciding_on(placement)
 
   action withdraw() {
@@ -15,10 +16,11 @@ pub view WithdrawButton(placement: Placement, model: Str, label: Str) {
       "That calls off the chain that it has started."
     }
 
-    if await dialog.confirm("Withdraw {model}?", detail, accept: "Withdraw", is_destructive: true) {
+    question = "Withdraw {shoes.model} ({kind_text(shoes.kind)})?"
+    if await dialog.confirm(question, detail, accept: "Withdraw", is_destructive: true) {
       await Server.offers.withdraw(@decision.seen)
     }
   }
 
-  <button aria-label="{label} {model}" on.click={withdraw()}>{label}</button>
+  <button aria-label="{label} {shoes.model}" on.click={withdraw()}>{label}</button>
 }
