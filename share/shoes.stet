@@ -33,5 +33,32 @@ pub type Model = Text
 
 pub type Note = Text where it.char_count() <= 200, "Keep the note to 200 characters."
 
+// The kinds that a runner could use, in any order.
+pub type Ticks = List<Kind> where 1 <= it.size <= 4, "Tick at least one kind."
+
+pub const all_ticked: Ticks = [:sprint, :distance, :jumps, :all_round]
+
+pub fn ticks_text(ticks: Ticks) -> Text {
+  Kind.all.filter(kind => ticks.has(kind)).map(kind => kind.label).join(", ")
+}
+
+expect ticks_text([:all_round, :sprint]) == "Sprint, All-round"
+
+// A pair that nobody is sure of could turn out to be of any kind.
+pub fn suits(kind: Kind?, ticks: Ticks) -> Bool {
+  claim result == every actual: Kind {
+    if kind is none or kind == actual { ticks.has(actual) }
+  }
+
+  match kind {
+    some(known) => ticks.has(known)
+    none => Kind.all.all(possible => ticks.has(possible))
+  }
+}
+
+expect suits(:jumps, [:sprint, :jumps]) and suits(none, all_ticked)
+expect not suits(:all_round, [:sprint]) and not suits(:sprint, [:all_round])
+expect not suits(none, [:sprint, :distance, :jumps, :jumps])
+
 // What its owner says about a pair.
 pub data Shoes { size: ShoeSize, model: Model, note: Note = "", kind: Kind? = none }

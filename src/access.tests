@@ -2,7 +2,7 @@ import server/access_test { Customer }
 import server/request_search
 import server/scenarios { anonymous }
 import server/two_worlds
-import ../share/shoes { Model, Shoes }
+import ../share/shoes { Model, Shoes, all_ticked }
 import ./requests { Wish }
 import ./account { joined, signed_in }
 import ./helpers { Ending, agree, end_chain, in_line, offer, size, spikes }
@@ -37,7 +37,7 @@ test "only a coach can tell which runner has asked for a pair" with scenarios {
   two_worlds.run(play, worlds => {
     (ann, amy, sam) = (runner("ann"), runner("amy"), supporter("sam"))
     bo = in_line("bo", needs: 10.0, has: 9.0)
-    asking = Server.requests.ask(Wish { needs: size(9.0), outgrown: none })
+    asking = Server.requests.ask(Wish { needs: size(9.0), ticks: all_ticked, outgrown: none })
     _ = worlds.secretly_either(
       owner: ann,
       outsiders: [bo, copy sam, joined("mal"), anonymous()],
@@ -58,7 +58,12 @@ test "nor can anyone else tell who was in a chain, however it ended" with scenar
   two_worlds.run(play, except: except, worlds => {
     (ann, amy, sam, kim) = (runner("ann"), runner("amy"), supporter("sam"), coach("kim"))
     bo = in_line("bo", needs: 10.0, has: 9.0)
-    asking = Server.requests.ask(Wish { needs: size(9.0), outgrown: spikes(8.0, "Red") })
+    asking = Server.requests.ask(Wish {
+      needs: size(9.0),
+      ticks: all_ticked,
+      outgrown: spikes(8.0, "Red"),
+    })
+
     _ = worlds.secretly_either(
       owner: kim,
       outsiders: [copy bo, copy sam],
@@ -94,7 +99,7 @@ test "a runner can't tell who gave the pair that they were handed" with scenario
     )
 
     _ = end_chain(:is_handed_over, "bo", bo, kim)
-    bo.send(Server.requests.ask(Wish { needs: size(11.0), outgrown: none }))
+    bo.send(Server.requests.ask(Wish { needs: size(11.0), ticks: all_ticked, outgrown: none }))
   })
 }
 
@@ -107,14 +112,42 @@ test "nobody reads the description of a pair that they won't handle" with scenar
       outsiders: [bo, copy sam],
       () => ann.post_call(Server.requests.ask(Wish {
         needs: size(9.0),
+        ticks: all_ticked,
         outgrown: spikes(8.0, "Red"),
       })),
       () => ann.post_call(Server.requests.ask(Wish {
         needs: size(9.0),
+        ticks: all_ticked,
         outgrown: spikes(8.0, "Tan"),
       })),
     )
 
+    offer(sam, 10.0)
+  })
+}
+
+test "a chain doesn't give away a runner's ticks, or the kind of a pair that others handle"
+    with scenarios {
+  set_time_limit(5m)
+  two_worlds.run(play, worlds => {
+    (ann, sam) = (runner("ann"), supporter("sam"))
+    bo = in_line("bo", needs: 10.0, has: 9.0, kind: :distance)
+    first = Wish {
+      needs: size(9.0),
+      ticks: [:distance],
+      outgrown: spikes(8.0, "Red", kind: :jumps),
+    }
+
+    second = Wish { ..first, ticks: [:distance, :sprint], outgrown: spikes(8.0, "Red") }
+    _ = worlds.secretly_either(
+      owner: ann,
+      outsiders: [bo, copy sam],
+      () => ann.post_call(Server.requests.ask(first)),
+      () => ann.post_call(Server.requests.ask(second)),
+    )
+
+    // "Sizes we need" is meant to show the kinds that anyone has ticked. Cy has ticked them all.
+    _ = in_line("cy", needs: 9.0)
     offer(sam, 10.0)
   })
 }
@@ -141,7 +174,7 @@ fn set_up_users(name: Str) -> Customer {
   ((clerk, _), (leaver, leaver_id)) =
     (invited("clerk-{name}", :coach), invited("left-{name}", :coach))
   outgrown = Shoes { size: 16, model: Model("Outgrown by {name}") }
-  user.send(Server.requests.ask(Wish { needs: 18, outgrown }))
+  user.send(Server.requests.ask(Wish { needs: 18, ticks: all_ticked, outgrown }))
   user.send(Server.offers.offer(Shoes { size: 24, model: Model("Spare of {name}") }))
 
   // Nobody is offered their own pair, so the user's chain needs a donor.

@@ -8,6 +8,10 @@ pub data Board { totals: Totals, wanted: List<Demand>, own_size: OwnSize? }
 
 export query summary(user: User, db: State) -> Board {
   viewer = state.viewer(user)
-  wanted = db.demand(viewer).sorted_by(demand => (-demand.reach, -demand.waiting))
+  wanted = db.demand(viewer).sorted_by(demand => (-longest_chain(demand), -demand.waiting))
   Board { totals: db.totals(viewer), wanted, own_size: db.own_size(viewer) }
+}
+
+fn longest_chain(demand: Demand) -> Int {
+  demand.reaches.map(reach => reach.runners).max() else panic("whoever waits has ticked a kind")
 }

@@ -2,7 +2,7 @@ import test_tabs { css }
 import server/scenarios
 import ./account { joined }
 import ./coaching
-import ./helpers { agree, chain_id, in_line, offer }
+import ./helpers { agree, chain_id, in_line, mixed_line, offer }
 import ./main { play }
 import ./people { coach, supporter }
 import ./steps
@@ -39,9 +39,12 @@ test "a supporter sees how far each size would go, and that's the chain they get
     _ = (in_line("cy", needs: 7.5), in_line("di", needs: 7.5), in_line("ed", needs: 6.0))
     tab = supporter("sam").open_tab("/")
     expect tab.texts(css(".wanted .size-tag")) == ["10", "9", "7½", "6"]
-    expect tab.texts(css(".bar")) == ["3 runners", "2 runners", "1 runner", "1 runner"]
+    expect tab.texts(css(".bar")) == ["3 runners", "2 runners", "1 runner", "1 runner"].flat_map(
+      bar => List.filled(4, Text(bar))
+    )
     expect tab.texts(css(".wanted small")) == ["1 waiting", "1 waiting", "2 waiting", "1 waiting"]
-    expect tab.attribute(css(".bar", text: "2 runners"), "style")?.contains("66%") == true
+    expect tab.attribute(css("dd:first-of-type .bar", text: "2 runners"), "style")?.contains("66%")
+      == true
 
     tab.type("Size", "12")
     expect tab.is_visible("Nobody needs that size today, so it would wait on the shelf.")
@@ -51,5 +54,18 @@ test "a supporter sees how far each size would go, and that's the chain they get
     tab.click("Offer this pair")
     expect tab.is_visible("It has started a chain of 2 runners.")
     expect tab.texts(css(".wanted .size-tag")) == ["6", "7½", "10"]
+  })
+}
+
+test "each size's row has the kinds that are ticked, and goes by its longest chain"
+    with scenarios, test_tabs {
+  play(() => {
+    _ = mixed_line()
+    tab = supporter("sam").open_tab("/")
+    expect tab.texts(css(".wanted :is(.size-tag, small, dt, dd)")) == [
+      "10", "2 waiting", "Sprint", "1 runner", "Distance", "3 runners",
+      "9", "1 waiting", "Distance", "2 runners",
+      "8", "1 waiting", "Jumps", "1 runner", "All-round", "1 runner",
+    ]
   })
 }

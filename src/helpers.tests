@@ -1,7 +1,7 @@
 // What the scenes share. Sizes here are as people write them, such as 8.5.
 import calls { Edit, Seen }
 import server/scenarios { Reply, TestClient, wait }
-import ../share/shoes { Kind, Model, Shoes, ShoeSize }
+import ../share/shoes { Kind, Model, Shoes, ShoeSize, Ticks, all_ticked }
 import ./coaching
 import ./line
 import ./offers
@@ -19,12 +19,28 @@ pub fn spikes(written_size: F64, model: Str, kind: Kind? = none) -> Shoes {
 }
 
 // Adds a runner, who gets in line after everyone who is there already. `kind` is their old pair's.
-pub fn in_line(name: Str, needs: F64, has: F64? = none, kind: Kind? = none) -> TestClient {
+pub fn in_line(
+  name: Str,
+  needs: F64,
+  ticks: Ticks = all_ticked,
+  has: F64? = none,
+  kind: Kind? = none,
+) -> TestClient {
   client = runner(name)
   outgrown = has.map(old_size => spikes(old_size, "{name}'s old pair", kind: kind))
-  client.send(Server.requests.ask(Wish { needs: size(needs), outgrown }))
+  client.send(Server.requests.ask(Wish { needs: size(needs), ticks, outgrown }))
   wait(1s)
   client
+}
+
+// Ann, Bo, Cy and Di, whose sizes would make a chain whichever of the first two began it.
+pub fn mixed_line() -> (TestClient, TestClient, TestClient, TestClient) {
+  (
+    in_line("ann", needs: 10.0, ticks: [:sprint], has: 9.0, kind: :sprint),
+    in_line("bo", needs: 10.0, ticks: [:distance], has: 9.0, kind: :distance),
+    in_line("cy", needs: 9.0, ticks: [:distance], has: 8.0, kind: :jumps),
+    in_line("di", needs: 8.0, ticks: [:jumps, :all_round]),
+  )
 }
 
 pub fn offer(donor: TestClient, written_size: F64, model: Str = "Zoom Rival", kind: Kind? = none) {
@@ -48,6 +64,12 @@ pub fn describe_pair(client: TestClient, model: Str) {
 pub fn sizes_taken(client: TestClient) -> List<F64> {
   chain = open_chain(client) else return []
   chain.steps.map(step => F64(step.takes.size) / 2.0)
+}
+
+// Who is in each open chain.
+pub fn names_in_chains(coach: TestClient) -> List<List<Text>> {
+  chains = coach.send(Server.coaching.open_chains())
+  chains.map(chain => chain.steps.filter_map(step => step.runner?.name))
 }
 
 // The ways in which a chain can end on account of one of its runners.

@@ -1,6 +1,7 @@
 import calls { Seen }
 import test_tabs { css }
 import server/scenarios { TestClient, wait }
+import ../share/shoes { all_ticked }
 import ./coaching
 import ./helpers { Ending, agree, chain_id, end_chain, in_line, offer, size }
 import ./main { play }
@@ -49,7 +50,7 @@ test "a runner whose chain has gone is told why, until they start afresh"
 
     wait(1s)
     bo.send(Server.requests.withdraw(Seen.of(bo.send(Server.requests.mine())?.standing else never)))
-    bo.send(Server.requests.ask(Wish { needs: size(9.0), outgrown: none }))
+    bo.send(Server.requests.ask(Wish { needs: size(9.0), ticks: all_ticked, outgrown: none }))
     expect bo.send(Server.history.as_runner()).setback is none
   })
 }

@@ -2,7 +2,7 @@
 import calls { Seen }
 import fields
 import server/backend { Staff, Tx, User }
-import ../share/shoes { Shoes, ShoeSize, kind_text }
+import ../share/shoes { Shoes, ShoeSize, kind_text, ticks_text }
 import ./account
 import ./offers { Placement }
 import ./records { Request }
@@ -16,6 +16,7 @@ pub data Entry {
   place: Place,
   name: Text,
   needs: ShoeSize,
+  ticks: Text,
   has: ShoeSize?,
   model: Text,
   kind: Text,
@@ -30,6 +31,7 @@ export query entries(staff: Staff, db: State) -> List<Entry> {
     place: place_of(db, viewer, request),
     name: account.name_of(db, request.runner_id),
     needs: request.needs,
+    ticks: ticks_text(request.ticks),
     has: request.has?.shoes.size,
     model: request.has?.shoes.model else "",
     kind: request.has.map(pair => kind_text(pair.shoes.kind)) else "",

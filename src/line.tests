@@ -1,6 +1,7 @@
 import tasks
 import test_tabs { css }
 import server/scenarios { wait }
+import ../share/shoes { all_ticked }
 import ./account { signed_in }
 import ./coaching
 import ./helpers { agree, chain_id, in_line, offer, open_chain, sizes_taken }
@@ -15,7 +16,7 @@ test "a coach reads the line and the shelf, and removes from each" with scenario
     offer(sam, 7.0)
     agree(cy)
     kim.send(Server.coaching.confirm_handover(chain_id(cy)))
-    _ = in_line("zoe", needs: 9.5, has: 8.5, kind: :all_round)
+    _ = in_line("zoe", needs: 9.5, ticks: [:jumps, :sprint], has: 8.5, kind: :all_round)
     wait(48h)
     _ = in_line("bo", needs: 10.0)
     offer(sam, 10.0)
@@ -23,8 +24,24 @@ test "a coach reads the line and the shelf, and removes from each" with scenario
 
     tab = kim.open_tab("/line")
     expect tab.texts(css("tbody td")) == [
-      "zoe", "9½", "8½", "zoe's old pair", "All-round", "Mar 1, 2027", "Waiting", "",
-      "bo", "10", "None", "", "", "Mar 3, 2027", "In a chain", "",
+      "zoe",
+      "9½",
+      "Sprint, Jumps",
+      "8½",
+      "zoe's old pair",
+      "All-round",
+      "Mar 1, 2027",
+      "Waiting",
+      "",
+      "bo",
+      "10",
+      "Sprint, Distance, Jumps, All-round",
+      "None",
+      "",
+      "",
+      "Mar 3, 2027",
+      "In a chain",
+      "",
     ]
     expect tab.texts(css(".list strong")) == ["Tiny", "cy's old pair"]
     expect tab.texts(css(".list .kind-tag")) == ["Not sure", "Jumps"]
@@ -92,7 +109,11 @@ test "a runner whose request races with a change to their account isn't left in 
 
     simulate(only: [], () => {
       replies = tasks.map_index(2, i => match i {
-        0 => ann.post_call(Server.requests.ask(Wish { needs: 18, outgrown: none }))
+        0 => ann.post_call(Server.requests.ask(Wish {
+          needs: 18,
+          ticks: all_ticked,
+          outgrown: none,
+        }))
         else => admin.post_call(change)
       })
 
@@ -106,7 +127,8 @@ test "a request that's still arriving when its runner is made a coach is refused
   play(() => {
     ((ann, id), admin) = (invited("ann"), signed_in("admin"))
     replies = tasks.map_index(2, i => match i {
-      0 => ann.with_slow_body(2s).post_call(Server.requests.ask(Wish { needs: 18, outgrown: none }))
+      0 => ann.with_slow_body(2s)
+        .post_call(Server.requests.ask(Wish { needs: 18, ticks: all_ticked, outgrown: none }))
       else => {
         wait(1s)
         admin.post_call(Server.people.set_role(id, :coach))

@@ -5,7 +5,7 @@
 // once for each runner, from the smallest size up.
 part proofs/matching
 
-import ../share/shoes
+import ../share/shoes { suits }
 import ./records { Pair, Request, Step }
 
 // The runners who are free to join a chain. Here a chain is a list of positions in `requests`.
@@ -112,6 +112,7 @@ fn best_taker(requests: [Request], onward: [List<Int>], pair: Pair) -> Size? {
     invariant is_best_taker(requests, onward, pair, best, among: i)
 
     if request.needs != pair.shoes.size or request.passed.has(pair.id) { continue }
+    if not suits(pair.shoes.kind, request.ticks) { continue }
     is_better = match best {
       none => true
       some(rival) if onward[i].size == onward[rival].size => request.since < requests[rival].since
@@ -167,6 +168,7 @@ spec fn is_chain(requests: [Request], pair: Pair?, chain: [Int]) -> Bool {
 pub spec fn accepts(request: Request, pair: Pair?) -> Bool {
   pair is some(offered)
     and offered.shoes.size == request.needs
+    and suits(offered.shoes.kind, request.ticks)
     and not request.passed.has(offered.id)
 }
 

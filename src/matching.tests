@@ -1,6 +1,8 @@
-import ../share/shoes { Shoes, ShoeSize }
+import ../share/shoes { Kind, Shoes, ShoeSize, Ticks }
 
-fn pair(id: Str, size: ShoeSize) -> Pair { Pair { id, shoes: Shoes { size, model: "Spikes" } } }
+fn pair(id: Str, size: ShoeSize, kind: Kind? = none) -> Pair {
+  Pair { id, shoes: Shoes { size, model: "Spikes", kind } }
+}
 
 // A runner's old pair has their name as its id.
 fn asking(name: Str, needs: ShoeSize, has: ShoeSize?, day: Int) -> Request {
@@ -74,13 +76,27 @@ test "a chain can run through every size, with ten runners to choose from at eac
 // With so few sizes, runners often compete.
 type SmallSize = Int where 2 <= it <= 6
 type SmallIndex = Int where 0 <= it < 8
-data Entry { needs: SmallSize, has: SmallSize, day: u8, passes_on: SmallIndex? }
+
+data Entry {
+  needs: SmallSize,
+  has: SmallSize,
+  day: u8,
+  passes_on: SmallIndex?,
+  kind: Kind?,
+  ticks: Ticks?,
+}
 
 fn every_chain(requests: [Request], freed: Pair?) -> List<List<Request>> {
   var chains: List<List<Request>> = [[]]
   offered = freed else return chains
   for request in requests {
     if request.needs != offered.shoes.size or request.passed.has(offered.id) { continue }
+    if Kind.all.any(
+      kind => (offered.shoes.kind else kind) == kind and not request.ticks.has(kind)
+    ) {
+      continue
+    }
+
     for rest in every_chain(requests, request.has) {
       var chain: List<Request> = [request]
       chain.extend(rest)
@@ -91,16 +107,19 @@ fn every_chain(requests: [Request], freed: Pair?) -> List<List<Request>> {
   chains
 }
 
-test "it agrees with a search of every chain" (entries: [Entry; 12], size: SmallSize) {
+test "it agrees with a search of every chain" (entries: [Entry; 12], size: SmallSize, kind: Kind?) {
   var requests = List<Request>()
   for i, entry in entries {
     has: ShoeSize? = if entry.has < entry.needs { entry.has } else { none }
     var request = asking("{i}", entry.needs, has, day: Int(entry.day) * entries.size + i)
+    request.has = has.map(old_size => pair("{i}", old_size, kind: entry.kind))
+    if entry.ticks is some(ticks) { request.ticks = ticks }
     if entry.passes_on is some(other) { request.passed.push("{other}") }
     requests.push(request)
   }
 
-  chains = every_chain(requests, pair("spare", size))
+  spare = pair("spare", size, kind: kind)
+  chains = every_chain(requests, spare)
   best = chains.min_by(chain => (-chain.size, chain.map(request => request.since))) else never
-  expect names_in_chain(requests, size) == best.map(request => request.runner_id)
+  expect Line(requests).best_chain(spare).map(i => requests[i]) == best
 }

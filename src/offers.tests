@@ -2,7 +2,11 @@ import tasks
 import test_tabs { css }
 import server/scenarios { TestClient, anonymous, becomes_true, kill, start, wait }
 import ./account { joined }
-import ./helpers { agree, in_line, offer, open_chain, sizes_taken, spikes }
+import ./coaching
+import ./helpers {
+  agree, chain_id, in_line, mixed_line, names_in_chains, offer, open_chain, sizes_taken, spikes,
+}
+import ./line
 import ./main { play }
 import ./people { coach, supporter }
 import ./requests
@@ -17,6 +21,26 @@ test "an offer starts the longest chain, which can end with someone who has no p
     offer(supporter("sam"), 10.0)
     for member in [bo, cy, di] { expect sizes_taken(member) == [10.0, 9.0, 8.5] }
     expect open_chain(ann) is none and open_chain(ed) is none
+  })
+}
+
+test "each runner takes a kind that they've ticked, and a left-over pair keeps its kind"
+    with scenarios {
+  play(() => {
+    ((ann, _, _, _), sam, kim) = (mixed_line(), supporter("sam"), coach("kim"))
+    offer(sam, 10.0, kind: :distance)
+    expect names_in_chains(kim) == [["bo", "cy", "di"]]
+    offer(sam, 10.0, kind: :all_round)
+    expect open_chain(ann) is none
+    offer(sam, 10.0, kind: :sprint)
+    expect names_in_chains(kim) == [["bo", "cy", "di"], ["ann"]]
+
+    agree(ann)
+    kim.send(Server.coaching.confirm_handover(chain_id(ann)))
+    expect kim.send(Server.line.shelf()).map(it => it.shoes) == [
+      spikes(9.0, "ann's old pair", kind: :sprint),
+      spikes(10.0, "Zoom Rival", kind: :all_round),
+    ]
   })
 }
 
@@ -162,9 +186,27 @@ test "a supporter offers a pair, and watches its chain appear" with scenarios, t
   })
 }
 
-fn forecast_for(donor: TestClient, written_size: Str) -> List<Text> {
+test "a chain shows the kinds of the pairs that its reader handles, and a coach sees them all"
+    with scenarios, test_tabs {
+  play(() => {
+    ((_, _, _, di), sam) = (mixed_line(), supporter("sam"))
+    offer(sam, 10.0, kind: :distance)
+    (for_di, for_sam) = (di.open_tab("/"), sam.open_tab("/"))
+    expect for_di.texts(css(".baton")) == ["10", "9", "9", "8 Jumps", "8 Jumps"]
+    expect for_di.texts(css(".who")) == ["A runner", "A runner", "You"]
+    expect for_sam.texts(css(".baton")) == ["10 Distance", "9", "9", "8", "8"]
+    expect for_sam.texts(css(".who")) == ["A runner", "A runner", "A runner"]
+
+    for_kim = coach("kim").open_tab("/")
+    expect for_kim.texts(css(".baton"))
+      == ["10 Distance", "9 Distance", "9 Distance", "8 Jumps", "8 Jumps"]
+  })
+}
+
+fn forecast_for(donor: TestClient, written_size: Str, kind: Str = "Not sure") -> List<Text> {
   tab = donor.open_tab("/give")
   tab.type("Size", written_size)
+  tab.type("Kind", kind)
   tab.texts(css("form [role=status].primary"))
 }
 
@@ -175,7 +217,8 @@ test "a runner's own pair starts the best chain that begins with someone else, a
     (cy, sam) = (in_line("cy", needs: 9.0), supporter("sam"))
     expect forecast_for(sam, "10") == ["That would start a chain of 2 runners."]
     expect forecast_for(ann, "10") == ["That would start a chain of 1 runner."]
-    expect ann.open_tab("/give").texts(css(".bar")) == ["2 runners", "1 runner"]
+    expect ann.open_tab("/give").texts(css(".bar"))
+      == ["2 runners", "1 runner"].flat_map(bar => List.filled(4, Text(bar)))
 
     offer(ann, 10.0)
     expect sizes_taken(bo) == [10.0] and open_chain(ann) is none
@@ -192,6 +235,32 @@ test "a forecast leaves its donor out of the first step, and of no other"
       == ["Nobody else needs that size today, so it would wait on the shelf."]
     _ = in_line("bo", needs: 11.0, has: 10.0)
     expect forecast_for(ann, "11") == ["That would start a chain of 2 runners."]
+  })
+}
+
+test "a forecast goes by kind, and says when that's why a pair would wait"
+    with scenarios, test_tabs {
+  play(() => {
+    ((_, bo, cy, _), sam) = (mixed_line(), supporter("sam"))
+    would_wait = "It would wait on the shelf because of its kind. In that size we need"
+    expect forecast_for(sam, "10", kind: "Distance") == ["That would start a chain of 3 runners."]
+    for kind in ["Jumps", "Not sure"] {
+      expect forecast_for(sam, "10", kind: kind) == ["{would_wait} Sprint or Distance."]
+    }
+
+    expect forecast_for(bo, "10", kind: "Distance") == ["{would_wait} Sprint."]
+    expect forecast_for(cy, "9", kind: "Jumps")
+      == ["Nobody else needs that size today, so it would wait on the shelf."]
+  })
+}
+
+test "a pair of unknown kind needs one runner with all four ticks" with scenarios, test_tabs {
+  play(() => {
+    (_, sam) = (mixed_line(), supporter("sam"))
+    _ = in_line("ed", needs: 10.0, ticks: [:jumps, :all_round])
+    expect forecast_for(sam, "10")[0].starts_with("It would wait on the shelf because of its kind.")
+    _ = in_line("flo", needs: 10.0)
+    expect forecast_for(sam, "10") == ["That would start a chain of 1 runner."]
   })
 }
 

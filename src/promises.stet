@@ -3,13 +3,15 @@
 part of state
 
 // A runner's pair leaves them by a handover, or by being left over from one. They had agreed to it,
-// it's the pair that they listed, and they get the size that they were asking for at that moment.
+// it's the pair that they listed, and they get the size and one of the kinds that they were asking
+// for at that moment.
 spec fn nobody_is_short_changed(before: State, after: State) -> Bool {
   (every id: Text {
     if newly_completed(before, after, id) is some(chain) {
       every step in chain.steps {
         before.requests.row(step.runner_id) is some(request)
           and step.takes.shoes.size == request.needs
+          and suits(step.takes.shoes.kind, request.ticks)
           and step.gives == request.has
           and before.chains.row(id)?.agreed.has(step.runner_id) == true
       }
@@ -110,6 +112,7 @@ spec fn State.has_no_idle_pair(self) -> Bool {
           and @requests.row(runner_id) is some(request)
           and @is_runner_free(runner_id) {
         request.needs != spare.pair.shoes.size
+          or not suits(spare.pair.shoes.kind, request.ticks)
           or request.passed.has(pair_id)
           or request.left_out_of.has(pair_id)
           or spare.donor_id == runner_id
@@ -159,7 +162,10 @@ spec fn State.was_free_for(self, before: State, spare: Spare, runner_id: Text) -
 }
 
 spec fn would_take(request: Request, offered: Pair?) -> Bool {
-  offered is some(pair) and pair.shoes.size == request.needs and not request.passed.has(pair.id)
+  offered is some(pair)
+    and pair.shoes.size == request.needs
+    and suits(pair.shoes.kind, request.ticks)
+    and not request.passed.has(pair.id)
 }
 
 spec fn could_pass_down(spare: Pair, runners: [Request]) -> Bool {

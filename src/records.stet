@@ -1,6 +1,6 @@
 // The kinds of row that the server saves. No row can be made that breaks its `where`.
 import ../share/meeting { Meeting }
-import ../share/shoes { Shoes, ShoeSize }
+import ../share/shoes { Shoes, ShoeSize, Ticks, all_ticked, suits }
 
 // One real pair, which keeps its id as it's passed on.
 pub data Pair { id: Text, shoes: Shoes }
@@ -15,6 +15,7 @@ pub data Request {
   since: Moment,
   passed: List<Text> = [],
   left_out_of: List<Text> = [],
+  ticks: Ticks = all_ticked,  // The default is for requests from before there were kinds.
 } where has is none or (has is some(pair) and pair.shoes.size < needs)
 
 // A pair that nobody has to get something back for. It has no donor if a chain left it over.
@@ -34,7 +35,10 @@ pub data Step { runner_id: Text, needs: ShoeSize, takes: Pair, gives: Pair? }
     and (gives is none or (gives is some(pair) and pair.shoes.size < needs))
 
 pub fn Step.answers(self, request: Request) -> Bool {
-  @runner_id == request.runner_id and @needs == request.needs and @gives == request.has
+  @runner_id == request.runner_id
+    and @needs == request.needs
+    and @gives == request.has
+    and suits(@takes.shoes.kind, request.ticks)
 }
 
 // Why a chain was called off.

@@ -1,15 +1,17 @@
 // A runner's own request. The page calls these as Server.requests.ask and so on.
 import calls { Edit, Seen }
 import server/backend { Tx, User }
-import ../share/shoes { Shoes, ShoeSize }
+import ../share/shoes { Shoes, ShoeSize, Ticks }
 import ./records { Request }
 import ./shown { ShownChain }
 import ./state { State, Viewer }
 
 // What a runner fills in.
-pub data Wish { needs: ShoeSize, outgrown: Shoes? }
+pub data Wish { needs: ShoeSize, ticks: Ticks, outgrown: Shoes? }
 
-fn wish_in(request: Request) -> Wish { Wish { needs: request.needs, outgrown: request.has?.shoes } }
+fn wish_in(request: Request) -> Wish {
+  Wish { needs: request.needs, ticks: request.ticks, outgrown: request.has?.shoes }
+}
 
 pub data OwnRequest {
   wish: Wish,
@@ -33,7 +35,7 @@ export query mine(user: User, db: State) -> OwnRequest? {
 
 export mutation ask(edit db: State, edit tx: Tx, wish: Wish) {
   state.check_still_runner(tx)
-  db.add_request(edit tx, wish.needs, wish.outgrown)
+  db.add_request(edit tx, wish.needs, wish.ticks, wish.outgrown)
 }
 
 export mutation change(user: User, edit db: State, edit tx: Tx, edited: Edit<Wish>) -> Wish {
@@ -41,7 +43,10 @@ export mutation change(user: User, edit db: State, edit tx: Tx, edited: Edit<Wis
   wish = edited.over(saved)
 
   // A change calls off the runner's chain, so saving the form as it was mustn't count as one.
-  if wish != saved { db.change_request(edit tx, wish.needs, wish.outgrown) }
+  if wish != saved {
+    db.change_request(edit tx, wish.needs, wish.ticks, wish.outgrown)
+  }
+
   wish
 }
 

@@ -1,8 +1,11 @@
 import test_tabs { css }
 import server/scenarios { TestClient, anonymous }
-import ./people { runner, supporter }
+import ../share/shoes { all_ticked }
+import ./people { coach, runner, supporter }
 import ./account { joined }
-import ./helpers { agree, chain_id, in_line, offer, open_chain, size, sizes_taken, spikes }
+import ./helpers {
+  agree, chain_id, in_line, names_in_chains, offer, open_chain, size, sizes_taken, spikes,
+}
 import ./main { play }
 import ./steps
 
@@ -16,12 +19,17 @@ test "a runner lists the size that they need and the pair that they've outgrown"
     tab.type("Size", "8½")
     tab.type("Make or model", "Zoom Rival")
     tab.click("Get in line")
+    expect tab.is_visible("Tick at least one kind.")
+
+    for kind in ["All-round", "Sprint"] { tab.click(css("label", text: kind)) }
+    tab.click("Get in line")
     expect tab.is_visible("The size you need has to be larger than the pair you've outgrown.")
 
     tab.type("Size", "8")
     tab.type("Kind", "Jumps")
     tab.click("Get in line")
     expect tab.is_visible("You're in line for a size 8½")
+    expect tab.is_visible("Kinds you could use: Sprint, All-round")
     expect ann.send(Server.requests.mine())?.wish.outgrown
       == Shoes { size: 16, model: "Zoom Rival", kind: :jumps }
     expect tab.texts(css(".kind-tag")) == ["Jumps"]
@@ -30,7 +38,8 @@ test "a runner lists the size that they need and the pair that they've outgrown"
 
 test "a runner has one request at a time, and nobody else has one" with scenarios {
   play(() => {
-    (ann, asking) = (runner("ann"), Server.requests.ask(Wish { needs: 16, outgrown: none }))
+    (ann, asking) =
+      (runner("ann"), Server.requests.ask(Wish { needs: 16, ticks: all_ticked, outgrown: none }))
     ann.send(asking)
     expect ann.send(asking) fails e and e.message == "You're already in line for a pair."
     expect supporter("sam").send(asking) fails e and e.message == "Only runners can ask for a pair."
@@ -79,8 +88,10 @@ test "a save that changes nothing, or that's refused, leaves the chain alone" wi
     ann = in_line("ann", needs: 9.0, has: 8.0)
     offer(supporter("sam"), 9.0)
     agree(ann)
-    (before, saved) =
-      (open_chain(ann), Wish { needs: size(9.0), outgrown: spikes(8.0, "ann's old pair") })
+    (before, saved) = (
+      open_chain(ann),
+      Wish { needs: size(9.0), ticks: all_ticked, outgrown: spikes(8.0, "ann's old pair") },
+    )
     _ = ann.send(Server.requests.change(Edit.of(saved, saved)))
     smaller = Wish { ..saved, needs: size(7.0) }
     expect ann.send(Server.requests.change(Edit.of(saved, smaller))) fails e and e.kind is :invalid
@@ -95,13 +106,33 @@ fn change_to(member: TestClient, wish: Wish) {
   _ = member.send(Server.requests.change(Edit.of(saved, wish)))
 }
 
-test "editing a pair's description doesn't offer it again to someone who said no" with scenarios {
+test "editing a pair's description or kind doesn't offer it again to someone who said no"
+    with scenarios {
   play(() => {
     (ann, bo) = (in_line("ann", needs: 9.0, has: 8.0), in_line("bo", needs: 8.0))
     offer(supporter("sam"), 9.0)
     bo.send(Server.steps.decline(chain_id(bo)))
-    change_to(ann, Wish { needs: size(9.0), outgrown: spikes(8.0, "Renamed") })
+    outgrown = each(spikes(8.0, "Renamed"), spikes(8.0, "ann's old pair", kind: :jumps))
+    change_to(ann, Wish { needs: size(9.0), ticks: all_ticked, outgrown })
     expect sizes_taken(ann) == [9.0]
+  })
+}
+
+test "changing an outgrown pair's kind calls its chain off" with scenarios {
+  play(() => {
+    _ = in_line("ann", needs: 10.0, has: 9.0, kind: :sprint)
+    bo = in_line("bo", needs: 10.0, has: 9.0, kind: :distance)
+    (_, kim) = (in_line("cy", needs: 9.0, ticks: [:distance]), coach("kim"))
+    offer(supporter("sam"), 10.0)
+    expect names_in_chains(kim) == [["bo", "cy"]]
+
+    change_to(bo, Wish {
+      needs: size(10.0),
+      ticks: all_ticked,
+      outgrown: spikes(9.0, "bo's old pair"),
+    })
+
+    expect names_in_chains(kim) == [["ann"]]
   })
 }
 
@@ -113,8 +144,13 @@ test "a no to a runner's old pair doesn't count against one in another size that
     offer(sam, 9.0)
     bo.send(Server.steps.decline(chain_id(bo)))
 
-    change_to(ann, Wish { needs: size(10.0), outgrown: spikes(9.5, "Ann's next pair") })
-    change_to(bo, Wish { needs: size(9.5), outgrown: none })
+    change_to(ann, Wish {
+      needs: size(10.0),
+      ticks: all_ticked,
+      outgrown: spikes(9.5, "Ann's next pair"),
+    })
+
+    change_to(bo, Wish { needs: size(9.5), ticks: all_ticked, outgrown: none })
     offer(sam, 10.0)
     expect sizes_taken(bo) == [10.0, 9.5]
   })
@@ -136,6 +172,7 @@ test "a runner who leaves the line frees the pair, and starts again at the back"
     tab.click("Leave")
     expect open_chain(bo) is not none
     tab.type("Size you need", "9")
+    tab.click("Sprint")
     tab.click("Get in line")
     expect tab.has_text(css("main"), "1 runner has waited longer for this size.")
   })

@@ -14,6 +14,7 @@ fn requests_are_own(before: State, after: State, tx: Tx) -> Bool {
     request = new_request else return true
     old_request is some(previous)
       and request.needs == previous.needs
+      and request.ticks == previous.ticks
       and request.has == previous.has
       and previous.passed.all(pair_id => request.passed.has(pair_id))
       and previous.left_out_of.all(pair_id => request.left_out_of.has(pair_id))

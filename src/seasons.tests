@@ -4,7 +4,7 @@ import calls { Edit, Seen }
 import random
 import server/scenarios { Checkpoint, TestClient, checkpoint, kill, set_peer, start, wait }
 import ../share/roles { Role }
-import ../share/shoes { Shoes }
+import ../share/shoes { Shoes, all_ticked }
 import ./account { signed_in }
 import ./board { Board }
 import ./coaching
@@ -50,6 +50,7 @@ fn Team.play(edit self, event: Event, turn: Int, model: Model) {
     :ask(who, needs, old_size) => {
       wish = Wish {
         needs,
+        ticks: all_ticked,
         outgrown: model.outgrown(who.name, needs, old_size, turn).map(shoes_for),
       }
 
@@ -78,8 +79,9 @@ fn Team.play(edit self, event: Event, turn: Int, model: Model) {
 
       // The pair starts a chain of the length that was forecast for its donor.
       Board { wanted, own_size, .. } = @client(who).send(Server.board.summary())
-      reach = wanted.first_where(it => it.size == size)?.reach else 0
-      forecast = if own_size is some(own) and own.size == size { own.reach } else { reach }
+      for_anyone = wanted.first_where(it => it.size == size)?.reaches else []
+      reaches = if own_size is some(own) and own.size == size { own.reaches } else { for_anyone }
+      forecast = reaches.first_where(it => it.kind is none)?.runners else 0
       @client(who).send(offering)
       expect (@client(who).send(Server.offers.mine())[0].chain?.steps.size else 0) == forecast
     }

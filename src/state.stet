@@ -19,7 +19,7 @@ import server/members
 import server/saved_state
 import server/store
 import ../share/meeting { Meeting }
-import ../share/shoes { Shoes, ShoeSize }
+import ../share/shoes { Kind, Shoes, ShoeSize, Ticks, suits }
 import ./matching { Line }
 import ./news { News }
 import ./records { Cause, Chain, Pair, QuietHour, Request, Spare, Status, Step }

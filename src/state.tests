@@ -71,6 +71,12 @@ test "only its runner changes what a request asks for" {
   expect broken_rule("kim", :coach, db => db.requests.remove("ann")) is none
   expect broken_rule("kim", :coach, db => _ = db.requests.update("ann", it => { it.needs = 20 }))
     == rule
+  expect broken_rule("kim", :coach, db => tick_only_sprint(edit db, "ann")) == rule
+  expect broken_rule("ann", :runner, db => tick_only_sprint(edit db, "ann")) is none
+}
+
+fn tick_only_sprint(edit db: State, runner_id: Str) {
+  _ = db.requests.update(runner_id, it => { it.ticks = [:sprint] })
 }
 
 test "only its runner takes back a pass" {
@@ -162,6 +168,7 @@ test "an open chain gives each runner what they're asking for" {
     == rule
   expect broken_rule("flo", :runner, db => _ = db.requests.update("flo", it => { it.has = none }))
     == rule
+  expect broken_rule("flo", :runner, db => tick_only_sprint(edit db, "flo")) == rule
   expect broken_rule("flo", :runner, db => db.requests.remove("flo")) == rule
   expect broken_rule("sam", :supporter, db => db.spares.remove("sam's")) == rule
 
@@ -345,10 +352,11 @@ test "a server starts only on rows that agree with one another" {
   expect sample_state().has_valid_rows()
 
   var db = sample_state()
-  match each(0..4) {
+  match each(0..5) {
     0 => db.requests.put("bo", request_by("cy"))
     1 => db.spares.put("new", spare_from("sam", "other"))
     2 => db.requests.remove("gus")
+    3 => tick_only_sprint(edit db, "gus")
     else => db.spares.remove("sam's")
   }
 

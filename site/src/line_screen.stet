@@ -32,6 +32,7 @@ view LineTable(entries: List<Entry>) {
   live columns = [
     data_table.column("name", "Runner"),
     data_table.column("needs", "Needs", searchable: false),
+    data_table.column("ticks", "Could use", cell_class: "wrap"),
     data_table.column("has", "Has", searchable: false),
     data_table.column("model", "Their pair", cell_class: "wrap"),
     data_table.column("kind", "Its kind"),

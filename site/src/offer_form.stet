@@ -1,7 +1,7 @@
 // The form that offers a spare pair, and says what it would do.
 import editing { Draft }
 import widgets/toasts
-import ../../share/shoes { Shoes, ShoeSize }
+import ../../share/shoes { Kind, Shoes, ShoeSize }
 import ../../src/board { Board }
 import ../../src/offers
 import ./shoe_fields { ShoesFields, SizeHint }
@@ -28,19 +28,31 @@ pub view OfferForm(summary: Board) {
     />
     <SizeHint/>
     <p role="status" class="primary">
-      if @draft.size.value() is some(size) { {forecast(summary, size)} }
+      if @draft.size.value() is some(size) {
+        {forecast(summary, size, Kind.from_name(@draft.kind.text()))}
+      }
     </p>
     <footer><button class="primary">"Offer this pair"</button></footer>
   </form>
 }
 
-fn forecast(summary: Board, size: ShoeSize) -> Text {
+fn forecast(summary: Board, size: ShoeSize, kind: Kind?) -> Text {
   demand = summary.wanted.first_where(it => it.size == size)
     else return "Nobody needs that size today, so it would wait on the shelf."
-  reach = if summary.own_size is some(own) and own.size == size { own.reach } else { demand.reach }
-  if reach == 0 {
+  reaches = if summary.own_size is some(own) and own.size == size {
+    own.reaches
+  } else {
+    demand.reaches
+  }
+
+  if reaches.is_empty() {
     return "Nobody else needs that size today, so it would wait on the shelf."
   }
 
-  "That would start a chain of {reach.with_noun("runner", "runners")}."
+  reach = reaches.first_where(it => it.kind == kind) else {
+    wanted = reaches.filter_map(it => it.kind?.label).join(" or ")
+    return "It would wait on the shelf because of its kind. In that size we need {wanted}."
+  }
+
+  "That would start a chain of {reach.runners.with_noun("runner", "runners")}."
 }

@@ -3,7 +3,7 @@ import calls
 import editing { Draft }
 import locale
 import widgets/dialog
-import ../../share/shoes { size_text }
+import ../../share/shoes { size_text, ticks_text }
 import ../../src/requests { OwnRequest, Wish }
 import ../../src/steps
 import ./shoe_fields { WishFields }
@@ -37,6 +37,7 @@ pub view RequestCard(request: OwnRequest) {
       <h2>"You're in line for a size {size_text(request.wish.needs)}"</h2>
       <p>"Since {locale.moment_date(request.standing.since)}. {place_in_line(request)}"</p>
     </hgroup>
+    <p>"Kinds you could use: " <strong>{ticks_text(request.wish.ticks)}</strong></p>
     if request.chain is none and request.wish.outgrown is some(pair) {
       <small class="eyebrow">"You'll pass on"</small>
       <PairSummary shoes={pair}/>

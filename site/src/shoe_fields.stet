@@ -1,6 +1,6 @@
 // The fields that describe a pair, and a runner's request.
 import editing { Draft }
-import ../../share/shoes { Kind, Model, Note, ShoeSize, all_sizes, kind_text, size_text }
+import ../../share/shoes { Kind, Model, Note, ShoeSize, Ticks, all_sizes, kind_text, size_text }
 import ../../src/requests { Wish }
 import ./layout { Field }
 
@@ -46,9 +46,22 @@ pub view ShoesFields(
   <Field label="Note (optional)" value={edit @note} placeholder="Worn for one season"/>
 }
 
+view TicksField(edit ticks: Draft<Ticks>) {
+  <fieldset>
+    <legend>"Kinds you could use"</legend>
+    <div class="row">
+      for kind in Kind.all {
+        <label><input type="checkbox" value={kind.name} checked={edit @ticks}/>{kind.label}</label>
+      }
+    </div>
+    <small class="muted">"You're only offered a “Not sure” pair if you tick all four."</small>
+  </fieldset>
+}
+
 pub view WishFields(edit wish: Draft<Wish>) {
   <SizeField label="Size you need" size={edit @wish.needs}/>
   <SizeHint/>
+  <TicksField ticks={edit @wish.ticks}/>
   <label>
     <input type="checkbox" checked={edit @wish.outgrown}/>
     "I have a pair that I've outgrown"

@@ -1,4 +1,4 @@
-// The team's totals, and a chart of how far a pair in each size would go.
+// The team's totals, and a chart of how far a pair of each size and kind would go.
 import ../../src/board { Board }
 import ./spike { SizeTag }
 
@@ -12,7 +12,8 @@ pub view TeamTotals(summary: Board) {
 }
 
 pub view WantedSizes(summary: Board) {
-  live furthest = summary.wanted.map(demand => demand.reach).max() else 1
+  live furthest =
+    summary.wanted.flat_map(demand => demand.reaches).map(reach => reach.runners).max() else 1
 
   <div class="card stack">
     <hgroup><h2>"Sizes we need"</h2><p>"How many runners one pair would move up today."</p></hgroup>
@@ -22,13 +23,20 @@ pub view WantedSizes(summary: Board) {
     <ul class="wanted">
       for demand in summary.wanted {
         <li>
-          <SizeTag size={demand.size}/>
-          <span class="reach">
-            <span class="bar" style.width="{demand.reach * 100 / @furthest}%">
-              {demand.reach.with_noun("runner", "runners")}
-            </span>
-          </span>
-          <small class="muted">"{demand.waiting} waiting"</small>
+          <div>
+            <SizeTag size={demand.size}/><small class="muted">"{demand.waiting} waiting"</small>
+          </div>
+          <dl>
+            for i, reach in demand.reaches key i {
+              kind = reach.kind else continue  // Nobody ticks "Not sure".
+              <dt>{kind.label}</dt>
+              <dd>
+                <span class="bar" style.width="{reach.runners * 100 / @furthest}%">
+                  {reach.runners.with_noun("runner", "runners")}
+                </span>
+              </dd>
+            }
+          </dl>
         </li>
       }
     </ul>

@@ -25,7 +25,7 @@ pub view HowItWorks() {
     <ol>
       <li>
         <strong>"Get in line."</strong>
-        " Say what size you need, and list the pair you've outgrown, if you have one. Only coaches see your name."
+        " Say what size you need and which kinds you could use, and list the pair you've outgrown, if you have one. Only coaches see your name."
       </li>
       <li>
         <strong>"A spare pair starts a chain."</strong>

@@ -26,8 +26,9 @@ fn State.start_chains(edit self, edit tx: Tx) {
     invariant if was_valid { new_chains_are_best(old self, self) }
     invariant if was_valid { @has_had_turns(old self, shelf, done) }
 
-    // Most pairs on the shelf are in a size that nobody needs, and this saves a search for each.
-    if not free.any(request => request.needs == spare.pair.shoes.size) { continue }
+    // Most pairs on the shelf are of no use to anyone who's free, and this saves a search for each.
+    Shoes { size, kind, .. } = spare.pair.shoes
+    if not free.any(request => request.needs == size and suits(kind, request.ticks)) { continue }
     line = Line(free.filter(request => request.may_join(spare)))
     steps = line.best_steps(spare.pair)
     prove if was_valid {

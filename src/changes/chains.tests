@@ -27,9 +27,9 @@ fn play_event(edit db: State, event: Event, turn: Int, model: Model) {
       outgrown = has.map(pair => Shoes { size: old_size, model: shoes.Model(pair.label) })
       is_refused = change_as(edit db, who.name, role_of(who, model), turn, (it, tx) => {
         if it.requests.has(who.name) {
-          it.change_request(edit tx, needs, outgrown)
+          it.change_request(edit tx, needs, shoes.all_ticked, outgrown)
         } else {
-          it.add_request(edit tx, needs, outgrown)
+          it.add_request(edit tx, needs, shoes.all_ticked, outgrown)
         }
       }) fails _
 

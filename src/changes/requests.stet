@@ -1,25 +1,31 @@
 // The changes that people make to requests.
 part of state
 
-pub fn State.add_request(edit self, edit tx: Tx, needs: ShoeSize, outgrown: Shoes?) {
+pub fn State.add_request(edit self, edit tx: Tx, needs: ShoeSize, ticks: Ticks, outgrown: Shoes?) {
   claim succeeds
     == (old tx.role == Role.runner.rank
       and (old @requests).row(old tx.user_id) is none
       and is_moving_up(outgrown, needs))
-  claim if succeeds { @asks_for(tx.user_id, needs, outgrown) }
+  claim if succeeds { @asks_for(tx.user_id, needs, ticks, outgrown) }
   claim if succeeds { @is_settled_since(old self) }
 
   check_runner(tx.role)
   if @requests.has(tx.user_id) { fail calls.invalid("You're already in line for a pair.") }
   has = pair_to_pass_on(tx.new_id(), outgrown, needs)
-  @requests.insert(tx.user_id, Request { runner_id: tx.user_id, needs, has, since: tx.now })
+  @requests.insert(tx.user_id, Request { runner_id: tx.user_id, needs, ticks, has, since: tx.now })
   @start_chains(edit tx)
 }
 
-pub fn State.change_request(edit self, edit tx: Tx, needs: ShoeSize, outgrown: Shoes?) {
+pub fn State.change_request(
+  edit self,
+  edit tx: Tx,
+  needs: ShoeSize,
+  ticks: Ticks,
+  outgrown: Shoes?,
+) {
   claim succeeds
     == ((old @requests).row(old tx.user_id) is not none and is_moving_up(outgrown, needs))
-  claim if succeeds { @asks_for(tx.user_id, needs, outgrown) }
+  claim if succeeds { @asks_for(tx.user_id, needs, ticks, outgrown) }
   claim if succeeds { @is_settled_since(old self) }
 
   // A change doesn't undo the runner's no, or a coach's going on without them.
@@ -40,7 +46,7 @@ pub fn State.change_request(edit self, edit tx: Tx, needs: ShoeSize, outgrown: S
 
   has = pair_to_pass_on(pair_id, outgrown, needs)
   @call_off_for_runner(edit tx, tx.user_id, :request_changed(tx.user_id))
-  @requests.put(tx.user_id, Request { ..saved, needs, has })
+  @requests.put(tx.user_id, Request { ..saved, needs, ticks, has })
   prove @has_same_chain_ids(old self) and if (old self).is_valid() { @is_valid() }
   @start_chains(edit tx)
 }
@@ -49,9 +55,16 @@ spec fn is_moving_up(outgrown: Shoes?, needs: ShoeSize) -> Bool {
   outgrown is none or (outgrown is some(old_shoes) and old_shoes.size < needs)
 }
 
-spec fn State.asks_for(self, runner_id: Text, needs: ShoeSize, outgrown: Shoes?) -> Bool {
+spec fn State.asks_for(
+  self,
+  runner_id: Text,
+  needs: ShoeSize,
+  ticks: Ticks,
+  outgrown: Shoes?,
+) -> Bool {
   @requests.row(runner_id) is some(request)
     and request.needs == needs
+    and request.ticks == ticks
     and request.has?.shoes == outgrown
 }
 
