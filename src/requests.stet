@@ -16,7 +16,7 @@ fn wish_in(request: Request) -> Wish {
 pub data OwnRequest {
   wish: Wish,
   standing: Standing,
-  ahead: Int,   // how many free runners have waited longer for the same size
+  ahead: Int,   // how many free runners have waited longer for the same size, and share a tick
   passes: Int,  // how many pairs they won't be offered again
   chain: ShownChain?,
 }

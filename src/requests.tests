@@ -4,7 +4,8 @@ import ../share/shoes { all_ticked }
 import ./people { coach, runner, supporter }
 import ./account { joined }
 import ./helpers {
-  agree, chain_id, in_line, names_in_chains, offer, open_chain, size, sizes_taken, spikes,
+  agree, chain_id, in_line, mixed_line, names_in_chains, offer, open_chain, size, sizes_taken,
+  spikes,
 }
 import ./main { play }
 import ./steps
@@ -59,8 +60,20 @@ test "a runner is told how many free runners have waited longer for their size"
     )
     (ed, _) = (in_line("ed", needs: 9.0), in_line("flo", needs: 9.0))
     offer(supporter("sam"), 9.0)
-    expect ed.open_tab("/")
-      .is_visible("Since Mar 1, 2027. 2 runners have waited longer for this size.")
+    expect ed.open_tab("/").is_visible(
+      "Since Mar 1, 2027. 2 runners have waited longer for this size in one of your kinds."
+    )
+  })
+}
+
+test "those who have waited longer count only if they share one of the runner's ticks"
+    with scenarios {
+  play(() => {
+    (_, bo, _, _) = mixed_line()
+    eve = in_line("eve", needs: 10.0, ticks: [:sprint, :jumps])
+    expect bo.send(Server.requests.mine())?.ahead == 0
+    expect eve.send(Server.requests.mine())?.ahead == 1
+    expect in_line("flo", needs: 10.0).send(Server.requests.mine())?.ahead == 3
   })
 }
 
@@ -75,7 +88,7 @@ test "a runner whose feet have grown keeps their place, and their chain is calle
     expect tab.has_text(css("dialog"), "Any change calls off your chain")
     tab.type("Size you need", "10")
     tab.click("Save")
-    expect tab.has_text(css("main"), "Nobody has waited longer for this size.")
+    expect tab.has_text(css("main"), "Nobody has waited longer for this size in one of your kinds.")
       and open_chain(bo) is none
 
     offer(sam, 10.0)
@@ -174,6 +187,9 @@ test "a runner who leaves the line frees the pair, and starts again at the back"
     tab.type("Size you need", "9")
     tab.click("Sprint")
     tab.click("Get in line")
-    expect tab.has_text(css("main"), "1 runner has waited longer for this size.")
+    expect tab.has_text(
+      css("main"),
+      "1 runner has waited longer for this size in one of your kinds.",
+    )
   })
 }
