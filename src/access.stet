@@ -49,7 +49,9 @@ pub fn State.own_request(self, viewer: Viewer) -> Request? {
 
 pub fn State.runners_ahead(self, viewer: Viewer) -> Int {
   own = @requests.get(viewer.id) else return 0
-  rivals = @free_requests().filter(request => request.needs == own.needs and request.ticks.any(kind => own.ticks.has(kind)))
+  rivals = @free_requests().filter(
+    request => request.needs == own.needs and request.ticks.any(kind => own.ticks.has(kind))
+  )
   rivals.find_where(request => request.runner_id == viewer.id) else 0
 }
 

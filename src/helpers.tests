@@ -60,6 +60,11 @@ pub fn describe_pair(client: TestClient, model: Str) {
   _ = client.send(Server.requests.change(Edit.of(saved, Wish { ..saved, outgrown })))
 }
 
+pub fn set_ticks(client: TestClient, ticks: Ticks) {
+  saved = client.send(Server.requests.mine())?.wish else panic("not in line")
+  _ = client.send(Server.requests.change(Edit.of(saved, Wish { ..saved, ticks })))
+}
+
 // The size that each runner takes, in the client's open chain.
 pub fn sizes_taken(client: TestClient) -> List<F64> {
   chain = open_chain(client) else return []

@@ -7,7 +7,9 @@ import server/scenarios {
 import ../share/meeting { Meeting }
 import ./account { signed_in }
 import ./coaching
-import ./helpers { agree, chain_id, describe_pair, in_line, offer, open_chain, spikes }
+import ./helpers {
+  agree, chain_id, describe_pair, in_line, mixed_line, offer, open_chain, set_ticks, spikes,
+}
 import ./main { play }
 import ./offers
 import ./people { coach, id_of, supporter }
@@ -44,6 +46,23 @@ test "each person is mailed once when a chain needs them, and nobody else is" wi
       == ["ann", "bo", "sam"].map(name => "{name}: Your handover has a new time.")
     expect mail_after(() => ann.send(Server.steps.decline(chain_id(ann))))
       == ["bo: Your handover is off.", "sam: Your handover is off."]
+  })
+}
+
+test "new ticks that still suit the pair keep the chain's yeses and time, and send no mail"
+    with scenarios {
+  play(() => {
+    ((_, bo, cy, di), kim) = (mixed_line(), coach("kim"))
+    offer(supporter("sam"), 10.0, kind: :distance)
+    for member in [bo, copy cy, di] { agree(member) }
+    meeting: Meeting? = Meeting { at: Clock.now() + 30h, place: "The gym" }
+    _ = kim.send(Server.coaching.set_meeting(chain_id(cy), Edit.of(none, meeting)))
+    before = open_chain(cy) else never
+    for _ in 0..7 { wait(10m) }  // So that the hourly limit can't be what stops an email.
+
+    expect mail_after(() => set_ticks(cy, [:sprint, :distance])).is_empty()
+    expect open_chain(cy) == before
+    expect before.meeting == meeting and before.steps.count(step => step.has_agreed) == 3
   })
 }
 

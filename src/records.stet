@@ -91,6 +91,11 @@ pub fn Chain.includes(self, runner_id: Str) -> Bool {
   @steps.any(step => step.runner_id == runner_id)
 }
 
+// Whether the runner's step, if they have one, is what this request asks for.
+pub fn Chain.answers(self, request: Request) -> Bool {
+  @steps.all(step => step.runner_id != request.runner_id or step.answers(request))
+}
+
 // The ids of its runners and its donor.
 pub fn Chain.people(self) -> List<Text> {
   var ids = @steps.map(step => step.runner_id)

@@ -41,8 +41,6 @@ export mutation ask(edit db: State, edit tx: Tx, wish: Wish) {
 export mutation change(user: User, edit db: State, edit tx: Tx, edited: Edit<Wish>) -> Wish {
   saved = wish_in(current_request(db, state.viewer(user)))
   wish = edited.over(saved)
-
-  // A change calls off the runner's chain, so saving the form as it was mustn't count as one.
   if wish != saved {
     db.change_request(edit tx, wish.needs, wish.ticks, wish.outgrown)
   }

@@ -1,11 +1,11 @@
-import test_tabs { css }
+import test_tabs { BrowserTab, css }
 import server/scenarios { TestClient, anonymous }
-import ../share/shoes { all_ticked }
+import ../share/shoes { Kind, all_ticked }
 import ./people { coach, runner, supporter }
 import ./account { joined }
 import ./helpers {
-  agree, chain_id, in_line, mixed_line, names_in_chains, offer, open_chain, size, sizes_taken,
-  spikes,
+  agree, chain_id, in_line, mixed_line, names_in_chains, offer, open_chain, set_ticks, size,
+  sizes_taken, spikes,
 }
 import ./main { play }
 import ./steps
@@ -93,6 +93,48 @@ test "a runner whose feet have grown keeps their place, and their chain is calle
 
     offer(sam, 10.0)
     expect sizes_taken(ann) == [10.0, 8.0] and open_chain(cy) is none
+  })
+}
+
+test "a runner's new ticks call off their chain only if its pair no longer suits them"
+    with scenarios, test_tabs {
+  play(() => {
+    ((_, _, cy, _), kim) = (mixed_line(), coach("kim"))
+    offer(supporter("sam"), 10.0, kind: :distance)
+    standing = cy.send(Server.requests.mine())?.standing else never
+    tab = cy.open_tab("/")
+    toggle(tab, "Sprint")
+    expect chain_id(cy) == standing.chain_id
+    expect tab.is_visible("Kinds you could use: Sprint, Distance")
+
+    tab.click("Change my request")
+    expect tab.has_text(css("dialog"), "change only your ticks, and keep Distance ticked.")
+    tab.click("Cancel")
+    toggle(tab, "Distance")
+    expect tab.has_text(css(".alert"), "You changed a request.")
+    expect names_in_chains(kim) == [["bo"]]
+    expect cy.send(Server.requests.mine())?.standing.since == standing.since
+
+    toggle(tab, "Sprint")
+    expect tab.is_visible("Tick at least one kind.")
+    expect cy.send(Server.requests.mine())?.wish.ticks == [Kind.sprint]
+  })
+}
+
+fn toggle(tab: BrowserTab, kind: Str) {
+  tab.click("Change my request")
+  tab.click(css("fieldset label", text: kind))
+  tab.click("Save")
+}
+
+test "a runner who ticks more is offered a pair from the shelf at once" with scenarios {
+  play(() => {
+    offer(supporter("sam"), 11.0)
+    cy = in_line("cy", needs: 11.0, ticks: [:sprint])
+    set_ticks(cy, [:sprint, :distance, :all_round])
+    expect open_chain(cy) is none
+    set_ticks(cy, all_ticked)
+    expect sizes_taken(cy) == [11.0]
   })
 }
 

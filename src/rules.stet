@@ -101,7 +101,6 @@ fn call_offs_are_allowed(before: State, after: State, tx: Tx) -> Bool {
 }
 
 // Whatever a chain was called off for has happened, so the same chain isn't just proposed again.
-// A runner can call off their own chain by any edit at all, so that cause needs nothing more.
 fn causes_are_true(before: State, after: State) -> Bool {
   after.chains.all_changes(before.chains, (_, _, new_chain) => {
     chain = new_chain else return true
@@ -111,7 +110,7 @@ fn causes_are_true(before: State, after: State) -> Bool {
         request = after.requests.get(id) else return true
         chain.step_of(id) is some(step) and request.passed.has(step.takes.id)
       }
-      :request_changed(_) => true
+      :request_changed(id) => after.requests.get(id) is some(request) and not chain.answers(request)
       :left_line(id) => not after.requests.has(id)
       :spare_withdrawn => not after.spares.has(chain.spare.pair.id)
     }

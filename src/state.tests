@@ -256,6 +256,8 @@ test "each cause for calling a chain off is open to just the people that it's ab
 test "a chain is called off for a reason that's true" {
   rule = "a chain is called off for a reason that's true"
   expect broken_rule("gus", :runner, db => mark_called_off(edit db, :declined("gus"))) == rule
+  expect broken_rule("gus", :runner, db => mark_called_off(edit db, :request_changed("gus")))
+    == rule
   cause = each(Cause.skipped("gus"), :left_line("gus"), :spare_withdrawn)
   expect broken_rule("kim", :coach, db => mark_called_off(edit db, cause)) == rule
   expect rule == broken_rule("gus", :runner, db => {

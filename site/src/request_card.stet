@@ -5,6 +5,7 @@ import locale
 import widgets/dialog
 import ../../share/shoes { size_text, ticks_text }
 import ../../src/requests { OwnRequest, Wish }
+import ../../src/shown { ShownChain }
 import ../../src/steps
 import ./shoe_fields { WishFields }
 import ./spike { PairSummary }
@@ -80,10 +81,8 @@ view RequestEditor(request: OwnRequest, on.close) {
     >
       <hgroup><h2>"Your request"</h2><p>"You keep your place in line."</p></hgroup>
       <WishFields wish={edit @draft}/>
-      if request.chain is not none {
-        <p class="alert warning">
-          "Any change calls off your chain, and its runners are asked again."
-        </p>
+      if request.chain is some(chain) {
+        <p class="alert warning">{warning(chain)}</p>
       }
       <footer>
         <button type="button" on.click={on.close()}>"Cancel"</button>
@@ -91,4 +90,12 @@ view RequestEditor(request: OwnRequest, on.close) {
       </footer>
     </form>
   </dialog.Dialog>
+}
+
+fn warning(chain: ShownChain) -> Text {
+  // A "Not sure" pair needs all four ticks, so then no change keeps the chain.
+  kind = chain.steps.first_where(step => step.is_mine)?.takes.shoes?.kind
+    else return "Any change calls off your chain, and its runners are asked again."
+  "Your chain stands if you change only your ticks, and keep {kind.label} ticked. "
+    + "Any other change calls it off, and its runners are asked again."
 }

@@ -45,8 +45,12 @@ pub fn State.change_request(
   }
 
   has = pair_to_pass_on(pair_id, outgrown, needs)
-  @call_off_for_runner(edit tx, tx.user_id, :request_changed(tx.user_id))
-  @requests.put(tx.user_id, Request { ..saved, needs, ticks, has })
+  changed = Request { ..saved, needs, ticks, has }
+  if @open_chain_of_runner(tx.user_id) is some(open) and not open.chain.answers(changed) {
+    @call_off(edit tx, open.id, :request_changed(tx.user_id))
+  }
+
+  @requests.put(tx.user_id, changed)
   prove @has_same_chain_ids(old self) and if (old self).is_valid() { @is_valid() }
   @start_chains(edit tx)
 }
