@@ -130,6 +130,16 @@ pub fn State.check_may_withdraw(self, tx: Tx, pair_id: Str) {
   if not may_withdraw { fail calls.not_found("That pair is no longer on offer.") }
 }
 
+pub fn State.spare_to_correct(self, tx: Tx, pair_id: Str) -> Spare {
+  check_coach(tx.role)
+  spare = @spares.get(pair_id) else fail calls.not_found("That pair is no longer on offer.")
+  if @is_spare_in_chain(pair_id) {
+    fail calls.invalid("That pair is in a chain, so its kind can't be changed.")
+  }
+
+  spare
+}
+
 // Anyone who isn't in the chain is told that there's no such thing.
 fn State.chain_to_answer(self, runner_id: Str, chain_id: Str) -> Chain {
   chain = @chains.get(chain_id) else fail calls.not_found()

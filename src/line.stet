@@ -2,7 +2,7 @@
 import calls { Seen }
 import fields
 import server/backend { Staff, Tx, User }
-import ../share/shoes { Shoes, ShoeSize, kind_text, ticks_text }
+import ../share/shoes { Kind, Shoes, ShoeSize, kind_text, ticks_text }
 import ./account
 import ./offers { Placement }
 import ./records { Request }
@@ -62,4 +62,13 @@ export query shelf(staff: Staff, db: State) -> List<ShelvedPair> {
     shoes: spare.pair.shoes,
     donor: spare.donor_id.map(id => account.name_of(db, id)),
   })
+}
+
+// What a coach's correction of a pair's kind depends on.
+pub data PairKind { pair_id: Text, kind: Kind? }
+
+export mutation set_kind(_: Staff, edit db: State, edit tx: Tx, seen: Seen<PairKind>, kind: Kind?) {
+  pair_id = seen.value.pair_id
+  seen.check_unchanged(PairKind { pair_id, kind: db.spare_to_correct(tx, pair_id).pair.shoes.kind })
+  db.set_kind(edit tx, pair_id, kind)
 }

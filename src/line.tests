@@ -1,13 +1,15 @@
 import tasks
 import test_tabs { css }
-import server/scenarios { wait }
+import server/scenarios { TestClient, wait }
 import ../share/shoes { all_ticked }
 import ./account { signed_in }
 import ./coaching
 import ./helpers { agree, chain_id, in_line, offer, open_chain, sizes_taken }
 import ./main { play }
 import ./people { coach, id_of, invited, supporter }
+import ./offers
 import ./requests { Wish }
+import ./steps
 
 test "a coach reads the line and the shelf, and removes from each" with scenarios, test_tabs {
   play(() => {
@@ -137,5 +139,71 @@ test "a request that's still arriving when its runner is made a coach is refused
 
     expect replies.map(reply => reply.status()) == [403, 200]
     expect admin.send(Server.line.entries()).is_empty()
+  })
+}
+
+// ## A shelved pair's kind
+
+fn see_kinds(staff: TestClient) -> List<Seen<PairKind>> {
+  shelved = staff.send(Server.line.shelf())
+  shelved.map(it => Seen.of(PairKind { pair_id: it.placement.pair_id, kind: it.shoes.kind }))
+}
+
+test "a corrected pair keeps its turn, and only a coach who has seen it on the shelf can correct it"
+    with scenarios {
+  play(() => {
+    (sam, kim, lee) = (supporter("sam"), coach("kim"), coach("lee"))
+    offer(sam, 10.0, "First")
+    wait(1s)
+    offer(sam, 10.0, "Second", kind: :sprint)
+    wait(1s)
+    earlier = see_kinds(lee)
+    kim.send(Server.line.set_kind(earlier[0], :sprint))
+    expect lee.send(Server.line.set_kind(earlier[0], :jumps)) fails e
+      and e.code == "changed_elsewhere"
+
+    later = see_kinds(kim)
+    ann = in_line("ann", needs: 10.0, ticks: [:sprint])
+    expect open_chain(ann)?.steps[0].takes.shoes?.model == "First"
+    expect kim.send(Server.line.set_kind(later[0], :jumps)) fails e
+      and e.message == "That pair is in a chain, so its kind can't be changed."
+    expect sam.send(Server.line.set_kind(later[1], :jumps)) fails e and e.kind is :forbidden
+  })
+}
+
+test "a corrected pair keeps its no and starts a chain, and the history has its old kind"
+    with scenarios, test_tabs {
+  play(() => {
+    ann = in_line("ann", needs: 10.0, ticks: [:sprint, :distance])
+    (bo, sam) = (in_line("bo", needs: 10.0, ticks: [:jumps]), supporter("sam"))
+    offer(sam, 10.0, kind: :sprint)
+    ann.send(Server.steps.decline(chain_id(ann)))
+
+    tab = coach("kim").open_tab("/line")
+    for kind in ["Distance", "Not sure", "Jumps"] {
+      expect open_chain(ann) is none and open_chain(bo) is none
+      tab.click("Set kind of Zoom Rival")
+      tab.click(css("[role=menuitemradio]", text: kind))
+      if kind != "Jumps" { expect tab.texts(css(".list .kind-tag")) == [kind] }
+    }
+
+    expect sizes_taken(bo) == [10.0] and tab.is_visible("The shelf is empty.")
+    expect sam.open_tab("/").texts(css(".pair .kind-tag")) == ["Jumps"]
+    tab.visit("/history")
+    expect tab.texts(css(".past summary .kind-tag")) == ["Sprint"]
+  })
+}
+
+test "of two coaches who correct a pair at once, one is refused" with scenarios {
+  play(() => {
+    (coaches, ann) = (["kim", "lee"].map(coach), in_line("ann", needs: 10.0, ticks: [:sprint]))
+    offer(supporter("sam"), 10.0)
+    (seen, kinds) = (see_kinds(coaches[0]), [Kind.sprint, Kind.jumps])
+    simulate(only: [], () => {
+      replies =
+        tasks.map_index(2, i => coaches[i].post_call(Server.line.set_kind(seen[0], kinds[i])))
+      expect replies.count(reply => reply.status() == 200) == 1
+      expect (open_chain(ann) is not none) == (replies[0].status() == 200)
+    })
   })
 }

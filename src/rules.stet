@@ -65,7 +65,17 @@ fn spares_are_kept(before: State, after: State, tx: Tx) -> Bool {
 fn spares_are_fixed(before: State, after: State, tx: Tx) -> Bool {
   after.spares.all_changes(before.spares, (_, old_spare, new_spare) => {
     spare = new_spare else return true
-    old_spare is none and spare.since == tx.now
+    var previous = old_spare else return spare.since == tx.now
+    previous.pair.shoes.kind = spare.pair.shoes.kind
+    spare == previous
+  })
+}
+
+fn coaches_set_kinds(before: State, after: State, tx: Tx) -> Bool {
+  after.spares.all_changes(before.spares, (pair_id, old_spare, new_spare) => {
+    (some(previous), some(spare)) = (old_spare, new_spare) else return true
+    spare.pair.shoes.kind == previous.pair.shoes.kind
+      or (tx.role >= Role.coach.rank and not before.is_spare_in_chain(pair_id))
   })
 }
 

@@ -138,10 +138,16 @@ pub State is saved_state.Stored {
     proved require kept_spares
 
     kept_pairs = tx.keeps_rule(
-      "a spare pair is never edited or backdated",
+      "a spare pair is never backdated, and only its kind is edited",
       spares_are_fixed(before, after, tx),
     )
     proved require kept_pairs
+
+    kept_kinds = tx.keeps_rule(
+      "only a coach changes a spare pair's kind, and only on the shelf",
+      coaches_set_kinds(before, after, tx),
+    )
+    proved require kept_kinds
 
     kept_agreements =
       tx.keeps_rule("nobody agrees for someone else", agreements_are_own(before, after, tx))

@@ -154,12 +154,27 @@ test "only its donor or a coach takes a spare pair away" {
     == "only its donor or a coach takes a spare pair away"
 }
 
-test "a spare pair is never edited or backdated" {
-  rule = "a spare pair is never edited or backdated"
+test "a spare pair is never backdated, and only its kind is edited" {
+  rule = "a spare pair is never backdated, and only its kind is edited"
   early = Spare { ..spare_from("sam", "new"), since: now - 1s }
   expect broken_rule("sam", :supporter, db => db.spares.put("new", early)) == rule
   smaller = Spare { ..spare_from("sam", "shelved"), pair: pair("shelved", 16) }
   expect broken_rule("sam", :supporter, db => db.spares.put("shelved", smaller)) == rule
+  expect rule == broken_rule("kim", :coach, db => {
+    db.spares.put("shelved", spare_from(none, "shelved"))
+    make_jumps(edit db, "shelved")
+  })
+}
+
+test "only a coach changes a spare pair's kind, and only on the shelf" {
+  rule = "only a coach changes a spare pair's kind, and only on the shelf"
+  expect broken_rule("kim", :coach, db => make_jumps(edit db, "shelved")) is none
+  expect broken_rule("sam", :supporter, db => make_jumps(edit db, "shelved")) == rule
+  expect broken_rule("kim", :coach, db => make_jumps(edit db, "sam's")) == rule
+}
+
+fn make_jumps(edit db: State, pair_id: Str) {
+  _ = db.spares.update(pair_id, it => { it.pair.shoes.kind = :jumps })
 }
 
 test "an open chain gives each runner what they're asking for" {

@@ -1,11 +1,13 @@
 // A coach's view of who is in line, and of what's on the shelf.
-import calls
+import calls { Seen }
 import icons { Icon }
 import locale
 import extra/data_table { DataTable }
 import widgets/dialog
-import ../../share/shoes { size_text }
-import ../../src/line { Entry, ShelvedPair }
+import widgets/menus
+import widgets/toasts
+import ../../share/shoes { Kind, kind_choices, kind_text, size_text }
+import ../../src/line { Entry, PairKind, ShelvedPair }
 import ./layout { Shell }
 import ./spike { PairSummary }
 import ./withdraw_button { WithdrawButton }
@@ -89,6 +91,26 @@ view ShelfRow(pair: ShelvedPair) {
     <small class="muted end">
       if pair.donor is some(name) { "Offered by {name}" } else { "Left over from a chain" }
     </small>
+    <KindMenu pair={pair}/>
     <WithdrawButton placement={pair.placement} shoes={pair.shoes} label="Remove"/>
   </li>
+}
+
+view KindMenu(pair: ShelvedPair) {
+  live decision = calls.deciding_on(PairKind { pair_id: pair.placement.pair_id, kind: pair.shoes.kind })
+
+  <menus.Menu aria-label="Set kind of {pair.shoes.model}">
+    view label() { "Set kind" <Icon name={icons.chevron_down}/> }
+    for i, kind in kind_choices key i {
+      <menus.RadioItem checked={kind == pair.shoes.kind} on.click={await set_kind(@decision.seen, kind)}>
+        {kind_text(kind)}
+      </menus.RadioItem>
+    }
+  </menus.Menu>
+}
+
+// A pair that starts a chain leaves the shelf, so its row can't be what shows that this worked.
+fn set_kind(seen: Seen<PairKind>, kind: Kind?) {
+  await Server.line.set_kind(seen, kind)
+  toasts.show("That pair's kind is now “{kind_text(kind)}”.", kind: :success)
 }

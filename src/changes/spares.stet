@@ -17,6 +17,26 @@ pub fn State.add_spare(edit self, edit tx: Tx, offered: Shoes) {
   @start_chains(edit tx)
 }
 
+pub fn State.set_kind(edit self, edit tx: Tx, pair_id: Str, kind: Kind?) {
+  claim succeeds
+    == (old tx.role >= Role.coach.rank
+      and (old @spares).row(pair_id) is not none
+      and (old self).is_spare_free(pair_id))
+  claim if succeeds {
+    @spares.row(pair_id) is some(saved) and saved.pair.shoes.kind == kind
+  }
+
+  claim if succeeds { @is_settled_since(old self) }
+
+  // Every no is in a request, so they all still stand.
+  claim identical(@requests, old @requests)
+
+  var spare = @spare_to_correct(tx, pair_id)
+  spare.pair.shoes.kind = kind
+  @spares.put(pair_id, spare)
+  @start_chains(edit tx)
+}
+
 pub fn State.withdraw_spare(edit self, edit tx: Tx, pair_id: Str) {
   claim if (old @spares).row(pair_id)?.donor_id == old tx.user_id { succeeds }
   claim if succeeds { @spares.row(pair_id) is none }
