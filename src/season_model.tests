@@ -1,6 +1,7 @@
-// A plain model of the brief and NOTES.md, which shares no code with the server. It knows each pair
+// A plain model of the brief and NOTES.md, which shares no logic with the server. It knows each pair
 // by a label. changes/chains.tests compares it with the State, and seasons.tests with the server.
 import random
+import ../share/shoes { Kind, Ticks }
 
 // With so few runners and sizes, events often collide.
 pub type Who = ann | bo | cy | di | ed | flo | gus | hal
@@ -9,11 +10,13 @@ pub type SmallSize = Int where 2 <= it <= 5
 pub type Part = newcomer | supporter | runner | coach
 
 pub type Event =
-  | ask(Who, SmallSize, SmallSize)  // This changes their request if they have one.
+  | ask(Who, SmallSize, Ticks, SmallSize, Kind?)  // This changes their request if they have one.
+  | tick(Who, Ticks)
   | leave(Who)
-  | offer(SmallSize)
-  | give(Who, SmallSize)  // This is an offer by one of them, and not by Sam.
+  | offer(SmallSize, Kind?)
+  | give(Who, SmallSize, Kind?)  // This is an offer by one of them, and not by Sam.
   | take_back(u8)
+  | set_kind(u8, Kind?)
   | agree(Who)
   | decline(Who)
   | skip(Who)
@@ -23,15 +26,16 @@ pub type Event =
   | set_role(Who, Part)
   | set_disabled(Who, Bool)
 
-pub data Labeled { label: Text, size: Int }
+pub data Labeled { label: Text, size: Int, kind: Kind? }
 
 pub data Waiter {
   name: Text,
   needs: Int,
+  ticks: Ticks,
   has: Labeled?,
   turn: Int,
   passed: List<Text> = [],
-  missed: List<Labeled> = [],  // the spare pairs whose chains went on without them
+  missed: List<Text> = [],  // the spare pairs whose chains went on without them
 }
 
 pub data Proposal { spare: Labeled, names: List<Text>, agreed: List<Text> = [] }
@@ -45,11 +49,16 @@ pub data Model {
   disabled: Set<Text> = Set(),
 }
 
+fn can_use(ticks: Ticks, pair: Labeled) -> Bool {
+  if pair.kind is some(kind) { ticks.has(kind) } else { Set.of(ticks).size == 4 }
+}
+
 fn every_chain(free: [Waiter], freed: Labeled?) -> List<List<Waiter>> {
   var chains: List<List<Waiter>> = [[]]
   pair = freed else return chains
   for waiter in free {
     if waiter.needs != pair.size or waiter.passed.has(pair.label) { continue }
+    if not can_use(waiter.ticks, pair) { continue }
     for rest in every_chain(free, waiter.has) {
       var chain: List<Waiter> = [waiter]
       chain.extend(rest)
@@ -63,7 +72,7 @@ fn every_chain(free: [Waiter], freed: Labeled?) -> List<List<Waiter>> {
 fn Model.propose(edit self) {
   for spare in copy @spares {
     if @proposals.any(it => it.spare == spare) { continue }
-    free = @line.filter(waiter => @proposal(waiter.name) is none and not waiter.missed.has(spare))
+    free = @line.filter(waiter => @proposal(waiter.name) is none and not waiter.missed.has(spare.label))
     donor = @donors.get(spare.label)
     allowed = every_chain(free, spare).filter(chain => chain.is_empty() or chain[0].name != donor)
     best = allowed.min_by(chain => (-chain.size, chain.map(it => it.turn))) else never
@@ -114,10 +123,14 @@ fn Model.agree(edit self, name: Str) {
   }
 }
 
-fn Model.pass(edit self, name: Str) {
-  Proposal { spare, names, .. } = @proposal(name) else return
+fn Model.pair_for(self, name: Str) -> Labeled? {
+  Proposal { spare, names, .. } = try @proposal(name)
   position = names.find(name) else never
-  refused = if position == 0 { spare } else { @waiter(names[position - 1])?.has else never }
+  if position == 0 { spare } else { @waiter(names[position - 1])?.has else never }
+}
+
+fn Model.pass(edit self, name: Str) {
+  refused = @pair_for(name) else return
   for edit waiter in @line {
     if waiter.name == name { waiter.passed.push(refused.label) }
   }
@@ -128,7 +141,7 @@ fn Model.pass(edit self, name: Str) {
 fn Model.skip(edit self, name: Str) {
   spare = @proposal(name)?.spare else return
   for edit waiter in @line {
-    if waiter.name == name { waiter.missed.push(spare) }
+    if waiter.name == name { waiter.missed.push(spare.label) }
   }
 
   @pass(name)
@@ -143,35 +156,59 @@ fn Model.hand_over(edit self, name: Str) {
 }
 
 // The pair that they'd list, which is the one that they've listed if it's the same size.
-pub fn Model.outgrown(self, name: Str, needs: Int, old_size: Int, turn: Int) -> Labeled? {
+pub fn Model.outgrown(self, name: Str, needs: Int, old_size: Int, kind: Kind?, turn: Int) -> Labeled? {
   if old_size >= needs { return none }
-  if @waiter(name)?.has is some(listed) and listed.size == old_size { return listed }
-  Labeled { label: "{turn}", size: old_size }
+  if @waiter(name)?.has is some(listed) and listed.size == old_size { return Labeled { ..listed, kind } }
+  Labeled { label: "{turn}", size: old_size, kind }
 }
 
-pub fn Model.is_asking(self, name: Str, needs: Int, has: Labeled?) -> Bool {
+fn Model.is_asking(self, name: Str, needs: Int, has: Labeled?) -> Bool {
   @waiter(name) is some(waiter) and waiter.needs == needs and waiter.has == has
 }
 
-fn Model.ask(edit self, name: Str, needs: Int, has: Labeled?, turn: Int) {
-  if @part(name) is not :runner or @is_asking(name, needs, has) { return }
-  earlier = @waiter(name) else Waiter { name, needs, has, turn }
+fn Model.ask(edit self, name: Str, needs: Int, ticks: Ticks, has: Labeled?, turn: Int) {
+  if @part(name) is not :runner { return }
+  if @is_asking(name, needs, has) {
+    @tick(name, ticks)
+    return
+  }
+
+  earlier = @waiter(name) else Waiter { name, needs, ticks, has, turn }
   @leave(name)
-  @line.push(Waiter { ..earlier, needs, has })
+  @line.push(Waiter { ..earlier, needs, ticks, has })
 }
+
+fn Model.tick(edit self, name: Str, ticks: Ticks) {
+  for edit waiter in @line {
+    if waiter.name == name { waiter.ticks = ticks }
+  }
+
+  if @pair_for(name) is some(pair) and not can_use(ticks, pair) { @dissolve(name) }
+}
+
+pub fn Model.picked_spare(self, pick: u8) -> Labeled? {
+  if @spares.is_empty() { none } else { @spares[Int(pick) % @spares.size] }
+}
+
+pub fn Model.is_shelved(self, spare: Labeled) -> Bool { not @proposals.any(it => it.spare == spare) }
 
 pub fn Model.play(edit self, event: Event, turn: Int) {
   match event {
-    :ask(who, needs, old_size) =>
-      @ask(who.name, needs, @outgrown(who.name, needs, old_size, turn), turn)
+    :ask(who, needs, ticks, old_size, kind) =>
+      @ask(who.name, needs, ticks, @outgrown(who.name, needs, old_size, kind, turn), turn)
+    :tick(who, ticks) => @tick(who.name, ticks)
     :leave(who) | :remove(who) => @leave(who.name)
-    :offer(size) => @spares.push(Labeled { label: "{turn}", size })
-    :give(who, size) => if @part(who.name) is not :newcomer {
-      @spares.push(Labeled { label: "{turn}", size })
+    :offer(size, kind) => @spares.push(Labeled { label: "{turn}", size, kind })
+    :give(who, size, kind) => if @part(who.name) is not :newcomer {
+      @spares.push(Labeled { label: "{turn}", size, kind })
       @donors["{turn}"] = who.name
     }
     :take_back(pick) => if not @spares.is_empty() {
       @take_back(copy @spares[Int(pick) % @spares.size])
+    }
+    :set_kind(pick, kind) => if @picked_spare(pick) is some(spare) and @is_shelved(spare) {
+      position = @spares.find(spare) else never
+      @spares[position].kind = kind
     }
     :agree(who) => @agree(who.name)
     :decline(who) => @pass(who.name)
@@ -208,20 +245,24 @@ pub fn busy_season(seed: u32, length: Int) -> List<Event> {
   for _ in 0..length {
     who = Who.all[rng.below(Who.all.size)]
     size = SmallSize(2 + rng.below(4))
-    season.push(match rng.below(22) {
+    kind = copy Kind.all.get(rng.below(5))
+    ticks = Ticks.of(Kind.all.filter(_ => rng.below(4) > 0)) else [:sprint]
+    season.push(match rng.below(25) {
       0 => :leave(who)
       1 => :take_back(u8(rng.below(256)))
       2 => :decline(who)
       3 => :skip(who)
       4 => :reconsider(who)
-      5 => :offer(size)
+      5 => :offer(size, kind)
       6..=8 => :confirm(who, rng.below(4) > 0)
-      9 => :give(who, size)
+      9 => :give(who, size, kind)
       10 => :agree(who)
       11 => :remove(who)
       12 => :set_role(who, if rng.below(2) == 0 { :runner } else { Part.all[rng.below(4)] })
       13 => :set_disabled(who, rng.below(5) < 2)
-      else => :ask(who, size, SmallSize(max(2, size - rng.below(3))))
+      14 | 15 => :tick(who, ticks)
+      16 => :set_kind(u8(rng.below(256)), kind)
+      else => :ask(who, size, ticks, SmallSize(max(2, size - rng.below(3))), kind)
     })
   }
 

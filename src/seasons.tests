@@ -8,8 +8,8 @@ import ../share/shoes { Shoes, all_ticked }
 import ./account { signed_in }
 import ./board { Board }
 import ./coaching
-import ./helpers { agree, chain_id }
-import ./line
+import ./helpers { agree, chain_id, set_ticks }
+import ./line { PairKind }
 import ./main { play }
 import ./news { News }
 import ./offers { Placement }
@@ -26,10 +26,13 @@ fn Team.client(self, who: Who) -> TestClient { copy @members[Int(who)].0 }
 fn Team.id(self, who: Who) -> Text { copy @members[Int(who)].1 }
 
 fn shoes_for(pair: Labeled) -> Shoes {
-  Shoes { size: shoes.ShoeSize(pair.size), model: shoes.Model(pair.label) }
+  Shoes { size: shoes.ShoeSize(pair.size), model: shoes.Model(pair.label), kind: pair.kind }
 }
 
-fn labeled(pair: Shoes) -> Labeled { Labeled { label: pair.model, size: pair.size } }
+fn labeled(pair: Shoes) -> Labeled {
+  Labeled { label: pair.model, size: pair.size, kind: pair.kind }
+}
+
 fn spare_of(chain: ShownChain) -> Labeled { labeled(chain.steps[0].takes.shoes else never) }
 
 fn Team.placement_of(self, spare: Labeled) -> Placement {
@@ -47,11 +50,11 @@ fn Team.placement_of(self, spare: Labeled) -> Placement {
 // `model` is as it was before the event.
 fn Team.play(edit self, event: Event, turn: Int, model: Model) {
   match event {
-    :ask(who, needs, old_size) => {
+    :ask(who, needs, ticks, old_size, kind) => {
       wish = Wish {
         needs,
-        ticks: all_ticked,
-        outgrown: model.outgrown(who.name, needs, old_size, turn).map(shoes_for),
+        ticks,
+        outgrown: model.outgrown(who.name, needs, old_size, kind, turn).map(shoes_for),
       }
 
       if model.waiter(who.name) is none {
@@ -62,6 +65,7 @@ fn Team.play(edit self, event: Event, turn: Int, model: Model) {
         expect @client(who).send(Server.requests.change(Edit.of(saved, wish))) == wish
       }
     }
+    :tick(who, ticks) => if model.waiter(who.name) is not none { set_ticks(@client(who), ticks) }
     :leave(who) => if model.waiter(who.name) is not none {
       standing = @client(who).send(Server.requests.mine())?.standing else never
       @client(who).send(Server.requests.withdraw(Seen.of(standing)))
@@ -69,9 +73,10 @@ fn Team.play(edit self, event: Event, turn: Int, model: Model) {
     :remove(who) => for entry in @admin.send(Server.line.entries()) {
       if entry.name == who.name { @admin.send(Server.line.remove(Seen.of(entry.place))) }
     }
-    :offer(size) => @sam.send(Server.offers.offer(shoes_for(Labeled { label: "{turn}", size })))
-    :give(who, size) => {
-      offering = Server.offers.offer(shoes_for(Labeled { label: "{turn}", size }))
+    :offer(size, kind) =>
+      @sam.send(Server.offers.offer(shoes_for(Labeled { label: "{turn}", size, kind })))
+    :give(who, size, kind) => {
+      offering = Server.offers.offer(shoes_for(Labeled { label: "{turn}", size, kind }))
       if model.part(who.name) is :newcomer {
         expect @client(who).send(offering) fails _
         return
@@ -81,13 +86,18 @@ fn Team.play(edit self, event: Event, turn: Int, model: Model) {
       Board { wanted, own_size, .. } = @client(who).send(Server.board.summary())
       for_anyone = wanted.first_where(it => it.size == size)?.reaches else []
       reaches = if own_size is some(own) and own.size == size { own.reaches } else { for_anyone }
-      forecast = reaches.first_where(it => it.kind is none)?.runners else 0
+      forecast = reaches.first_where(it => it.kind == kind)?.runners else 0
       @client(who).send(offering)
       expect (@client(who).send(Server.offers.mine())[0].chain?.steps.size else 0) == forecast
     }
     :take_back(pick) => if not model.spares.is_empty() {
       spare = model.spares[Int(pick) % model.spares.size]
       @admin.send(Server.offers.withdraw(Seen.of(@placement_of(spare))))
+    }
+    :set_kind(pick, kind) => if model.picked_spare(pick) is some(spare) {
+      seen = Seen.of(PairKind { pair_id: @placement_of(spare).pair_id, kind: spare.kind })
+      is_refused = @admin.send(Server.line.set_kind(seen, kind)) fails _
+      expect is_refused != model.is_shelved(spare)
     }
     :agree(who) => if model.proposal(who.name) is not none { agree(@client(who)) }
     :decline(who) => if model.proposal(who.name) is not none {
@@ -197,10 +207,10 @@ fn play_mailed_season(seed: u32, has_outages: Bool) -> Season {
   var events = List<Event>()
   for who in Who.all {
     needs = season_model.SmallSize(3 + rng.below(3))
-    events.push(:ask(who, needs, needs - 1))
+    events.push(:ask(who, needs, all_ticked, needs - 1, none))
   }
 
-  events.extend([:offer(5), :offer(4)])
+  events.extend([:offer(5, :sprint), :offer(4, none)])
   opening = events.size
   events.extend(season_model.busy_season(seed, 40))
   for turn, event in events {

@@ -21,22 +21,35 @@ fn role_of(who: Who, model: Model) -> Role { Role.from_name(model.part(who.name)
 
 fn play_event(edit db: State, event: Event, turn: Int, model: Model) {
   match event {
-    :ask(who, needs, old_size) => {
-      has = model.outgrown(who.name, needs, old_size, turn)
-      if model.is_asking(who.name, needs, has) { return }
-      outgrown = has.map(pair => Shoes { size: old_size, model: shoes.Model(pair.label) })
+    :ask(who, needs, ticks, old_size, kind) => {
+      has = model.outgrown(who.name, needs, old_size, kind, turn)
+      outgrown = has.map(pair => Shoes { size: old_size, model: shoes.Model(pair.label), kind })
       is_refused = change_as(edit db, who.name, role_of(who, model), turn, (it, tx) => {
         if it.requests.has(who.name) {
-          it.change_request(edit tx, needs, shoes.all_ticked, outgrown)
+          it.change_request(edit tx, needs, ticks, outgrown)
         } else {
-          it.add_request(edit tx, needs, shoes.all_ticked, outgrown)
+          it.add_request(edit tx, needs, ticks, outgrown)
         }
       }) fails _
 
       expect is_refused == (model.part(who.name) is not :runner)
     }
-    :give(who, size) => {
-      offered = Shoes { size, model: shoes.Model("{turn}") }
+    :tick(who, ticks) => {
+      saved = db.requests.get(who.name) else return
+      change_as(edit db, who.name, :runner, turn, (it, tx) => {
+        it.change_request(edit tx, saved.needs, ticks, saved.has?.shoes)
+      })
+    }
+    :set_kind(pick, kind) => {
+      picked = model.picked_spare(pick) else return
+      spares = db.spares.all().values()
+      id = spares.first_where(spare => labeled(spare.pair) == picked)?.pair.id else never
+      is_refused =
+        change_as(edit db, "kim", :coach, turn, (it, tx) => it.set_kind(edit tx, id, kind)) fails _
+      expect is_refused != model.is_shelved(picked)
+    }
+    :give(who, size, kind) => {
+      offered = Shoes { size, model: shoes.Model("{turn}"), kind }
       is_refused = change_as(
         edit db,
         who.name,
@@ -59,12 +72,12 @@ fn play_event(edit db: State, event: Event, turn: Int, model: Model) {
       change_as(edit db, "kim", :coach, turn, (it, tx) => it.remove_from_line(edit tx, who.name))
     :leave(who) =>
       change_as(edit db, who.name, :runner, turn, (it, tx) => it.withdraw_request(edit tx))
-    :offer(size) => change_as(
+    :offer(size, kind) => change_as(
       edit db,
       "sam",
       :supporter,
       turn,
-      (it, tx) => it.add_spare(edit tx, Shoes { size, model: shoes.Model("{turn}") }),
+      (it, tx) => it.add_spare(edit tx, Shoes { size, model: shoes.Model("{turn}"), kind }),
     )
     :take_back(pick) => {
       spares = db.spares.all().values().sorted_by(spare => spare.since)
@@ -108,12 +121,14 @@ fn play_event(edit db: State, event: Event, turn: Int, model: Model) {
   }
 }
 
-fn labeled(pair: Pair) -> Labeled { Labeled { label: pair.shoes.model, size: pair.shoes.size } }
+fn labeled(pair: Pair) -> Labeled {
+  Labeled { label: pair.shoes.model, size: pair.shoes.size, kind: pair.shoes.kind }
+}
 
 fn expect_alike(db: State, model: Model) {
   requests = db.requests.all().values().sorted_by(it => it.since)
-  expect requests.map(it => (it.runner_id, Int(it.needs), it.has.map(labeled)))
-    == model.line.sorted_by(it => it.turn).map(it => (it.name, it.needs, it.has))
+  expect requests.map(it => (it.runner_id, Int(it.needs), it.ticks, it.has.map(labeled)))
+    == model.line.sorted_by(it => it.turn).map(it => (it.name, it.needs, it.ticks, it.has))
   expect db.spares.all().values().sorted_by(it => it.since).map(it => labeled(it.pair))
     == model.spares
 
@@ -140,12 +155,14 @@ fn play_season(season: [Event]) {
 // A season opens with some requests, or few chains would be longer than one. It closes with
 // an offer and a round of handovers, which are otherwise rare.
 test "a season goes as the brief says" (
-  opening: [(Who, SmallSize, SmallSize); 12],
+  opening: [(Who, SmallSize, Ticks?, SmallSize, Kind?); 12],
   events: [Event; 45],
 ) {
-  var season: List<Event> = opening.map(((who, needs, has)) => :ask(who, needs, has))
+  var season: List<Event> = opening.map(
+    ((who, needs, ticks, has, kind)) => :ask(who, needs, ticks else shoes.all_ticked, has, kind)
+  )
   season.extend(events)
-  season.push(:offer(5))
+  season.push(:offer(5, :sprint))
   for who in Who.all { season.push(:confirm(who, true)) }
   play_season(season)
 }
