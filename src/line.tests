@@ -7,7 +7,6 @@ import ./coaching
 import ./helpers { agree, chain_id, in_line, offer, open_chain, sizes_taken }
 import ./main { play }
 import ./people { coach, id_of, invited, supporter }
-import ./offers
 import ./requests { Wish }
 import ./steps
 

@@ -1,5 +1,6 @@
-// A plain model of the brief and NOTES.md, which shares no logic with the server. It knows each pair
-// by a label. changes/chains.tests compares it with the State, and seasons.tests with the server.
+// A plain model of the brief and NOTES.md, which shares no logic with the server. It knows each
+// pair by a label. changes/chains.tests compares it with the State, and seasons.tests with the
+// server.
 import random
 import ../share/shoes { Kind, Ticks }
 
@@ -72,7 +73,8 @@ fn every_chain(free: [Waiter], freed: Labeled?) -> List<List<Waiter>> {
 fn Model.propose(edit self) {
   for spare in copy @spares {
     if @proposals.any(it => it.spare == spare) { continue }
-    free = @line.filter(waiter => @proposal(waiter.name) is none and not waiter.missed.has(spare.label))
+    free =
+      @line.filter(waiter => @proposal(waiter.name) is none and not waiter.missed.has(spare.label))
     donor = @donors.get(spare.label)
     allowed = every_chain(free, spare).filter(chain => chain.is_empty() or chain[0].name != donor)
     best = allowed.min_by(chain => (-chain.size, chain.map(it => it.turn))) else never
@@ -156,9 +158,19 @@ fn Model.hand_over(edit self, name: Str) {
 }
 
 // The pair that they'd list, which is the one that they've listed if it's the same size.
-pub fn Model.outgrown(self, name: Str, needs: Int, old_size: Int, kind: Kind?, turn: Int) -> Labeled? {
+pub fn Model.outgrown(
+  self,
+  name: Str,
+  needs: Int,
+  old_size: Int,
+  kind: Kind?,
+  turn: Int,
+) -> Labeled? {
   if old_size >= needs { return none }
-  if @waiter(name)?.has is some(listed) and listed.size == old_size { return Labeled { ..listed, kind } }
+  if @waiter(name)?.has is some(listed) and listed.size == old_size {
+    return Labeled { ..listed, kind }
+  }
+
   Labeled { label: "{turn}", size: old_size, kind }
 }
 
@@ -190,7 +202,9 @@ pub fn Model.picked_spare(self, pick: u8) -> Labeled? {
   if @spares.is_empty() { none } else { @spares[Int(pick) % @spares.size] }
 }
 
-pub fn Model.is_shelved(self, spare: Labeled) -> Bool { not @proposals.any(it => it.spare == spare) }
+pub fn Model.is_shelved(self, spare: Labeled) -> Bool {
+  not @proposals.any(it => it.spare == spare)
+}
 
 pub fn Model.play(edit self, event: Event, turn: Int) {
   match event {

@@ -97,12 +97,16 @@ view ShelfRow(pair: ShelvedPair) {
 }
 
 view KindMenu(pair: ShelvedPair) {
-  live decision = calls.deciding_on(PairKind { pair_id: pair.placement.pair_id, kind: pair.shoes.kind })
+  live decision =
+    calls.deciding_on(PairKind { pair_id: pair.placement.pair_id, kind: pair.shoes.kind })
 
   <menus.Menu aria-label="Set kind of {pair.shoes.model}">
     view label() { "Set kind" <Icon name={icons.chevron_down}/> }
     for i, kind in kind_choices key i {
-      <menus.RadioItem checked={kind == pair.shoes.kind} on.click={await set_kind(@decision.seen, kind)}>
+      <menus.RadioItem
+        checked={kind == pair.shoes.kind}
+        on.click={await set_kind(@decision.seen, kind)}
+      >
         {kind_text(kind)}
       </menus.RadioItem>
     }

@@ -56,7 +56,10 @@ pub view RequestCard(request: OwnRequest) {
 
 fn place_in_line(request: OwnRequest) -> Text {
   if request.chain is not none { return "" }
-  if request.ahead == 0 { return "Nobody has waited longer for this size in one of your kinds." }
+  if request.ahead == 0 {
+    return "Nobody has waited longer for this size in one of your kinds."
+  }
+
   "{request.ahead.with_noun("runner has", "runners have")} waited longer for this size in one of your kinds."
 }
 

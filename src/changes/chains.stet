@@ -119,6 +119,8 @@ pub fn State.decline(edit self, edit tx: Tx, chain_id: Str) {
 // `had_agreed` is what the coach saw, so that they don't skip someone whose yes has just come in.
 pub fn State.skip_runner(edit self, edit tx: Tx, chain_id: Str, runner_id: Str, had_agreed: Bool) {
   claim if succeeds { @is_settled_since(old self) }
+  claim if succeeds and (old self).is_valid() { skipped_runners_are_left_out(old self, self) }
+  claim if succeeds and (old self).is_valid() { nobody_takes_own_spare(old self, self) }
 
   chain = @chain_to_manage(tx.role, chain_id)
   if chain.agreed.has(runner_id) and not had_agreed {
@@ -131,7 +133,13 @@ pub fn State.skip_runner(edit self, edit tx: Tx, chain_id: Str, runner_id: Str, 
   _ = @requests.update(runner_id, request => request.left_out_of.push(chain.spare.pair.id))
   @call_off(edit tx, chain_id, :skipped(runner_id))
   prove @has_same_chain_ids(old self) and if (old self).is_valid() { @is_valid() }
+  prove if (old self).is_valid() {
+    @is_spare_free(chain.spare.pair.id)
+      and @requests.row(runner_id)?.left_out_of.has(chain.spare.pair.id) == true
+  }
+
   @start_chains(edit tx)
+  proof @fair_chains_keep_exceptions(old self)
 }
 
 pub fn State.set_meeting(

@@ -35,6 +35,20 @@ pub fn State.change_request(
       and request.left_out_of == previous.left_out_of
   }
 
+  // If only the ticks change, and they suit the pair that the runner would take, the chain stands.
+  claim every id: Text {
+    if (old @requests).row(old tx.user_id) is some(previous)
+        and previous.needs == needs
+        and previous.has?.shoes == outgrown
+        and (old self).is_valid()
+        and (old @chains).row(id) is some(chain)
+        and (every step in chain.steps {
+          step.runner_id != old tx.user_id or suits(step.takes.shoes.kind, ticks)
+        }) {
+      @chains.row(id) == chain
+    }
+  }
+
   saved = @requests.get(tx.user_id) else fail calls.not_found()
 
   // In the same size the pair keeps its id, so that editing its description doesn't undo a no.

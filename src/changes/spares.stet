@@ -67,12 +67,18 @@ fn State.remove_spare(edit self, edit tx: Tx, pair_id: Str) {
 // For someone who has left the team, and so could neither answer a step nor bring a pair.
 pub fn State.remove_leaver(edit self, edit tx: Tx, user_id: Str) {
   claim if succeeds { @is_settled_since(old self) }
+  claim every id: Text {
+    @spares.row(id) is none or @spares.row(id) == (old @spares).row(id)
+  }
 
   check_coach(tx.role)
   @remove_request(edit tx, user_id)
   for spare in @spares_from(user_id) {
     invariant if (old self).is_valid() { @is_valid() }
     invariant @only_calls_off_for(old self, user_id)
+    invariant every id: Text {
+      @spares.row(id) is none or @spares.row(id) == (old @spares).row(id)
+    }
 
     @remove_spare(edit tx, spare.pair.id)
   }

@@ -103,6 +103,19 @@ proof fn State.choices_stay_best(self, earlier: State, before: State) {
   }
 }
 
+proof fn State.fair_chains_keep_exceptions(self, before: State) {
+  claim if pairs_are_shared_fairly(before, self) { nobody_takes_own_spare(before, self) }
+  claim if pairs_are_shared_fairly(before, self) {
+    every id: Text {
+      if before.chains.row(id) is none and @chains.row(id) is some(chain) {
+        every step in chain.steps {
+          @requests.row(step.runner_id)?.left_out_of.has(chain.spare.pair.id) == false
+        }
+      }
+    }
+  }
+}
+
 spec fn State.has_same_chain_ids(self, other: State) -> Bool {
   every id: Text { (@chains.row(id) is none) == (other.chains.row(id) is none) }
 }
