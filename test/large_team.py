@@ -1,46 +1,12 @@
 #!/usr/bin/env python3
 """Runs a very large team through the built server: five runners at each of the 31 sizes."""
-import http.cookiejar
-import json
-import os
 import re
-import subprocess
 import time
-import urllib.request
 
-URL = os.environ["URL"]
-PASSWORD = "a-long-password"
+from built_server import PASSWORD, STEP_MAIL, Person, count_mail, eventually, run, signed_in
+
 SIZES = range(2, 33)  # in halves
 RUNNERS_PER_SIZE = 5
-STEP_MAIL = "There's a pair of spikes for you"
-
-
-class Person:
-    def __init__(self):
-        cookies = urllib.request.HTTPCookieProcessor(http.cookiejar.CookieJar())
-        self.opener = urllib.request.build_opener(urllib.request.ProxyHandler({}), cookies)
-
-    def call(self, path, **arguments):
-        headers = {"content-type": "application/json", "origin": URL}
-        body = json.dumps(arguments).encode()
-        request = urllib.request.Request(f"{URL}/_calls/{path}", body, headers)
-        with self.opener.open(request, timeout=60) as reply:
-            return json.loads(reply.read() or "null")
-
-
-def eventually(find):
-    deadline = time.monotonic() + 60
-    while not (found := find()):
-        assert time.monotonic() < deadline, "the server didn't get there in a minute"
-        time.sleep(0.05)
-    return found
-
-
-def is_serving():
-    try:
-        return Person().opener.open(f"{URL}/healthz").status == 200
-    except OSError:
-        return False
 
 
 def invitation_code(email):
@@ -59,15 +25,10 @@ def add_runners(coach):
         code = eventually(lambda: invitation_code(email))
         runner.call("reset/set_password", code=code, password=PASSWORD)
         runner.call("account/sign_in", email=email, password=PASSWORD)
-        outgrown = {"size": size - 1, "model": "Old"} if size > SIZES[0] else None
-        runner.call("requests/ask", wish={"needs": size, "outgrown": outgrown})
+        outgrown = {"size": size - 1, "model": "Old", "kind": "jumps"} if size > SIZES[0] else None
+        runner.call("requests/ask", wish={"needs": size, "ticks": ["sprint", "jumps"], "outgrown": outgrown})
         runners[name] = runner
     return runners
-
-
-def count_mail(subject):
-    with open("server.log") as log:
-        return log.read().count(f"{subject}.")
 
 
 def replace_chain(runner, times):
@@ -78,13 +39,21 @@ def replace_chain(runner, times):
 
 
 def play():
-    eventually(is_serving)
-    coach = Person()
-    coach.call("account/sign_in", email="coach@example.com", password=PASSWORD)
+    coach = signed_in("coach")
     runners = add_runners(coach)
 
+    # A "Not sure" pair suits none of them, so there's one on the shelf for each runner.
+    for size in list(SIZES) * RUNNERS_PER_SIZE:
+        coach.call("offers/offer", shoes={"size": size, "model": "New"})
+    largest = coach.call("line/shelf")[-1]["placement"]["pair_id"]
+
     started = time.monotonic()
-    coach.call("offers/offer", shoes={"size": SIZES[-1], "model": "New"})
+    top_row = runners[f"r{SIZES[-1]}-0"].call("board/summary")["wanted"][0]
+    print(f"forecast every size and kind in {time.monotonic() - started:.3f} s")
+    assert top_row["reaches"] == [{"kind": kind, "runners": 31} for kind in ["sprint", "jumps"]], top_row
+
+    started = time.monotonic()
+    coach.call("line/set_kind", seen={"pair_id": largest}, kind="sprint")
     print(f"found a chain among {len(runners)} runners in {time.monotonic() - started:.3f} s")
 
     eventually(lambda: count_mail(STEP_MAIL) == len(SIZES))
@@ -102,11 +71,4 @@ def play():
     assert count_mail(STEP_MAIL) == len(SIZES), "the edits sent more mail"
 
 
-settings = {"ADMIN_EMAIL": "coach@example.com", "ADMIN_PASSWORD": PASSWORD, "SMTP": "log"}
-with open("server.log", "w") as log:
-    server = subprocess.Popen([os.environ["PROGRAM"]], env=os.environ | settings, stdout=log, stderr=log)
-    try:
-        play()
-    finally:
-        server.terminate()
-        server.wait()
+run(play)
