@@ -18,6 +18,7 @@ main > .alert { max-width: none }
 .halves { display: grid; grid-template-columns: repeat(auto-fit, minmax(min(22rem, 100%), 1fr)); align-items: start; gap: 1rem }
 .halves > * { max-width: none }
 .size-and-model { display: grid; grid-template-columns: 7.5rem 1fr; gap: 1rem }
+.ticks { display: grid; grid-template-columns: repeat(2, minmax(0, 7.5rem)); gap: .5rem 1rem }
 
 /* A pair of shoes */
 .spike .laces { fill: none; stroke: var(--laces, var(--background)); stroke-width: 1.8; stroke-linecap: round }

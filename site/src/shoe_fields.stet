@@ -49,7 +49,7 @@ pub view ShoesFields(
 view TicksField(edit ticks: Draft<Ticks>) {
   <fieldset>
     <legend>"Kinds you could use"</legend>
-    <div class="row">
+    <div class="ticks">
       for kind in Kind.all {
         <label><input type="checkbox" value={kind.name} checked={edit @ticks}/>{kind.label}</label>
       }
