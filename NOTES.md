@@ -1,5 +1,9 @@
 # Notes
 
+## Open question
+
+**Should a reminder be let off the hourly limit on mail?** Remind is meant to email runners straight away, but a reminder is "There's a pair of spikes for you", which nobody may be sent twice within an hour, whatever anyone does. Where the two clash, the limit wins: a runner who was sent that email less than an hour ago gets the reminder when their hour is up. Letting reminders off would mean changing the first rule under Mail, and every press of Remind would then be another email.
+
 ## Rules that always hold
 
 ### Chains
@@ -17,11 +21,13 @@
 11. Only a chain's runners, its donor or a coach can call it off, and the reason that it shows is true.
 12. No new chain asks a runner to take a spare pair that they offered, even after they reconsider or rejoin. That pair starts the best chain that begins with someone else, in which its donor may still come later.
 13. Once a handover's time is set, it can be changed but never cleared.
+14. Only a coach can send a reminder. Reminding changes no chain's steps, yeses or handover time, and nobody's place in line.
 
 ### Mail
 
 1. Whatever anyone does, nobody is sent "There's a pair of spikes for you" twice within an hour, or "A chain is ready for its handover" twice within an hour.
 2. So long as mail can be sent, a runner whose step has gone unanswered for an hour has been emailed since it was proposed.
+3. A reminder goes only to a runner whose step still awaits their answer.
 
 ### Who may see and do what
 
@@ -33,7 +39,7 @@ Only coaches learn who has asked for a pair. Everyone who's let in sees sizes, a
 | Newcomer | Their own name | Waits for a coach to let them in |
 | Supporter | The team's totals, the sizes and kinds that are wanted, their own offers, and the sizes, answers and handover time of the chains that those started | Offers a spare pair, and takes it back |
 | Runner | The same, and their own request, place in line and chains. They see the description of the pair that they'd take, and only the sizes of the others | The same. Lists, changes or withdraws one request, and says yes or no to their own step |
-| Coach | Everything, with names | Offers a pair, lets people in as runners or supporters, disables them, sets a handover's time, goes on without a runner, removes a request or a spare pair, sets the kind of a pair on the shelf, and confirms handovers |
+| Coach | Everything, with names | Offers a pair, lets people in as runners or supporters, disables them, sets a handover's time, reminds the runners who haven't answered, goes on without a runner, removes a request or a spare pair, sets the kind of a pair on the shelf, and confirms handovers |
 | Head coach | The same as a coach | The same, and appoints or removes coaches |
 
 ## Other rules
@@ -53,11 +59,15 @@ Only coaches learn who has asked for a pair. Everyone who's let in sees sizes, a
 - A runner isn't offered a pair again once they've said no to it, or a coach has gone on without them, unless they ask to reconsider. Until then, a runner whom a coach has gone on without is also left out of every chain that the same spare pair starts.
 - A no lasts while the request stands and the pair stays listed in the same size. So someone who leaves the line and rejoins is offered pairs afresh, even in a chain that a coach had left them out of. A pair that's taken off and listed again, or whose size is changed, counts as another pair. One that replaces it in the same size doesn't, whatever its kind.
 - Changing or withdrawing a request, or taking back a pair, calls off the chain that it's in. But a runner who changes only their ticks keeps their chain, with its yeses and its time, if the pair that they'd take still suits them, and nobody is emailed.
-- A chain has no deadline. If a runner doesn't answer or turn up, a coach can go on without them, and if a donor doesn't, a coach can withdraw their pair.
+- A chain has no deadline. If a runner doesn't answer, a coach can remind them. If they don't answer or turn up, a coach can go on without them, and if a donor doesn't, a coach can withdraw their pair.
+- Remind emails each runner of an open chain who hasn't agreed, even one who is also its donor. It's refused, with the reason, if the chain has ended or everyone has agreed, and then sends and records nothing. Reminders never start by themselves.
+- An open chain shows coaches, and nobody else, when Remind was last pressed, even if its emails are still waiting. The history doesn't show that, and a new chain begins with no reminder.
 - A handover's time is optional, and can't be set in the past.
 - Someone who is disabled loses their request and their offers. Someone who stops being a runner loses their request, and one that's still on its way is refused.
 - Coaches can withdraw an invitation until it's accepted, which ends its link and frees the address. Only a head coach can withdraw one to be a coach.
 - Runners get an email when they have a step to answer, and coaches when everyone has agreed. A chain's runners and its donor get one when its handover's time is set, or if it's called off before that time.
-- The first two of those emails are limited, each separately for each person. One goes at once, unless that person was sent it less than an hour ago, and then it's held. When the hour is up, one email goes in place of all that were held, and starts another hour. None goes unless one of those steps still awaits their answer, or one of those chains is still ready and they're still a coach.
+- A reminder is the email about a step to answer, with one more line: "Your coach is waiting for your answer." It's dropped if the runner answers or the chain ends before it can be sent.
+- The emails about a step to answer and a chain that's ready are limited, each separately for each person. One goes at once, unless that person was sent it less than an hour ago, and then it's held. When the hour is up, one email goes in place of all that were held, and starts another hour. None goes unless one of those steps still awaits their answer, or one of those chains is still ready and they're still a coach.
+- A reminder counts as an email about a step to answer, so it's held like one, and starts an hour like one. The email that goes in place of those that were held has the added line only if one of them was a reminder of the step that now awaits an answer.
 - The hour runs from when the relay took the email, and a restart neither ends it nor loses what's held. An email that the relay turned down doesn't count. If a crash or a lost reply leaves it unknown whether one went, it counts, and is held to go again 61 minutes later.
 - No action is refused or delayed to limit mail, and the history keeps every chain.
