@@ -25,6 +25,11 @@ export mutation confirm_handover(_: Staff, edit db: State, edit tx: Tx, chain_id
   db.complete(edit tx, chain_id)
 }
 
+// Emails whoever hasn't agreed by now, whatever the coach's screen showed.
+export mutation remind(_: Staff, edit db: State, edit tx: Tx, chain_id: Text) {
+  db.remind(edit tx, chain_id)
+}
+
 // For a runner who doesn't answer, or doesn't turn up. It counts as their no, and also
 // leaves them out of any other chain that the same spare pair starts.
 export mutation skip_runner(

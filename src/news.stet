@@ -9,6 +9,7 @@ import server/mail
 import server/rules { no_caller }
 import ../share/roles { Role }
 import ./mail_settings { Mailer }
+import ./records { QuietHour }
 import ./state { State, database }
 
 pub table News   | subject: Str                        | advice: Str {
@@ -24,7 +25,13 @@ pub News is Json
 fn News.is_limited(self) -> Bool { self is :step_to_answer | :all_agreed }
 
 // One that goes in place of several that were held has the rest in `other_chain_ids`.
-data Notice { news: News, user_id: Text, chain_id: Text, other_chain_ids: List<Text> = [] }
+data Notice {
+  news: News,
+  user_id: Text,
+  chain_id: Text,
+  other_chain_ids: List<Text> = [],
+  is_reminder: Bool = false,
+}
 
 Notice is Json { is_saved = true }
 
@@ -44,6 +51,14 @@ pub fn tell(edit tx: Tx, user_ids: [Text], news: News, chain_id: Str) {
   }
 }
 
+// A reminder is the email about a step with a line added, so the two share one hourly limit.
+pub fn remind(edit tx: Tx, runner_ids: [Text], chain_id: Str) {
+  for user_id in runner_ids {
+    notice = Notice { news: :step_to_answer, user_id, chain_id, is_reminder: true }
+    Notices {}.add(edit tx, user_id, notice)
+  }
+}
+
 // Sends the mail until the server stops. account_mail.stet logs what's wrong with the settings.
 pub fn send_all() {
   (mailer, site_url) = (mail_settings.mailer(), mail_settings.site_url()) catch _ { return }
@@ -54,7 +69,7 @@ type Fate = sent | held | dropped
 
 // If this fails, it's called again later, by when the news may be out of date.
 fn send(mailer: Mailer, site_url: Href, job: jobs.Job<Notice>) -> Fate {
-  Notice { news, user_id, .. } = job.value
+  Notice { news, user_id, is_reminder, .. } = job.value
   if not job.value.chain_ids().any(id => database.state().is_still_true(user_id, news, id)) {
     return :dropped
   }
@@ -65,11 +80,12 @@ fn send(mailer: Mailer, site_url: Href, job: jobs.Job<Notice>) -> Fate {
 
   address =
     smtp.Address.parse_international(member.name) else fail jobs.give_up(error.other("bad address"))
+  added_line = if is_reminder { "Your coach is waiting for your answer.\n" } else { "" }
   message = smtp.Mail {
     sender: smtp.Mailbox { name: "Spikes Down the Line", address: mailer.sender },
     to: [smtp.Mailbox { name: "", address }],
     subject: news.subject,
-    text: "{news.subject}.\n\n{news.advice}: {site_url}\n",
+    text: "{news.subject}.\n\n{added_line}{news.advice}: {site_url}\n",
   }
 
   if news.is_limited() { return send_limited(mailer.relay, job, message) }
@@ -103,7 +119,7 @@ fn save_fate(edit db: State, edit tx: Tx, notice: Notice, fate: Fate) {
   Notice { news, user_id, .. } = notice
   match fate {
     :sent => if news.is_limited() { db.record_sent(user_id, news, tx.now) }
-    :held => db.hold_news(user_id, news, notice.chain_ids(), tx.now)
+    :held => db.hold_news(user_id, news, notice.chain_ids(), notice.is_reminder, tx.now)
     :dropped => {}
   }
 }
@@ -113,7 +129,14 @@ pub fn release_held() { jobs.when_due(database, db => db.quiet_hour_ends(), rele
 
 fn release(edit db: State, edit tx: Tx, key: (Text, Text)) {
   (user_id, news) = (key.0, News.from_name(key.1) else panic("a row's key names its news"))
-  held = db.end_quiet_hour(user_id, news)
+  QuietHour { held, reminders, .. } = db.end_quiet_hour(user_id, news)
+
+  // A runner has at most one step to answer, so a reminder that's still true stands for the rest.
+  if reminders.first_where(id => db.is_still_true(user_id, news, id)) is some(reminded_id) {
+    remind(edit tx, [user_id], reminded_id)
+    return
+  }
+
   chain_id = held.first() else return
   Notices {}.add(edit tx, user_id, Notice { news, user_id, chain_id, other_chain_ids: held[1..] })
 }

@@ -76,6 +76,11 @@ fn all_agree(steps: [Step], agreed: [Text]) -> Bool {
 
 pub fn Chain.is_agreed(self) -> Bool { all_agree(@steps, @agreed) }
 
+// The ids of the runners who haven't agreed.
+pub fn Chain.awaited(self) -> List<Text> {
+  @steps.map(step => step.runner_id).filter(id => not @agreed.has(id))
+}
+
 // The last runner's old pair, if they have one.
 pub fn Chain.left_over(self) -> Pair? {
   claim result?.id != @spare.pair.id
@@ -104,8 +109,9 @@ pub fn Chain.people(self) -> List<Text> {
 }
 
 // The time after an email in which its reader isn't sent the same news again. `held` has the ids of
-// the chains that they'd otherwise have been told about.
-pub data QuietHour { until: Moment, held: List<Text> = [] }
+// the chains that they'd otherwise have been told about, and `reminders` of those among them that a coach
+// has reminded them of.
+pub data QuietHour { until: Moment, held: List<Text> = [], reminders: List<Text> = [] }
 
 // The brief's promises about any chain that exists. If a `where` above is weakened, this fails.
 pub proof fn chains_keep_their_promises(chain: Chain) {

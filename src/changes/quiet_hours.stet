@@ -21,8 +21,8 @@ pub fn State.begin_quiet_hour(edit self, user_id: Str, kind: News, now: Moment) 
 
 // The relay has taken the email, so the hour runs from now.
 pub fn State.record_sent(edit self, user_id: Str, kind: News, now: Moment) {
-  held = @quiet_hours.get((user_id, kind.name))?.held else []
-  @quiet_hours.put((user_id, kind.name), QuietHour { until: now + quiet_time, held })
+  hour = @quiet_hours.get((user_id, kind.name)) else QuietHour { until: now }
+  @quiet_hours.put((user_id, kind.name), QuietHour { ..hour, until: now + quiet_time })
 }
 
 // An email that the relay turned down doesn't use up an hour.
@@ -30,20 +30,24 @@ pub fn State.record_not_sent(edit self, user_id: Str, kind: News, now: Moment) {
   _ = @quiet_hours.update((user_id, kind.name), hour => { hour.until = now })
 }
 
-pub fn State.hold_news(edit self, user_id: Str, kind: News, chain_ids: [Text], now: Moment) {
+pub fn State.hold_news(edit self, user_id: Str, kind: News, chain_ids: [Text], is_reminder: Bool, now: Moment) {
   // If the hour has ended since the sender looked, this row is due at once.
-  hour = @quiet_hours.get((user_id, kind.name)) else QuietHour { until: now }
-  held = (hour.held + chain_ids).filter(id => @is_still_true(user_id, kind, id))
-  @quiet_hours.put((user_id, kind.name), QuietHour { ..hour, held })
+  var hour = @quiet_hours.get((user_id, kind.name)) else QuietHour { until: now }
+  hour.held = (hour.held + chain_ids).filter(id => @is_still_true(user_id, kind, id))
+  if is_reminder {
+    hour.reminders = (hour.reminders + chain_ids).filter(id => hour.held.has(id))
+  }
+
+  @quiet_hours.put((user_id, kind.name), hour)
 }
 
 pub fn State.quiet_hour_ends(self) -> store.Times<(Text, Text)> {
   @quiet_hours.times(it => it.ends)
 }
 
-// Returns the ids of the chains whose news was held.
-pub fn State.end_quiet_hour(edit self, user_id: Str, kind: News) -> List<Text> {
+// Returns the hour, with what it held.
+pub fn State.end_quiet_hour(edit self, user_id: Str, kind: News) -> QuietHour {
   hour = @quiet_hours.get((user_id, kind.name)) else panic("a row that's due is there")
   @quiet_hours.remove((user_id, kind.name))
-  hour.held
+  hour
 }

@@ -1,0 +1,262 @@
+// A coach reminds the runners who haven't answered.
+import calls { Edit, Seen }
+import server/scenarios { Checkpoint, TestClient, checkpoint, kill, set_peer, start, wait }
+import ../share/meeting { Meeting }
+import ./coaching
+import ./helpers { agree, chain_id, describe_pair, in_line, offer, sizes_taken }
+import ./line
+import ./main { play }
+import ./offers
+import ./people { coach, supporter }
+import ./steps
+
+// Sam's offer at `since` has started a chain of Ann, Bo and Cy. These scenes tell the time as if it
+// were then 9:00 on Monday, so 33:00 is 9:00 on Tuesday.
+data Team {
+  ann: TestClient,
+  bo: TestClient,
+  cy: TestClient,
+  sam: TestClient,
+  kim: TestClient,
+  lee: TestClient,
+  chain: Text,
+  since: Checkpoint,
+}
+
+fn new_team() -> Team {
+  (ann, bo) = (in_line("ann", needs: 10.0, has: 9.0), in_line("bo", needs: 9.0, has: 8.0))
+  (cy, sam, kim, lee) = (in_line("cy", needs: 8.0), supporter("sam"), coach("kim"), coach("lee"))
+  since = checkpoint()
+  offer(sam, 10.0)
+  wait(1s)
+  Team { chain: chain_id(ann), ann, bo, cy, sam, kim, lee, since }
+}
+
+fn Team.wait_until(self, hour: Int, minute: Int = 0) {
+  passed = Duration.from_ms(checkpoint().since - @since.since)
+  wait(1h * (hour - 9) + 1m * minute - passed, jumps: 200)
+}
+
+fn Team.remind(self, sender: TestClient) {
+  sender.send(Server.coaching.remind(@chain))
+  wait(1s)
+}
+
+fn Team.take_pair_back(self) {
+  @sam.send(Server.offers.withdraw(Seen.of(@sam.send(Server.offers.mine())[0].placement)))
+}
+
+const step_subject = "There's a pair of spikes for you"
+const link_line = "Have a look, and say yes or no: https://app.example"
+const added_line = "Your coach is waiting for your answer."
+
+// The time and the kind of each email to the person. One about a step has to match word for word.
+fn Team.mail_to(self, name: Str) -> List<Text> {
+  @since.outgoing_calls("MAIL {name}@example.com").map(call => {
+    subject = call.header("subject")
+    lines = scenarios.last_as_reply([call]).body.lines().map(it => Text(it))
+    kind: Text = if subject != step_subject {
+      subject
+    } else if lines == ["{step_subject}.", "", link_line] {
+      "step"
+    } else {
+      expect lines == ["{step_subject}.", "", added_line, link_line]
+      "reminder"
+    }
+
+    minutes = (call.at - @since.since) / 60_000
+    "{9 + minutes / 60}:{(minutes % 60).zero_pad(2)} {kind}"
+  })
+}
+
+// The same without the news of a handover's time.
+fn Team.step_mail_to(self, name: Str) -> List<Text> {
+  @mail_to(name).filter(it => not it.ends_with("Your handover has a new time"))
+}
+
+// At 10:00 Bo agrees, and Kim sets the handover for Friday. It's now 15:00.
+fn planned_team() -> Team {
+  team = new_team()
+  team.wait_until(10)
+  agree(team.bo)
+  friday: Meeting? = Meeting { at: Clock.now() + 96h, place: "The gym" }
+  _ = team.kim.send(Server.coaching.set_meeting(team.chain, Edit.of(none, friday)))
+  team.wait_until(15)
+  team
+}
+
+test "a reminder goes at once to the runners who haven't agreed, and changes nothing else"
+    with scenarios {
+  play(() => {
+    team = planned_team()
+    before = copy team.kim.send(Server.coaching.open_chains())[0]
+    places = team.kim.send(Server.line.entries()).map(it => copy it.place)
+    team.remind(team.kim)
+    team.wait_until(18)
+
+    planned = "10:00 Your handover has a new time"
+    for name in ["ann", "cy"] {
+      expect team.mail_to(name) == ["9:00 step", planned, "15:00 reminder"]
+    }
+
+    expect team.mail_to("bo") == ["9:00 step", planned] and team.mail_to("sam") == [planned]
+    for name in ["kim", "lee", "admin"] { expect team.mail_to(name).is_empty() }
+
+    expect before.steps.map(it => it.has_agreed) == [false, true, false]
+    expect before.meeting is not none
+    expect team.lee.send(Server.coaching.open_chains()) == [before]
+    expect team.lee.send(Server.line.entries()).map(it => copy it.place) == places
+  })
+}
+
+test "a second reminder goes only to whoever is left" with scenarios {
+  play(() => {
+    team = planned_team()
+    team.remind(team.kim)
+    agree(team.ann)
+    team.wait_until(33)
+    team.remind(team.lee)
+    agree(team.cy)
+    team.wait_until(36)
+    expect team.step_mail_to("ann") == ["9:00 step", "15:00 reminder"]
+    expect team.step_mail_to("bo") == ["9:00 step"]
+    expect team.step_mail_to("cy") == ["9:00 step", "15:00 reminder", "33:00 reminder"]
+    for name in ["kim", "lee"] {
+      expect team.mail_to(name) == ["33:00 A chain is ready for its handover"]
+    }
+  })
+}
+
+test "the chain that replaces a reminded one sends the usual email" with scenarios {
+  play(() => {
+    team = planned_team()
+    team.remind(team.kim)
+    team.wait_until(18)
+    team.cy.send(Server.steps.decline(team.chain))
+    team.wait_until(20)
+    expect sizes_taken(team.ann) == [10.0, 9.0]
+    for name in ["ann", "bo"] {
+      latest = team.mail_to(name).filter(it => it.starts_with("18:") or it.starts_with("19:"))
+      expect latest.sorted() == ["18:00 Your handover is off", "18:00 step"]
+    }
+  })
+}
+
+type Noon = all_agree | pair_is_taken_back | is_handed_over
+
+test "a reminder is refused once everyone has agreed or the chain has ended" with scenarios {
+  play(() => {
+    (team, noon) = (new_team(), each(Noon.all))
+    team.wait_until(12)
+    if noon is :pair_is_taken_back {
+      team.take_pair_back()
+    } else {
+      for runner in [copy team.ann, copy team.bo, copy team.cy] { agree(runner) }
+    }
+
+    if noon is :is_handed_over { team.kim.send(Server.coaching.confirm_handover(team.chain)) }
+    team.wait_until(15)
+    (since, before) = (checkpoint(), scenarios.stored_rows("chains"))
+    expect team.remind(team.kim) fails e
+      and e.message == match noon {
+        :all_agree => "Everyone has agreed, so there's nobody to remind."
+        :pair_is_taken_back => "That chain has been called off."
+        :is_handed_over => "That chain has already been handed over."
+      }
+
+    team.wait_until(17)
+    expect since.outgoing_calls("MAIL").is_empty() and scenarios.stored_rows("chains") == before
+  })
+}
+
+test "only a coach can send a reminder" with scenarios {
+  play(() => {
+    team = new_team()
+    team.wait_until(15)
+    (since, before) = (checkpoint(), scenarios.stored_rows("chains"))
+    for other in [copy team.ann, copy team.sam] {
+      expect team.remind(other) fails e and e.kind is :forbidden
+    }
+
+    team.wait_until(17)
+    expect since.outgoing_calls("MAIL").is_empty() and scenarios.stored_rows("chains") == before
+    team.remind(team.kim)
+    expect since.outgoing_calls("MAIL").size == 3
+  })
+}
+
+test "a reminder that waits for the relay is dropped if its runner answers or its chain ends"
+    with scenarios {
+  play(() => {
+    (team, has_ended) = (new_team(), each(false, true))
+    team.wait_until(14)
+    set_peer("smtp", :down)
+    team.wait_until(15)
+    team.remind(team.kim)
+    team.wait_until(15, minute: 1)
+    if has_ended { team.take_pair_back() } else { agree(team.ann) }
+    team.wait_until(15, minute: 5)
+    set_peer("smtp", :ok, optional: true)
+    team.wait_until(18)
+    expect team.mail_to("ann") == ["9:00 step"]
+    expected: List<Text> = if has_ended { ["step"] } else { ["step", "reminder"] }
+    for name in ["bo", "cy"] {
+      expect team.mail_to(name).map(it => Text(it.cut(' ').1 else never)) == expected
+    }
+  })
+}
+
+// ## The hourly limit
+
+test "a reminder within the hour is held, outlasts a restart, and skips a runner who has answered"
+    with scenarios {
+  play(() => {
+    team = new_team()
+    team.wait_until(9, minute: 20)
+    team.remind(team.kim)
+    agree(team.bo)
+    kill()
+    start([])
+    team.wait_until(12)
+    for name in ["ann", "cy"] { expect team.mail_to(name) == ["9:00 step", "10:00 reminder"] }
+    expect team.mail_to("bo") == ["9:00 step"]
+  })
+}
+
+test "ten presses send one reminder at once, and one more when the hour is up" with scenarios {
+  play(() => {
+    team = new_team()
+    for minute in 0..10 {
+      team.wait_until(15, minute: minute)
+      team.remind(if minute % 2 == 0 { team.kim } else { team.lee })
+    }
+
+    team.wait_until(18)
+    expect team.mail_to("ann") == ["9:00 step", "15:00 reminder", "16:00 reminder"]
+  })
+}
+
+test "a reminder starts an hour, and one that's held isn't carried over to the next chain"
+    with scenarios {
+  play(() => {
+    team = new_team()
+    team.wait_until(15)
+    for _ in 0..each(1, 2) { team.remind(team.kim) }
+    team.wait_until(15, minute: 10)
+    describe_pair(team.bo, "Edited")
+    team.wait_until(18)
+    expect team.mail_to("ann") == ["9:00 step", "15:00 reminder", "16:00 step"]
+  })
+}
+
+test "a reminder goes in place of the held email about the same step" with scenarios {
+  play(() => {
+    var team = new_team()
+    describe_pair(team.bo, "Edited")
+    team.chain = chain_id(team.bo)
+    team.wait_until(9, minute: 30)
+    team.remind(team.kim)
+    team.wait_until(12)
+    expect team.mail_to("ann") == ["9:00 step", "10:00 reminder"]
+  })
+}
