@@ -102,7 +102,7 @@ fn send_limited(relay: mail.Relay, job: jobs.Job<Notice>, take message: smtp.Mai
   Notice { news, user_id, .. } = job.value
   var has_begun: Bool? = none
   verdict = mail.try_send_smtp_if(relay, job.idempotency_key, message, () => {
-    has_begun = database.change(no_caller(), (db, tx) => db.begin_quiet_hour(user_id, news, tx.now))
+    has_begun = database.change(no_caller(), (db, tx) => clear_to_send(edit db, job.value, tx.now))
     has_begun == true
   })
 
@@ -113,6 +113,14 @@ fn send_limited(relay: mail.Relay, job: jobs.Job<Notice>, take message: smtp.Mai
 
   jobs.require_sent(verdict)
   :sent
+}
+
+// A runner may have answered while the relay was being called. Their reminder is then held, and
+// holding drops whatever is no longer true.
+fn clear_to_send(edit db: State, notice: Notice, now: Moment) -> Bool {
+  Notice { news, user_id, chain_id, is_reminder, .. } = notice
+  if is_reminder and not db.is_still_true(user_id, news, chain_id) { return false }
+  db.begin_quiet_hour(user_id, news, now)
 }
 
 fn save_fate(edit db: State, edit tx: Tx, notice: Notice, fate: Fate) {

@@ -1,6 +1,10 @@
 // A coach reminds the runners who haven't answered.
 import calls { Edit, Seen }
-import server/scenarios { Checkpoint, TestClient, checkpoint, kill, set_peer, start, wait }
+import tasks
+import server/scenarios {
+  Checkpoint, TestClient, checkpoint, close, kill, listen_at, move_clock, set_peer, start, wait,
+  write,
+}
 import ../share/meeting { Meeting }
 import ./coaching
 import ./helpers { agree, chain_id, describe_pair, in_line, offer, sizes_taken }
@@ -69,7 +73,11 @@ fn Team.mail_to(self, name: Str) -> List<Text> {
   })
 }
 
-// The same without the news of a handover's time.
+fn Team.kinds_to(self, name: Str) -> List<Text> {
+  @mail_to(name).map(it => Text(it.cut(' ').1 else never))
+}
+
+// Leaves out the news of a handover's time.
 fn Team.step_mail_to(self, name: Str) -> List<Text> {
   @mail_to(name).filter(it => not it.ends_with("Your handover has a new time"))
 }
@@ -200,9 +208,31 @@ test "a reminder that waits for the relay is dropped if its runner answers or it
     team.wait_until(18)
     expect team.mail_to("ann") == ["9:00 step"]
     expected: List<Text> = if has_ended { ["step"] } else { ["step", "reminder"] }
-    for name in ["bo", "cy"] {
-      expect team.mail_to(name).map(it => Text(it.cut(' ').1 else never)) == expected
-    }
+    for name in ["bo", "cy"] { expect team.kinds_to(name) == expected }
+  })
+}
+
+// The scene's own relay answers at once, so this plays one that's slow to ask for the email.
+test "so is one whose runner answers while the relay is being called" with scenarios {
+  play(() => {
+    (team, says_yes) = (new_team(), each(some(true), some(false), none))
+    for runner in [copy team.bo, copy team.cy] { agree(runner) }
+    team.wait_until(15)
+    listen_at("relay", 2525)
+    start(["SMTP=127.0.0.1:2525"])
+    team.remind(team.kim)
+    for reply in ["220", "250", "250", "250"] { _ = write("relay", "{reply} Go on\r\n", 1s) }
+    if says_yes == true { agree(team.ann) }
+    if says_yes == false { team.ann.send(Server.steps.decline(team.chain)) }
+    was_completed = write("relay", "354 Go on\r\n", 1s).any(it => it.body.ends_with("\r\n.\r\n"))
+    expect was_completed == (says_yes is none)
+    if was_completed { return }
+
+    // It isn't sent later either.
+    close("relay")
+    start(["SMTP={scenarios.mail_relay_address("smtp")}"])
+    team.wait_until(18)
+    expect team.mail_to("ann") == ["9:00 step"]
   })
 }
 
@@ -258,5 +288,56 @@ test "a reminder goes in place of the held email about the same step" with scena
     team.remind(team.kim)
     team.wait_until(12)
     expect team.mail_to("ann") == ["9:00 step", "10:00 reminder"]
+  })
+}
+
+test "two coaches who remind as a runner agrees send nobody two emails in an hour" with scenarios {
+  set_time_limit(5m)
+  play(() => {
+    team = new_team()
+    move_clock(6h)
+    wait(5s)
+    simulate(only: [], () => {
+      _ = tasks.map_index(3, i => match i {
+        0 => team.kim.send(Server.coaching.remind(team.chain))
+        1 => team.ann.send(Server.steps.agree(team.chain))
+        else => team.lee.send(Server.coaching.remind(team.chain))
+      })
+
+      wait(1s)
+    })
+
+    expect team.kinds_to("ann").size <= 2 and team.kinds_to("bo") == ["step", "reminder"]
+    sent_to_ann = team.kinds_to("ann")
+    wait(58m, jumps: 10)
+    expect team.kinds_to("bo") == ["step", "reminder"]
+    wait(10m, jumps: 10)
+    expect team.kinds_to("ann") == sent_to_ann
+    expect team.kinds_to("bo") == ["step", "reminder", "reminder"]
+  })
+}
+
+test "whatever fails as a reminder goes, it isn't lost, and no two are within an hour"
+    with scenarios {
+  set_time_limit(5m)
+  play(() => {
+    team = new_team()
+    for runner in [copy team.bo, copy team.cy] { agree(runner) }
+    move_clock(6h)
+    wait(5s)
+    same_call = team.kim.with_header("idempotency-key", "remind")
+
+    // The hour has to outlast a restart, so it goes by the date, where a jump looks like a wait.
+    simulate(except: [:clock_jump], () => {
+      _ = same_call.post_call(Server.coaching.remind(team.chain))
+      wait(1s)
+    })
+
+    team.remind(same_call)
+    wait(75m, jumps: 25)
+    expect team.kinds_to("ann")[..2] == ["step", "reminder"]
+    sent = team.since.outgoing_calls("MAIL ann@example.com").map(call => call.at)[1..]
+    for i in 1..sent.size { expect Duration.from_ms(sent[i] - sent[i - 1]) >= 1h }
+    expect team.kinds_to("bo") == ["step"]
   })
 }
