@@ -5,7 +5,8 @@ import server/two_worlds
 import ../share/shoes { Model, Shoes, all_ticked }
 import ./requests { Wish }
 import ./account { joined, signed_in }
-import ./helpers { Ending, agree, end_chain, in_line, offer, size, spikes }
+import ./coaching
+import ./helpers { Ending, agree, chain_id, end_chain, in_line, offer, size, spikes }
 import ./main { play }
 import ./people { coach, id_of, invited, runner, supporter }
 import ./offers
@@ -149,6 +150,25 @@ test "a chain doesn't give away a runner's ticks, or the kind of a pair that oth
     // "Sizes we need" is meant to show the kinds that anyone has ticked. Cy has ticked them all.
     _ = in_line("cy", needs: 9.0)
     offer(sam, 10.0)
+  })
+}
+
+test "a chain's runners and its donor aren't shown that it was reminded, even once it has ended"
+    with scenarios {
+  set_time_limit(5m)
+  two_worlds.run(play, worlds => {
+    (ann, sam, kim) = (runner("ann"), supporter("sam"), coach("kim"))
+    for is_handed_over in [true, false] {
+      ann.send(Server.requests.ask(Wish { needs: size(10.0), ticks: all_ticked, outgrown: none }))
+      offer(sam, 10.0)
+      reminding = Server.coaching.remind(chain_id(ann))
+      _ = worlds.secretly(
+        owner: kim,
+        outsiders: [copy ann, copy sam],
+        () => kim.post_call(reminding),
+      )
+      if is_handed_over { _ = end_chain(:is_handed_over, "ann", ann, kim) }
+    }
   })
 }
 

@@ -58,6 +58,7 @@ pub data Chain {
   agreed: List<Text> = [],  // the ids of the runners who have said yes
   meeting: Meeting? = none,
   status: Status = :open,
+  reminded: Moment? = none,  // when a coach last pressed Remind
 }
   where is_linked(spare.pair, steps)
     and steps.last()?.gives?.id != spare.pair.id

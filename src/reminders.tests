@@ -8,10 +8,13 @@ import server/scenarios {
 import ../share/meeting { Meeting }
 import ./coaching
 import ./helpers { agree, chain_id, describe_pair, in_line, offer, sizes_taken }
+import ./history
 import ./line
 import ./main { play }
 import ./offers
 import ./people { coach, supporter }
+import ./requests
+import ./shown { ShownChain }
 import ./steps
 
 // Sam's offer at `since` has started a chain of Ann, Bo and Cy. These scenes tell the time as if it
@@ -46,6 +49,17 @@ fn Team.remind(self, sender: TestClient) {
   wait(1s)
 }
 
+// When a coach is shown that Remind was last pressed for the open chain.
+fn Team.shown_reminder(self, viewer: TestClient) -> Text? {
+  at = try viewer.send(Server.coaching.open_chains())[0].reminded
+  clock_time(at.ms() - @since.at)
+}
+
+fn clock_time(ms_since_nine: Int) -> Text {
+  minutes = ms_since_nine / 60_000
+  "{9 + minutes / 60}:{(minutes % 60).zero_pad(2)}"
+}
+
 fn Team.take_pair_back(self) {
   @sam.send(Server.offers.withdraw(Seen.of(@sam.send(Server.offers.mine())[0].placement)))
 }
@@ -68,8 +82,7 @@ fn Team.mail_to(self, name: Str) -> List<Text> {
       "reminder"
     }
 
-    minutes = (call.at - @since.since) / 60_000
-    "{9 + minutes / 60}:{(minutes % 60).zero_pad(2)} {kind}"
+    "{clock_time(call.at - @since.since)} {kind}"
   })
 }
 
@@ -112,7 +125,9 @@ test "a reminder goes at once to the runners who haven't agreed, and changes not
 
     expect before.steps.map(it => it.has_agreed) == [false, true, false]
     expect before.meeting is not none
-    expect team.lee.send(Server.coaching.open_chains()) == [before]
+    after = team.lee.send(Server.coaching.open_chains())
+    expect after.map(it => ShownChain { ..it, reminded: none }) == [before]
+    expect team.shown_reminder(team.lee) == "15:00"
     expect team.lee.send(Server.line.entries()).map(it => copy it.place) == places
   })
 }
@@ -124,6 +139,10 @@ test "a second reminder goes only to whoever is left" with scenarios {
     agree(team.ann)
     team.wait_until(33)
     team.remind(team.lee)
+    expect team.shown_reminder(team.kim) == "33:00"
+    kill()
+    start([])
+    expect team.shown_reminder(team.kim) == "33:00"
     agree(team.cy)
     team.wait_until(36)
     expect team.step_mail_to("ann") == ["9:00 step", "15:00 reminder"]
@@ -135,14 +154,16 @@ test "a second reminder goes only to whoever is left" with scenarios {
   })
 }
 
-test "the chain that replaces a reminded one sends the usual email" with scenarios {
+test "the chain that replaces a reminded one sends the usual email, and shows no reminder"
+    with scenarios {
   play(() => {
     team = planned_team()
     team.remind(team.kim)
     team.wait_until(18)
     team.cy.send(Server.steps.decline(team.chain))
     team.wait_until(20)
-    expect sizes_taken(team.ann) == [10.0, 9.0]
+    expect sizes_taken(team.ann) == [10.0, 9.0] and team.shown_reminder(team.kim) is none
+    expect team.kim.send(Server.history.of_team(none)).chains.map(it => it.reminded) == [none]
     for name in ["ann", "bo"] {
       latest = team.mail_to(name).filter(it => it.starts_with("18:") or it.starts_with("19:"))
       expect latest.sorted() == ["18:00 Your handover is off", "18:00 step"]
@@ -177,7 +198,7 @@ test "a reminder is refused once everyone has agreed or the chain has ended" wit
   })
 }
 
-test "only a coach can send a reminder" with scenarios {
+test "only a coach can send a reminder, or see that one was sent" with scenarios {
   play(() => {
     team = new_team()
     team.wait_until(15)
@@ -188,8 +209,12 @@ test "only a coach can send a reminder" with scenarios {
 
     team.wait_until(17)
     expect since.outgoing_calls("MAIL").is_empty() and scenarios.stored_rows("chains") == before
+    expect team.shown_reminder(team.kim) is none
+
+    shown = (team.ann.send(Server.requests.mine()), team.sam.send(Server.offers.mine()))
     team.remind(team.kim)
     expect since.outgoing_calls("MAIL").size == 3
+    expect (team.ann.send(Server.requests.mine()), team.sam.send(Server.offers.mine())) == shown
   })
 }
 
@@ -244,6 +269,7 @@ test "a reminder within the hour is held, outlasts a restart, and skips a runner
     team = new_team()
     team.wait_until(9, minute: 20)
     team.remind(team.kim)
+    expect team.shown_reminder(team.lee) == "9:20"
     agree(team.bo)
     kill()
     start([])

@@ -159,6 +159,23 @@ fn meetings_are_kept(before: State, after: State) -> Bool {
   })
 }
 
+// A new chain has no reminder, and one that's recorded is never cleared or backdated.
+fn coaches_remind(before: State, after: State, tx: Tx) -> Bool {
+  after.chains.all_changes(before.chains, (_, old_chain, new_chain) => {
+    chain = new_chain else return true
+    previous = old_chain else return chain.reminded is none
+    chain.reminded == previous.reminded
+      or (tx.role >= Role.coach.rank and chain.reminded == tx.now and not previous.is_agreed())
+  })
+}
+
+fn reminders_keep_chains(before: State, after: State) -> Bool {
+  after.chains.all_changes(before.chains, (_, old_chain, new_chain) => {
+    (some(previous), some(chain)) = (old_chain, new_chain) else return true
+    chain.reminded == previous.reminded or chain == Chain { ..previous, reminded: chain.reminded }
+  })
+}
+
 // The change that completes a chain also meets its requests, uses up its spare pair, and shelves
 // the pair that's left over.
 fn handovers_are_whole(before: State, after: State) -> Bool {

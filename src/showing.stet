@@ -49,6 +49,7 @@ fn show_with(names: Map<Text, Text>, viewer: Viewer, saved: SavedChain) -> Shown
 
   outcome = show_outcome(names, viewer, chain.status)
   spare_id = if viewer.is_coach() { some(chain.spare.pair.id) } else { none }
+  reminded = if viewer.is_coach() and chain.status is :open { chain.reminded } else { none }
   ShownChain {
     id,
     donor,
@@ -56,6 +57,7 @@ fn show_with(names: Map<Text, Text>, viewer: Viewer, saved: SavedChain) -> Shown
     steps,
     proposed: chain.proposed,
     meeting: chain.meeting,
+    reminded,
     outcome,
   }
 }
@@ -107,7 +109,8 @@ const nameless_reasons: List<Text> = [
 
 spec fn State.names_nobody_but(self, reader_id: Text, shown: ShownChain) -> Bool {
   // A new field won't compile until it's listed here.
-  ShownChain { id: _, proposed: _, meeting: _, donor, spare_id, steps, outcome } = shown
+  ShownChain { id: _, proposed: _, meeting: _, reminded: _, donor, spare_id, steps, outcome } =
+    shown
 
   donor is none
     and spare_id is none

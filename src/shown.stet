@@ -27,5 +27,6 @@ pub data ShownChain {
   steps: List<ShownStep>,
   proposed: Moment,
   meeting: Meeting?,
+  reminded: Moment?,  // only for coaches, and only while it's open
   outcome: Outcome,
 }

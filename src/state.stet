@@ -181,6 +181,18 @@ pub State is saved_state.Stored {
       tx.keeps_rule("a handover's time is never cleared", meetings_are_kept(before, after))
     proved require kept_meetings
 
+    kept_reminders = tx.keeps_rule(
+      "only a coach reminds a chain, and only while it awaits an answer",
+      coaches_remind(before, after, tx),
+    )
+    proved require kept_reminders
+
+    kept_reminded = tx.keeps_rule(
+      "a reminder changes nothing else about its chain",
+      reminders_keep_chains(before, after),
+    )
+    proved require kept_reminded
+
     kept_whole = tx.keeps_rule("a chain completes all at once", handovers_are_whole(before, after))
     proved require kept_whole
 

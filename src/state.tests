@@ -352,6 +352,41 @@ fn clear_meeting(edit db: State) {
   edit_chain(edit db, it => { it.meeting = none })
 }
 
+fn mark_reminded(edit db: State, at: Moment? = now) {
+  edit_chain(edit db, it => { it.reminded = at })
+}
+
+test "only a coach reminds a chain, and only while it awaits an answer" {
+  rule = "only a coach reminds a chain, and only while it awaits an answer"
+  for (user_id, role) in people {
+    broken = broken_rule(user_id, role, db => mark_reminded(edit db))
+    expect broken == if role is :coach { none } else { some(rule) }
+  }
+
+  expect broken_rule_from(agreed_state(), "kim", :coach, db => mark_reminded(edit db)) == rule
+  expect broken_rule("kim", :coach, db => mark_reminded(edit db, at: now - 1s)) == rule
+
+  var reminded = sample_state()
+  mark_reminded(edit reminded)
+  expect broken_rule_from(reminded, "kim", :coach, db => mark_reminded(edit db, at: none)) == rule
+  expect rule == broken_rule("kim", :coach, db => {
+    call_off_for(edit db, :skipped("gus"))
+    db.chains.put("new", Chain { ..sample_chain(), reminded: now })
+  })
+}
+
+test "a reminder changes nothing else about its chain" {
+  is_planned = each(true, false)
+  expect "a reminder changes nothing else about its chain" == broken_rule("kim", :coach, db => {
+    mark_reminded(edit db)
+    if is_planned {
+      edit_chain(edit db, it => { it.meeting = Meeting { at: now + 1h, place: "The shed" } })
+    } else {
+      call_off_for(edit db, :skipped("gus"))
+    }
+  })
+}
+
 test "a chain that an earlier release began with its pair's donor stays open, and can complete" {
   var db = agreed_state(), tx = saved_state.fake_tx("kim", now, Role.coach.rank)
   db.spares.put("sam's", spare_from("flo", "sam's"))

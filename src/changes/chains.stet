@@ -142,11 +142,14 @@ pub fn State.skip_runner(edit self, edit tx: Tx, chain_id: Str, runner_id: Str, 
   proof @fair_chains_keep_exceptions(old self)
 }
 
-pub fn State.remind(self, edit tx: Tx, chain_id: Str) {
+pub fn State.remind(edit self, edit tx: Tx, chain_id: Str) {
   chain = @chain_to_manage(tx.role, chain_id)
-  if chain.is_agreed() { fail calls.invalid("Everyone has agreed, so there's nobody to remind.") }
+  if chain.is_agreed() {
+    fail calls.invalid("Everyone has agreed, so there's nobody to remind.")
+  }
 
   news.remind(edit tx, chain.awaited(), chain_id)
+  @chains.put(chain_id, Chain { ..chain, reminded: tx.now })
 }
 
 pub fn State.set_meeting(

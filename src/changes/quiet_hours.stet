@@ -30,7 +30,14 @@ pub fn State.record_not_sent(edit self, user_id: Str, kind: News, now: Moment) {
   _ = @quiet_hours.update((user_id, kind.name), hour => { hour.until = now })
 }
 
-pub fn State.hold_news(edit self, user_id: Str, kind: News, chain_ids: [Text], is_reminder: Bool, now: Moment) {
+pub fn State.hold_news(
+  edit self,
+  user_id: Str,
+  kind: News,
+  chain_ids: [Text],
+  is_reminder: Bool,
+  now: Moment,
+) {
   // If the hour has ended since the sender looked, this row is due at once.
   var hour = @quiet_hours.get((user_id, kind.name)) else QuietHour { until: now }
   hour.held = (hour.held + chain_ids).filter(id => @is_still_true(user_id, kind, id))
