@@ -45,8 +45,8 @@ main > .alert { max-width: none }
 .swap { display: grid; grid-template-columns: repeat(auto-fit, minmax(15rem, 1fr)); gap: .75rem }
 .swap > div { --gap: .4rem; padding: .85rem 1rem; border-radius: var(--radius); background: var(--muted) }
 .eyebrow { color: var(--muted-foreground); font-weight: 700; letter-spacing: .06em; text-transform: uppercase }
-.meeting { display: flex; align-items: center; gap: .5rem; overflow-wrap: anywhere }
-.meeting .badge { flex: none }
+.meeting, .reminder { display: flex; align-items: center; gap: .5rem; overflow-wrap: anywhere }
+.meeting .badge, .reminder svg { flex: none }
 .meeting svg { flex: none; color: var(--primary-text) }
 .past > summary { display: flex; align-items: center; gap: .75rem }
 .past > summary .pair { flex: 1; font-weight: normal }

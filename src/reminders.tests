@@ -1,9 +1,10 @@
 // A coach reminds the runners who haven't answered.
 import calls { Edit, Seen }
 import tasks
+import test_tabs { css, role }
 import server/scenarios {
-  Checkpoint, TestClient, checkpoint, close, kill, listen_at, move_clock, set_peer, start, wait,
-  write,
+  Checkpoint, TestClient, becomes_true, checkpoint, close, kill, listen_at, move_clock, set_peer,
+  start, wait, write,
 }
 import ../share/meeting { Meeting }
 import ./coaching
@@ -365,5 +366,83 @@ test "whatever fails as a reminder goes, it isn't lost, and no two are within an
     sent = team.since.outgoing_calls("MAIL ann@example.com").map(call => call.at)[1..]
     for i in 1..sent.size { expect Duration.from_ms(sent[i] - sent[i - 1]) >= 1h }
     expect team.kinds_to("bo") == ["step"]
+  })
+}
+
+// ## Through the page
+
+test "a coach presses Remind, once whatever the network does, and every coach sees when"
+    with scenarios, test_tabs {
+  play(() => {
+    team = planned_team()
+    (kim, lee) = (team.kim.open_tab("/chains"), team.lee.open_tab("/chains"))
+    others = [team.ann.open_tab("/"), team.sam.open_tab("/")]
+    screens = others.map(tab => tab.screen())
+    expect kim.count(css(".reminder")) == 0
+      and not others.any(tab => tab.screen().contains("Remind"))
+
+    kim.set_network(each(:ok, :lost_request(1), :lost_reply(1), :repeat(5s)))
+    kim.click("Remind")
+    told = "Reminding now. Anyone we emailed about a step in the last hour gets it after that hour."
+    expect becomes_true(45s, () => kim.is_visible(told))
+    wait(15s)
+    for tab in [copy kim, copy lee] {
+      expect tab.texts(css(".reminder"))
+        == ["Remind was last pressed on Monday, Mar 1, 2027, 3:00 PM"]
+    }
+
+    expect others.map(tab => tab.screen()) == screens
+
+    // A second reminder would have been held for an hour, which is slow to pass with tabs open.
+    for tab in others[..] + [kim, lee] { tab.close() }
+    team.wait_until(17)
+    expect team.step_mail_to("ann") == ["9:00 step", "15:00 reminder"]
+  })
+}
+
+test "the button goes when everyone has agreed, and the time stays until the chain ends"
+    with scenarios, test_tabs {
+  play(() => {
+    team = planned_team()
+    team.remind(team.kim)
+    agree(team.ann)
+    team.wait_until(33)
+    tab = team.lee.open_tab("/chains")
+    tab.click("Remind")
+    agree(team.cy)
+    expect becomes_true(15s, () => tab.is_visible("Hand over"))
+    expect not tab.is_visible(role(:button, "Remind"))
+    expect tab.texts(css(".reminder"))
+      == ["Remind was last pressed on Tuesday, Mar 2, 2027, 9:00 AM"]
+
+    team.kim.send(Server.coaching.confirm_handover(team.chain))
+    tab.visit("/history")
+    expect tab.count(css(".past")) == 1 and tab.count(css(".reminder")) == 0
+  })
+}
+
+test "a screen that still shows the button says why a reminder is refused"
+    with scenarios, test_tabs {
+  play(() => {
+    (team, has_ended) = (new_team(), each(false, true))
+    team.wait_until(12)
+    tab = team.kim.open_tab("/chains")
+    tab.set_network(:late_request(5s))
+    tab.click("Remind")
+    if has_ended {
+      team.take_pair_back()
+    } else {
+      for runner in [copy team.ann, copy team.bo, copy team.cy] { agree(runner) }
+    }
+
+    why = if has_ended {
+      "That chain has been called off."
+    } else {
+      "Everyone has agreed, so there's nobody to remind."
+    }
+
+    expect becomes_true(45s, () => tab.screen().contains(why))
+    wait(10s)
+    expect tab.count(css(".reminder")) == 0 and team.mail_to("ann") == ["9:00 step"]
   })
 }

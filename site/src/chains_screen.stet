@@ -1,8 +1,10 @@
 // A coach's view of the open chains, where they confirm handovers.
 import icons { Icon }
+import locale
 import widgets/dialog
 import widgets/menus
 import widgets/relative_time { RelativeTime }
+import widgets/toasts
 import ../../src/coaching
 import ../../src/offers { Placement }
 import ../../src/people
@@ -55,6 +57,7 @@ view ChainCard(chain: ShownChain) {
     </header>
     <Track chain={chain}/>
     <MeetingNote meeting={chain.meeting}/>
+    if chain.reminded is some(at) { <ReminderNote at={at}/> }
     <div class="row">
       <Progress chain={chain}/>
       <div class="row end">
@@ -64,6 +67,9 @@ view ChainCard(chain: ShownChain) {
             shoes={spare}
             label="Withdraw pair"
           />
+        }
+        if chain.steps.any(step => not step.has_agreed) {
+          <button on.click={await remind(chain.id)}>"Remind"</button>
         }
         <SkipMenu chain={chain}/>
         <button on.click={@is_planning = true}>
@@ -81,6 +87,18 @@ view ChainCard(chain: ShownChain) {
       <HandoverDialog chain={chain} on.close={@is_handing_over = false}/>
     }
   </article>
+}
+
+view ReminderNote(at: Moment) {
+  <p class="reminder muted">
+    <Icon name={icons.bell}/>
+    <span>"Remind was last pressed on {locale.moment_date(at, :weekday)}, {locale.date_time(at)}"</span>
+  </p>
+}
+
+fn remind(chain_id: Text) {
+  await Server.coaching.remind(chain_id)
+  toasts.show("Reminding now. Anyone we emailed about a step in the last hour gets it after that hour.", kind: :success, duration: 8s)
 }
 
 view SkipMenu(chain: ShownChain) {
