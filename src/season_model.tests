@@ -21,6 +21,7 @@ pub type Event =
   | agree(Who)
   | decline(Who)
   | skip(Who)
+  | remind(Who)  // This is for the chain that they're in.
   | reconsider(Who)
   | confirm(Who, everyone_agrees: Bool)  // This is for the chain that they're in.
   | remove(Who)
@@ -39,7 +40,7 @@ pub data Waiter {
   missed: List<Text> = [],  // the spare pairs whose chains went on without them
 }
 
-pub data Proposal { spare: Labeled, names: List<Text>, agreed: List<Text> = [] }
+pub data Proposal { spare: Labeled, names: List<Text>, agreed: List<Text> = [], is_reminded: Bool = false }
 
 pub data Model {
   line: List<Waiter> = [],
@@ -227,6 +228,11 @@ pub fn Model.play(edit self, event: Event, turn: Int) {
     :agree(who) => @agree(who.name)
     :decline(who) => @pass(who.name)
     :skip(who) => @skip(who.name)
+    :remind(who) => for edit proposal in @proposals {
+      if proposal.names.has(who.name) and proposal.agreed != proposal.names {
+        proposal.is_reminded = true
+      }
+    }
     :reconsider(who) => for edit waiter in @line {
       if waiter.name == who.name { waiter = Waiter { ..waiter, passed: [], missed: [] } }
     }
@@ -261,7 +267,7 @@ pub fn busy_season(seed: u32, length: Int) -> List<Event> {
     size = SmallSize(2 + rng.below(4))
     kind = copy Kind.all.get(rng.below(5))
     ticks = Ticks.of(Kind.all.filter(_ => rng.below(4) > 0)) else [:sprint]
-    season.push(match rng.below(25) {
+    season.push(match rng.below(28) {
       0 => :leave(who)
       1 => :take_back(u8(rng.below(256)))
       2 => :decline(who)
@@ -276,6 +282,7 @@ pub fn busy_season(seed: u32, length: Int) -> List<Event> {
       13 => :set_disabled(who, rng.below(5) < 2)
       14 | 15 => :tick(who, ticks)
       16 => :set_kind(u8(rng.below(256)), kind)
+      17..=19 => :remind(who)
       else => :ask(who, size, ticks, SmallSize(max(2, size - rng.below(3))), kind)
     })
   }

@@ -107,6 +107,10 @@ fn Team.play(edit self, event: Event, turn: Int, model: Model) {
       had_agreed = proposal.agreed.has(who.name)
       @admin.send(Server.coaching.skip_runner(chain_id(@client(who)), @id(who), had_agreed))
     }
+    :remind(who) => if model.proposal(who.name) is not none {
+      is_refused = @admin.send(Server.coaching.remind(chain_id(@client(who)))) fails _
+      expect is_refused == model.is_agreed(who.name)
+    }
     :reconsider(who) => if model.part(who.name) is :runner {
       @client(who).send(Server.steps.reconsider())
     }
@@ -141,6 +145,7 @@ fn expect_alike(coach: TestClient, model: Model) {
     spare: spare_of(chain),
     names: chain.steps.filter_map(step => step.runner?.name),
     agreed: chain.steps.filter(step => step.has_agreed).filter_map(step => step.runner?.name),
+    is_reminded: chain.reminded is not none,
   })
 
   expect proposals.sorted_by(it => it.spare.label[..])
@@ -167,7 +172,18 @@ test "a season on the whole server goes as the brief says" (seed: u32) with scen
 const hour = 3_600_000
 
 // A time during which a person has something to hear about one chain.
-data Reason { name: Text, news: News, chain_id: Text, from: Int, until: Int? = none }
+data Reason {
+  name: Text,
+  news: News,
+  chain_id: Text,
+  from: Int,
+  until: Int? = none,
+  is_reminder: Bool = false,
+}
+
+fn Reason.reminds(self, name: Str, at: Int) -> Bool {
+  @is_reminder and @name == name and @from <= at and at < (@until else at + 1)
+}
 
 // `outages` has the times at which the relay was out of order.
 data Season { since: Checkpoint, reasons: List<Reason> = [], outages: List<(Int, Int)> = [] }
@@ -181,17 +197,28 @@ fn Season.note_reasons(edit self, coach: TestClient, now: Int) {
     if awaited.is_empty() { current.push(("admin", :all_agreed, chain.id)) }
   }
 
+  var known = List<(Text, News, Text)>()
   for edit reason in @reasons {
     if reason.until is not none { continue }
-    match current.find((reason.name, reason.news, reason.chain_id)) {
-      some(at) => _ = current.remove(at)
-      none => reason.until = now
-    }
+    about = (reason.name, reason.news, reason.chain_id)
+    if current.has(about) { known.push(about) } else { reason.until = now }
   }
 
-  for (name, news, chain_id) in current {
+  for (name, news, chain_id) in current.filter(it => not known.has(it)) {
     @reasons.push(Reason { name, news, chain_id, from: now })
   }
+}
+
+// Each press of Remind is a new reason for those who haven't agreed.
+fn Season.note_reminder(edit self, proposal: Proposal, chain_id: Str, now: Int) {
+  for name in proposal.names.filter(it => not proposal.agreed.has(it)) {
+    @reasons.push(Reason { name, news: :step_to_answer, chain_id, from: now, is_reminder: true })
+  }
+}
+
+fn Season.reminders_to(self, name: Str) -> List<Int> {
+  sent = @since.outgoing_calls("MAIL {name}@example.com")
+  sent.filter(call => call.body.contains("Your coach is waiting")).map(call => call.at)
 }
 
 fn Season.mail_to(self, name: Str, news: News) -> List<Int> {
@@ -230,6 +257,10 @@ fn play_mailed_season(seed: u32, has_outages: Bool) -> Season {
     }
 
     season.note_reasons(team.admin, now)
+    if event is :remind(who) and model.proposal(who.name) is some(proposal) {
+      season.note_reminder(proposal, chain_id(team.client(who)), now)
+    }
+
     if turn < opening - 2 {
       wait(1s)
       continue
@@ -285,6 +316,13 @@ test "a season's mail goes at once, or else once for all that was held and is st
       sent = season.mail_to(name, news)
       expect sent.size == expected.size
       for i, at in sent { expect expected[i] <= at < expected[i] + leeway }
+
+      // An email has the added line if it stands for a reminder that's still true.
+      for i, at in expected {
+        last = if i == 0 { -hour } else { expected[i - 1] }
+        is_due = season.reasons.any(it => it.reminds(name, at) and it.from > last)
+        expect season.reminders_to(name).has(sent[i]) == is_due
+      }
     }
   })
 }
@@ -300,6 +338,8 @@ test "even if the relay comes and goes, nobody is mailed twice in an hour, or le
         sent = season.mail_to(name, news)
         for i in 1..sent.size { expect sent[i] - sent[i - 1] >= hour }
       }
+
+      for at in season.reminders_to(name) { expect season.reasons.any(it => it.reminds(name, at)) }
     }
 
     for reason in season.reasons {

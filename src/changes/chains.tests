@@ -106,6 +106,11 @@ fn play_event(edit db: State, event: Event, turn: Int, model: Model) {
         (it, tx) => it.skip_runner(edit tx, id, who.name, chain.agreed.has(who.name)),
       )
     }
+    :remind(who) => {
+      id = db.open_chain_of_runner(who.name)?.id else return
+      is_refused = change_as(edit db, "kim", :coach, turn, (it, tx) => it.remind(edit tx, id)) fails _
+      expect is_refused == model.is_agreed(who.name)
+    }
     :confirm(who, everyone_agrees) => {
       SavedChain { id, chain } = db.open_chain_of_runner(who.name) else return
       if everyone_agrees {
@@ -137,6 +142,7 @@ fn expect_alike(db: State, model: Model) {
     spare: labeled(chain.spare.pair),
     names: chain.steps.map(step => step.runner_id),
     agreed: chain.steps.map(step => step.runner_id).filter(id => chain.agreed.has(id)),
+    is_reminded: chain.reminded is not none,
   })
 
   expect proposals.sorted_by(it => it.spare.label[..])
