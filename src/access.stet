@@ -88,9 +88,11 @@ pub fn State.chains_started_by(self, viewer: Viewer) -> List<ShownChain> {
 
 // For mail, which has no viewer.
 pub fn State.is_still_true(self, user_id: Str, kind: News, chain_id: Str) -> Bool {
+  claim if kind is :step_to_answer { result == @awaits_answer(user_id, chain_id) }
+
   chain = @chains.get(chain_id) else return false
   match kind {
-    :step_to_answer => chain.status is :open and not chain.agreed.has(user_id)
+    :step_to_answer => chain.status is :open and chain.awaited().has(user_id)
     :all_agreed | :meeting_set => chain.status is :open  // No yes is ever dropped.
     :meeting_off => true
   }

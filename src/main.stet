@@ -11,10 +11,14 @@ import server/config
 import server/earlier_pages
 import server/http
 import server/saved_state
+import ./news
 import ./people
 import ./privacy
 import ./routes
 import ./state { database }
+
+// A reminder comes only from a coach's press of Remind, or from the end of the hour that held it.
+claim never uses news.remind except [state.State.remind, news.release]
 
 fn main() {
   system.private_file_modes()  // so that this machine's other users can't read what it saves

@@ -31,7 +31,7 @@ data Notice {
   chain_id: Text,
   other_chain_ids: List<Text> = [],
   is_reminder: Bool = false,
-}
+} where not is_reminder or news is :step_to_answer
 
 Notice is Json { is_saved = true }
 
@@ -118,6 +118,8 @@ fn send_limited(relay: mail.Relay, job: jobs.Job<Notice>, take message: smtp.Mai
 // A runner may have answered while the relay was being called. Their reminder is then held, and
 // holding drops whatever is no longer true.
 fn clear_to_send(edit db: State, notice: Notice, now: Moment) -> Bool {
+  claim if result and notice.is_reminder { (old db).awaits_answer(notice.user_id, notice.chain_id) }
+
   Notice { news, user_id, chain_id, is_reminder, .. } = notice
   if is_reminder and not db.is_still_true(user_id, news, chain_id) { return false }
   db.begin_quiet_hour(user_id, news, now)

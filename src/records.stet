@@ -110,8 +110,8 @@ pub fn Chain.people(self) -> List<Text> {
 }
 
 // The time after an email in which its reader isn't sent the same news again. `held` has the ids of
-// the chains that they'd otherwise have been told about, and `reminders` of those among them that a coach
-// has reminded them of.
+// the chains that they'd otherwise have been told about, and `reminders` of those among them that a
+// coach has reminded them of.
 pub data QuietHour { until: Moment, held: List<Text> = [], reminders: List<Text> = [] }
 
 // The brief's promises about any chain that exists. If a `where` above is weakened, this fails.

@@ -40,7 +40,12 @@ pub data Waiter {
   missed: List<Text> = [],  // the spare pairs whose chains went on without them
 }
 
-pub data Proposal { spare: Labeled, names: List<Text>, agreed: List<Text> = [], is_reminded: Bool = false }
+pub data Proposal {
+  spare: Labeled,
+  names: List<Text>,
+  agreed: List<Text> = [],
+  is_reminded: Bool = false,
+}
 
 pub data Model {
   line: List<Waiter> = [],

@@ -13,6 +13,10 @@ fn State.show_chain(self, viewer: Viewer, saved: SavedChain) -> ShownChain {
     describes_only_own_pairs(viewer.id, saved.chain, result)
   }
 
+  claim if viewer.rank < Role.coach.rank or saved.chain.status is not :open {
+    result.reminded is none
+  }
+
   show_with(@names_for(viewer, saved.chain), viewer, saved)
 }
 

@@ -92,13 +92,19 @@ view ChainCard(chain: ShownChain) {
 view ReminderNote(at: Moment) {
   <p class="reminder muted">
     <Icon name={icons.bell}/>
-    <span>"Remind was last pressed on {locale.moment_date(at, :weekday)}, {locale.date_time(at)}"</span>
+    <span>
+      "Remind was last pressed on {locale.moment_date(at, :weekday)}, {locale.date_time(at)}"
+    </span>
   </p>
 }
 
 fn remind(chain_id: Text) {
   await Server.coaching.remind(chain_id)
-  toasts.show("Reminding now. Anyone we emailed about a step in the last hour gets it after that hour.", kind: :success, duration: 8s)
+  toasts.show(
+    "Reminding now. Anyone we emailed about a step in the last hour gets it after that hour.",
+    kind: :success,
+    duration: 8s,
+  )
 }
 
 view SkipMenu(chain: ShownChain) {

@@ -142,7 +142,34 @@ pub fn State.skip_runner(edit self, edit tx: Tx, chain_id: Str, runner_id: Str, 
   proof @fair_chains_keep_exceptions(old self)
 }
 
+pub spec fn State.awaits_answer(self, runner_id: Text, chain_id: Text) -> Bool {
+  @is_in_open_chain(runner_id, chain_id) and @chains.row(chain_id)?.agreed.has(runner_id) == false
+}
+
 pub fn State.remind(edit self, edit tx: Tx, chain_id: Str) {
+  claim succeeds
+    == (old tx.role >= Role.coach.rank
+      and (old @chains).row(chain_id) is some(saved)
+      and saved.status is :open
+      and any step in saved.steps { not saved.agreed.has(step.runner_id) })
+  claim if succeeds { news.remind called } else { news.remind never called }
+  claim before news.remind(_, runner_ids, about) {
+    about == chain_id
+      and every id: Text { runner_ids.has(id) == (old self).awaits_answer(id, chain_id) }
+  }
+
+  // The time is all that changes.
+  claim identical(@requests, old @requests) and identical(@spares, old @spares)
+  claim every id: Text {
+    if succeeds and id == chain_id and (old @chains).row(id) is some(saved) {
+      @chains.row(id) == Chain { ..saved, reminded: tx.now }
+    } else {
+      @chains.row(id) == (old @chains).row(id)
+    }
+  }
+
+  claim if succeeds and (old self).is_valid() { @is_valid() }
+
   chain = @chain_to_manage(tx.role, chain_id)
   if chain.is_agreed() {
     fail calls.invalid("Everyone has agreed, so there's nobody to remind.")

@@ -108,7 +108,8 @@ fn play_event(edit db: State, event: Event, turn: Int, model: Model) {
     }
     :remind(who) => {
       id = db.open_chain_of_runner(who.name)?.id else return
-      is_refused = change_as(edit db, "kim", :coach, turn, (it, tx) => it.remind(edit tx, id)) fails _
+      is_refused =
+        change_as(edit db, "kim", :coach, turn, (it, tx) => it.remind(edit tx, id)) fails _
       expect is_refused == model.is_agreed(who.name)
     }
     :confirm(who, everyone_agrees) => {
