@@ -133,6 +133,18 @@ test "a reminder goes at once to the runners who haven't agreed, and changes not
   })
 }
 
+test "a donor is reminded if they're also a runner who hasn't agreed" with scenarios {
+  play(() => {
+    var team = new_team()
+    team.take_pair_back()
+    offer(team.cy, 10.0)
+    team.chain = chain_id(team.cy)
+    team.wait_until(15)
+    team.remind(team.kim)
+    expect team.mail_to("cy") == ["9:00 step", "10:00 step", "15:00 reminder"]
+  })
+}
+
 test "a second reminder goes only to whoever is left" with scenarios {
   play(() => {
     team = planned_team()
