@@ -62,13 +62,22 @@ def play():
     [chain] = coach.call("coaching/open_chains")
     names = [step["runner"]["name"] for step in chain["steps"]]
     assert names == [f"r{size}-0" for size in reversed(SIZES)], names
+
+    # They were all emailed within the hour, so every one of these is held.
+    started = time.monotonic()
+    for _ in range(20):
+        coach.call("coaching/remind", chain_id=chain["id"])
+    print(f"reminded {len(names)} runners 20 times in {time.monotonic() - started:.3f} s")
+    assert coach.call("coaching/open_chains")[0]["reminded"]
+    time.sleep(1)
+
     for name in names:
         runners[name].call("steps/agree", chain_id=chain["id"])
     coach.call("coaching/confirm_handover", chain_id=chain["id"])
 
     totals = coach.call("board/summary")["totals"]
     assert (totals["runners_moved"], totals["in_line"]) == (31, 124), totals
-    assert count_mail(STEP_MAIL) == len(SIZES), "the edits sent more mail"
+    assert count_mail(STEP_MAIL) == len(SIZES), "the edits or the reminders sent more mail"
 
 
 run(play)
