@@ -16,42 +16,68 @@ Open http://127.0.0.1:8081 and sign in with those, as the head coach. Anyone can
 
 ## What's proved and what's tested
 
-These are proved for every mutation, including any that's added later.
+### Proved of every change
 
-| What's proved | Where the proof stops |
-|-|-|
-| A handover gives each of its runners the size that they're asking for, in a kind that suits them, takes only the pair that they listed, and has had everyone's yes. No pair is shelved in nobody's name unless a handover left it over | That each pair in a chain comes from the step before, and is larger than the one that's passed on, is required by the chain's type and checked whenever one is made |
-| An open chain still matches its runners' requests, so each takes a pair that suits them, and its spare pair is still on offer. No runner or spare pair is in two open chains | |
-| A new chain is the longest that the free runners allow, with each taking a pair that suits them, apart from those that begin with its pair's donor, and a tie goes to the longest wait at the first step that differs. It offers nobody a pair that they've passed on, includes nobody whom a coach has left out of that spare pair's chains, and an older pair chooses before a newer one | Runners who asked in the same millisecond may go in either order, and so may pairs. That nobody is recorded as having passed or been left out when they weren't is only tested. That a no isn't carried over to a pair in another size is checked on every change |
-| No pair sits on the shelf while a free runner whom it suits could take it, unless they offered it, or have passed on it or been left out of its chains | |
-| No new chain asks a runner to take a spare pair that they offered | A chain that an earlier release began that way stays open. The offer form's forecast is only tested |
-| When a coach goes on without a runner, the chain that the same spare pair then starts doesn't have them in it | |
-| The change that completes a chain meets all its requests, uses up its spare pair and shelves the last pair, with its kind | That a crash saves all of it or none is only tested |
-| Nobody agrees for someone else, no yes is dropped, and only a coach plans or confirms a handover | |
-| A handover's time is never cleared once it's set | That the refusal sends no mail is only tested |
-| Only a coach records a reminder, and only for an open chain that awaits an answer. The change that does so alters nothing else about that chain, and a new chain has no reminder | |
-| Only a chain's own runners, its donor or a coach call it off, and each only for a reason that's theirs to give. If it says that a runner said no, was skipped or left, or that the pair was withdrawn, that has happened. If it says that a request was changed, that no longer matches the runner's step | |
-| A chain's steps never change, and one that has ended stays as it is | |
-| Only a coach changes a spare pair's kind, and only while it's in no open chain | |
-| Nobody backdates a request or a pair, edits anything about a spare pair but its kind, changes the size, the ticks or the pair in another's request, or saves a request under another's id | They go by the server's clock |
+These hold for every change that the server saves, including any kind that's added later.
 
-The first six rows, and who may call a chain off, are proved by showing that each change keeps them true, beginning from an empty store. A release also tests rows that another release saved, and won't start unless they meet the second row and are under their own ids. It doesn't look in those for an idle pair, so the third and fourth rows take for granted that there's none. If there were one, the next change to a request or a pair would start its chain.
+**Handovers**
+- Each runner has said yes, gets the size that they asked for in a kind that suits them, and gives up only the pair that they listed.
+- A handover happens all at once. It meets every request in the chain, uses up the spare pair, and shelves the last pair with its kind. That a crash saves all of that or none is only tested.
+- A pair with no donor gets onto the shelf only by being left over from a handover.
+- Only a coach plans or confirms a handover, and its time is never cleared once it's set.
 
-These are proved of particular functions.
+**Who gets a pair**
+- A new chain is the longest that the free runners allow, with each taking a pair that suits them. A tie goes to the longest wait at the first step that differs.
+- An older spare pair chooses its chain before a newer one.
+- No pair sits on the shelf while a free runner whom it suits could take it.
+- Those three rules have three exceptions, which are proved too. A new chain never offers a runner their own spare pair, never offers them a pair that they've said no to, and never includes them if a coach has left them out of that spare pair's chains.
+- When a coach goes on without a runner, the chain that the same spare pair then starts doesn't have them in it.
+- Nobody backdates a request or a pair. Waits go by the server's clock, and two that began in the same millisecond may go in either order.
 
-| What's proved | Where the proof stops |
-|-|-|
-| A pair suits a runner just when they've ticked its kind, or all four if it's "Not sure" | |
-| A runner who changes only their ticks leaves their chain as it was, if the pair that they'd take still suits them | That nobody is emailed, and the form's warning, are only tested |
-| A valid request, change of request, offer, change of a shelved pair's kind, yes, no or handover isn't refused, and is recorded as it was given. Nor is withdrawing one's own request or pair | This is about the State's methods, and calls that don't panic. The exports that call them also refuse a stale screen, and are only tested |
-| A handover leaves everyone else's request, and every other spare pair, as it was. Changing a request or a shelved pair's kind doesn't undo a runner's no, or a coach's going on without them | That no other action undoes those, apart from reconsidering or leaving the line, is only tested |
-| Remind succeeds just when a coach asks and the chain is open and awaits an answer. It then asks for an email to each runner who hasn't agreed, and to nobody else. It changes no request, spare pair or other chain, and a refused one records nothing and asks for no email | Queueing those emails, holding them and their words are only tested |
-| The last check before a reminder goes passes only if that runner's step still awaits their answer | That the sender makes this check, just before the email's last line, is only tested. An answer can still cross with an email that has passed it |
-| When Remind was last pressed is left out of a chain that's shown to anyone but a coach, or that has ended | |
-| A chain that's shown to anyone but a coach has no other person's name or id, even in why it was called off, and describes only the pairs that they handle | |
-| None of the six queries that someone other than a coach may call depends on another person's name, even in a refusal | A new query has to be added to src/privacy.stet. That no id, email address or mutation's reply gives a person away is tested, by playing a scene with two different people and comparing what outsiders are sent. Those scenes have open chains, handovers, and each reason for calling a chain off that names a runner. They don't compare timing or mail |
+**Chains**
+- An open chain still matches its runners' requests, and its spare pair is still on offer.
+- No runner or spare pair is in two open chains.
+- A chain's steps never change, and one that has ended stays as it is.
+- Nobody agrees for someone else, and no yes is dropped.
+- Only a chain's runners, its donor or a coach can call it off, and the reason that's recorded is true.
+- Only a coach records a reminder, and only for an open chain that awaits an answer. It changes nothing else about that chain, and a new chain has none.
 
-The proofs take the store's own code on trust, and the role that it gives for a caller. Everything else is only tested: the screens, the totals, the forecasts, the count of who has waited longer, the mail, opening data from before there were kinds or reminders, who may manage accounts, and that someone who is disabled or changes role loses their request or their offers. Generated seasons compare the State, the whole server and its mail with plain models. The hourly limit on mail, which covers reminders, is also tested with crashes and with a relay that fails, and goes by the server's clock. The app can't hide who turns up at a handover, or a name that someone writes in a pair's description or a handover's place.
+**Requests and spare pairs**
+- Nobody changes the size, the ticks or the pair in someone else's request, or saves a request in their name.
+- Only a spare pair's kind can be edited, only by a coach, and only while it's in no open chain.
+
+### Proved of particular actions and answers
+
+- A pair suits a runner just when they've ticked its kind, or all four if it's "Not sure".
+- A valid request, change of request, offer, yes, no, handover or change of a shelved pair's kind is accepted, and recorded as it was given. Withdrawing one's own request or pair is accepted too. This assumes that the call doesn't crash.
+- A runner who changes only their ticks leaves their chain as it was, if the pair that they'd take still suits them.
+- A handover leaves everyone else's request, and every other spare pair, as it was.
+- A runner who changes their request keeps their own noes, and stays out of any chains that a coach has left them out of. Setting a shelved pair's kind undoes neither, for anyone.
+- Remind is accepted just when a coach asks, and the chain is open and awaits an answer. It then asks for a reminder for exactly the runners who haven't agreed, and changes no request, spare pair or other chain. A refused one records nothing and asks for no reminder.
+- The last check before a reminder goes passes only if that runner's step still awaits their answer. They may still answer while the email is on its way.
+- When Remind was last pressed is shown only to coaches, and only while the chain is open.
+- A chain that's shown to anyone but a coach has no other person's name or id, and describes only the pairs that its reader handles.
+- Nothing that someone other than a coach can look up depends on another person's name, even in a refusal. That covers today's six queries, and a new one has to be added to src/privacy.stet.
+
+### Where the proofs stop
+
+- **They take the store on trust,** both its code and the role that it gives for a caller.
+- **They begin from an empty store.** On data that another release saved, the server won't start unless every open chain matches its requests and its spare pair, and shares neither with another. It doesn't look there for a pair that's on the shelf though someone could take it. The next change to a request or a pair would start that pair's chain. A chain in which an earlier release offered a runner their own spare pair stays open.
+- **They go by the noes that are on record,** and by whom a coach is recorded as having left out. It's only tested that nobody is put on that record wrongly, that a no to a runner's old pair still counts after they edit its description, and that no other action undoes a no, apart from reconsidering or leaving the line.
+- **Two rules are checked as the server runs, and not proved.** Each pair in a chain comes from the step before, and is larger than the one that's passed on. And a no isn't carried over to a pair in another size.
+
+### Only tested
+
+- All the mail: that it's sent, when, in what words, that no other goes with it, and that a reminder's last check is made. The hourly limit goes by the server's clock, and is also tested with crashes and a relay that fails. REVIEWS.md has two bugs that such a relay brings out.
+- The screens, and the code between them and the proved actions, which also refuses a press from a screen that's out of date.
+- The totals, the forecasts, and the count of who has waited longer.
+- Who may manage accounts, and that someone who is disabled or changes role loses their request or their offers.
+- That nothing else, such as an id, an email address or the reply to an action, gives away who has asked for a pair. These tests play a scene with two different people, and compare what outsiders are sent. They don't compare timing or mail.
+- Opening data from before there were kinds or reminders.
+
+Generated seasons also compare the whole server, and its mail, with plain models.
+
+The app can't hide who turns up at a handover, or a name that someone writes in a pair's description or a handover's place.
 
 ## Finding your way
 
