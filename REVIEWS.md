@@ -36,3 +36,35 @@ NOTES.md or README.md allows each of these, and I saw each on the built server.
 - **A runner can undo a coach's going on without them.** Kim went on without Ann, which left Sam's pair on the shelf. Ann pressed Reconsider, and at once the same chain was waiting for her again.
 - **A no can follow the wrong pair.** Bo said no to Ann's 9. When she replaced it with another 9 of another kind, he wasn't offered that. When she took her pair off and listed the first one again, he was asked again about the pair that he'd refused.
 - **A name in a handover's place is shown to the donor.** With "Ann's locker" as the place, Sam learns that Ann has asked for shoes. The form doesn't warn the coach of that.
+
+## 2027-01-09, a second review, of fa8feb1
+
+I looked where the first review didn't, and found one small bug, on the handover's checklist. The program hasn't changed since that review, so its two bugs are still open.
+
+### What I tried
+
+- The built server in Chromium: the same pair offered twice, forms after a reload, Back or Escape, a second person at the same browser, two coaches planning one handover, and sorting and searching the tables. Also a role that ends while its screen is open, a 50-second outage, and a chain of 18 on a phone.
+- Accounts: joining with a wrong code, an invitation opened while someone else is signed in, calls still arriving when their maker is disabled or demoted, and two head coaches demoting each other at once, 100 times.
+- A real SMTP relay that hung on one runner while Remind was pressed, and addresses with apostrophes, accents and stray dots.
+- Data that the very first release saved, a log cut short, a data folder behind a link, and a second server on the same folder.
+- 186 runners, 1,000 pairs on the shelf and 2,000 ended chains. The slowest query that I timed took 43 ms.
+
+I couldn't try README.md's `stet deploy docker` or out/backup, or the `--verify` part of its release, since they need tools that weren't installed. The release itself passed.
+
+### The bug
+
+**The handover's checklist shows a pair going the wrong way if both people's names are in Arabic or Hebrew script.**
+
+- *Input:* Layla, whose name is entered as `ليلى حسن`, needs a 10 and has a 9. Omar, entered as `عمر خالد`, needs a 9 and has an 8. Cy needs an 8 and has a 7. Sam offers a 10, all three agree, and a coach presses Hand over.
+- *Right answer:* in the row for the 9, the arrow points from Layla to Omar, as every other row's points from the giver to the taker. The coach hands the shoes out by this list, and a handover can't be undone.
+- *What it did:* Chromium drew Omar's name on the left, then an arrow pointing right, then Layla's. So the list sends both the 10 and the 9 to Layla, has Omar give up both the 9 and the 8, and gives him nothing. A donor and a runner with Hebrew names were swapped in the same way. Rows with one such name were right, and so was the chain that's saved. The page's text is in the right order, so it only shows in a picture.
+
+### For the owner to decide
+
+I saw each of these on the built server.
+
+- **A head coach's invitations outlive them.** One invited a second address of their own as a head coach, and was then disabled. The link still worked, and made them a head coach again. Until it's used, it can be withdrawn on People, but nothing there says who sent it.
+- **A coach's removal is recorded as the runner's own doing.** Kim removed Fay, who had agreed, and the history's reason was "Fay left the line". NOTES.md's rule 11 says that the reason is true, and this is only loosely so. Fay is given no reason, and her only email was "Your handover is off", since a time had been set.
+- **The coach who planned a handover isn't emailed when it's called off.** Lee set the time, and Kim then removed a runner. The runners were told, and Lee wasn't.
+- **A pair can sit on the shelf beside the runner who needs it, and coaches aren't shown why.** Kim went on without Bo, who hadn't answered, and handed over, which shelved the 9 that he needs. Line shows him as "Waiting" for a 9, above a 9 that "nobody can take yet". Only Bo can undo that. He gets no email, and his screen calls it a pair "that you've passed on".
+- **Coaches can't tell two runners with one name apart,** except by their order in the chain. "Go on without…" listed "Alex Kim" twice. Nobody can change a name once its account is in use.
