@@ -31,6 +31,8 @@
 
 ### Who may see and do what
 
+A head coach who is disabled or demoted can't become a coach again by an invitation that was already out.
+
 Only coaches learn who has asked for a pair. Everyone who's let in sees sizes, and the kinds that are wanted in each, as soon as they're listed. A pair's kind is part of its description, and a runner's ticks are part of their request.
 
 | Person | Sees | Does |
@@ -65,6 +67,7 @@ Only coaches learn who has asked for a pair. Everyone who's let in sees sizes, a
 - A handover's time is optional, and can't be set in the past.
 - Someone who is disabled loses their request and their offers. Someone who stops being a runner loses their request, and one that's still on its way is refused.
 - Coaches can withdraw an invitation until it's accepted, which ends its link and frees the address. Only a head coach can withdraw one to be a coach.
+- Disabling a head coach who has accepted, or giving them another role, withdraws every unaccepted invitation to be a coach or a head coach, whoever sent it. The question that confirms the change says so. Enabling them brings none back.
 - Runners get an email when they have a step to answer, and coaches when everyone has agreed. A chain's runners and its donor get one when its handover's time is set, or if it's called off before that time.
 - A reminder is the email about a step to answer, with one more line: "Your coach is waiting for your answer." It's dropped if the runner answers or the chain ends before it can be sent.
 - The emails about a step to answer and a chain that's ready are limited, each separately for each person. One goes at once, unless that person was sent it less than an hour ago, and then it's held. When the hour is up, one email goes in place of all that were held, and starts another hour. None goes unless one of those steps still awaits their answer, or one of those chains is still ready and they're still a coach.

@@ -8,7 +8,9 @@ NOTES.md has the rules, and what each kind of person may see and do.
 
     ADMIN_EMAIL=you@example.com ADMIN_PASSWORD=a-long-password stet run --watch
 
-Open http://127.0.0.1:8081 and sign in with those, as the head coach. Anyone can then join, and waits for a coach to let them in as a runner or a supporter. Coaches can also invite people. `stet run` prints the mail, with its codes and links. The server starts with no settings too, but then there's no coach to let anyone in. Head coaches can demote or disable each other.
+Open http://127.0.0.1:8081 and sign in with those, as the head coach. Anyone can then join, and waits for a coach to let them in as a runner or a supporter. Coaches can also invite people. `stet run` prints the mail, with its codes and links. The server starts with no settings too, but then there's no coach to let anyone in.
+
+Head coaches can demote or disable each other, which withdraws every unaccepted invitation to be a coach or a head coach. Other invitations stay, and so do accepted accounts. So if the one who's removed already has a second account, it keeps its role: look through People for coaches whom you don't know.
 
     stet test               # needs Node 22.15 or later
     stet test --scripts     # also runs the built server, and needs Python 3 and Chromium
@@ -72,6 +74,7 @@ These hold for every change that the server saves, including any kind that's add
 - The screens, and the code between them and the proved actions, which also refuses a press from a screen that's out of date.
 - The totals, the forecasts, and the count of who has waited longer.
 - Who may manage accounts, and that someone who is disabled or changes role loses their request or their offers.
+- That removing a head coach withdraws the invitations to be a coach, and no others. That's also tested with generated changes to accounts, and with an invitation that's sent at the same moment.
 - That nothing else, such as an id, an email address or the reply to an action, gives away who has asked for a pair. These tests play a scene with two different people, and compare what outsiders are sent. They don't compare timing or mail.
 - Opening data from before there were kinds or reminders.
 

@@ -81,8 +81,26 @@ Invitation is backend.Change {
 
 // Removes someone who hasn't accepted, which ends their link and frees their address.
 export mutation withdraw(staff: Staff, edit db: State, edit tx: Tx, id: Text) {
+  withdraw_invitation(staff, edit db, edit tx, id)
+}
+
+fn withdraw_invitation(staff: Staff, edit db: State, edit tx: Tx, id: Str) {
   members.withdraw_invitation(edit tx, id, members.as_staff(staff), database)
   db.names.remove(id)
+}
+
+// For a head coach who is being removed. Any of these could be for another address of theirs, and
+// who sent it wouldn't tell, since they could have promoted someone else's invitee.
+fn withdraw_coach_invitations(staff: Staff, edit db: State, edit tx: Tx) {
+  for member in tx.members.list().items {
+    if member.invited and member.role >= Role.coach.rank {
+      withdraw_invitation(staff, edit db, edit tx, member.id)
+    }
+  }
+}
+
+fn is_accepted_head_coach(tx: Tx, id: Str) -> Bool {
+  tx.members.get(id) is some(member) and member.role >= Role.head_coach.rank and not member.invited
 }
 
 // This refuses if another coach got there first, so that it can't undo their choice.
@@ -93,7 +111,9 @@ export mutation let_in(staff: Staff, edit _db: State, edit tx: Tx, id: Text, rol
 }
 
 export mutation set_role(staff: Staff, edit db: State, edit tx: Tx, id: Text, role: Role) {
+  is_demotion = is_accepted_head_coach(tx, id) and role is not :head_coach
   give_role(staff, edit tx, id, role)
+  if is_demotion { withdraw_coach_invitations(staff, edit db, edit tx) }
   match role {
     :newcomer => db.remove_leaver(edit tx, id)
     :supporter | :coach | :head_coach => db.remove_from_line(edit tx, id)
@@ -116,6 +136,7 @@ export mutation set_disabled(
 ) {
   if is_disabled {
     members.disable(edit tx, id, members.as_staff(staff), database)
+    if is_accepted_head_coach(tx, id) { withdraw_coach_invitations(staff, edit db, edit tx) }
     db.remove_leaver(edit tx, id)
   } else {
     members.enable(edit tx, id, members.as_staff(staff), database)

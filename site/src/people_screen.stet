@@ -110,10 +110,19 @@ view PersonMenu(person: Person, roles: List<Role>) {
   </menus.Menu>
 }
 
+fn is_accepted_head_coach(person: Person) -> Bool {
+  person.role is :head_coach and not person.is_invited
+}
+
+const invitations_warning =
+  "Every unaccepted invitation to be a coach or a head coach will be withdrawn, whoever sent it."
+
 fn change_role(person: Person, role: Role) {
   question = "Make {person.name} a {role.label.lower_ascii()}?"
   detail = if person.role is :runner {
     "If they're in line for a pair, they lose their place."
+  } else if is_accepted_head_coach(person) {
+    invitations_warning
   } else {
     ""
   }
@@ -124,7 +133,8 @@ fn change_role(person: Person, role: Role) {
 }
 
 fn disable(person: Person) {
-  detail = "They won't be able to sign in, and their request and offers are withdrawn."
+  var detail: Text = "They won't be able to sign in, and their request and offers are withdrawn."
+  if is_accepted_head_coach(person) { detail.add(" {invitations_warning}") }
   if await dialog.confirm(
     "Disable {person.name}?",
     detail,
