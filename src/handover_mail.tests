@@ -1,6 +1,8 @@
 // The emails about handovers, which each person has to get in order.
 import calls { Edit }
-import server/scenarios { kill, set_peer, start, wait }
+import random
+import tasks
+import server/scenarios { Behavior, checkpoint, kill, set_peer, set_peer_behavior, start, wait }
 import ../share/meeting { Meeting, Venue }
 import ./coaching
 import ./helpers { chain_id, describe_pair }
@@ -128,5 +130,134 @@ test "those three days begin at the first failure, however long the server was d
     set_peer("smtp", :ok)
     team.wait_until(102)
     expect team.handover_mail_to("bo") == [new_time, off]
+  })
+}
+
+// ## Whatever happens
+// Times here are in milliseconds since the scene began.
+
+const readers: List<Text> = ["ann", "bo", "cy", "sam"]
+
+// Something that a person is to be told, which is true from `from` until `until`, if that comes.
+data Owed { name: Text, subject: Text, from: Int, until: Int? = none }
+
+// The server's own work takes a little time.
+const leeway = 5_000
+
+// Each email has to be the next one that's owed. One may be skipped only if it stopped being true.
+fn Team.expect_in_order(self, name: Str, owed: [Owed]) {
+  sent = @since.outgoing_calls("MAIL {name}@example.com")
+    .filter(call => call.header("subject").starts_with("Your handover"))
+  var next = 0
+  for news in owed.filter(it => it.name == name) {
+    is_next = sent.get(next) is some(call)
+      and call.header("subject") == news.subject
+      and news.from <= call.at < (news.until else call.at) + leeway
+    if is_next { next += 1 } else { expect news.until is not none }
+  }
+
+  expect next == sent.size
+}
+
+test "however plans change and the relay fails, everyone is told what happened, in order" (
+  seed: u32,
+) with scenarios {
+  set_time_limit(10m)
+  play(() => {
+    team = new_team()
+    var rng = random.new(seed), owed = List<Owed>(), hour: Int? = none
+    for turn in 0..30 {
+      now = checkpoint().since
+      failure: scenarios.PeerResponse = :status([421, 451, 530, 550, 552, 554][rng.below(6)])
+      match rng.below(12) {
+        0..=3 => {
+          hour = turn
+          team.plan(hour: turn)
+          for name in readers { owed.push(Owed { name, subject: new_time, from: now }) }
+        }
+        4..=6 => {
+          (editor, client) = if rng.below(2) == 0 {
+            ("ann", copy team.ann)
+          } else {
+            ("bo", copy team.bo)
+          }
+
+          describe_pair(client, "Edit {turn}")
+          for edit news in owed {
+            if news.subject != off and news.until is none { news.until = now }
+          }
+
+          if hour.take() is not none {
+            for name in readers.filter(it => it != editor) {
+              owed.push(Owed { name, subject: off, from: now })
+            }
+          }
+        }
+        7 => set_peer("smtp", if rng.below(2) == 0 { :down } else { failure }, optional: true)
+        8 => set_peer_behavior(
+          "smtp",
+          Behavior { response: failure, path: "{readers[rng.below(4)]}@example.com" },
+          optional: true,
+        )
+        9 | 10 => set_peer("smtp", :ok, optional: true)
+        else => {
+          kill()
+          start([])
+        }
+      }
+
+      wait([10s, 1m, 6m][rng.below(3)])
+    }
+
+    set_peer("smtp", :ok, optional: true)
+    wait(1h, jumps: 30)
+    for name in readers { team.expect_in_order(name, owed) }
+  })
+}
+
+// After a crash or a lost reply, an email may go twice in a row.
+test "whatever fails as they go, none is lost or overtaken" with scenarios {
+  set_time_limit(5m)
+  play(() => {
+    team = new_team()
+    team.plan()
+    wait(1s)
+    set_peer("smtp", :down)
+    describe_pair(team.ann, "Edited")
+    team.plan()
+    set_peer("smtp", :ok, optional: true)
+    simulate(() => wait(10s))
+    wait(1h, jumps: 30)
+    for name in ["bo", "cy", "sam"] {
+      var mail = List<Text>()
+      for subject in team.handover_mail_to(name) {
+        if mail.last() != subject { mail.push(subject) }
+      }
+
+      expect mail == [new_time, off, new_time]
+    }
+  })
+}
+
+test "a handover that's moved as it's called off is never announced after that" with scenarios {
+  set_time_limit(5m)
+  play(() => {
+    team = new_team()
+    team.plan()
+    planned = team.kim.send(Server.coaching.open_chains())[0].meeting
+    moving = Edit.of(planned, planned.map(it => Meeting { ..it, at: it.at + 1h }))
+    simulate(only: [], () => {
+      _ = tasks.map_index(2, i => match i {
+        0 => team.lee.post_call(Server.coaching.set_meeting(team.chain, moving))
+        else => team.ann.post_call(Server.steps.decline(team.chain))
+      })
+
+      wait(1s)
+    })
+
+    for name in ["bo", "cy", "sam"] {
+      mail = team.handover_mail_to(name)
+      expect mail.find(off) == mail.size - 1
+    }
   })
 }
