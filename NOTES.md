@@ -28,6 +28,7 @@
 1. Whatever anyone does, nobody is sent "There's a pair of spikes for you" twice within an hour, or "A chain is ready for its handover" twice within an hour.
 2. So long as mail can be sent, a runner whose step has gone unanswered for an hour has been emailed since it was proposed.
 3. A reminder goes only to a runner whose step still awaits their answer.
+4. Nobody gets the emails about their handovers out of order, through any failure or restart. Those are the ones whose subject begins "Your handover".
 
 ### Who may see and do what
 
@@ -69,6 +70,8 @@ Only coaches learn who has asked for a pair. Everyone who's let in sees sizes, a
 - Coaches can withdraw an invitation until it's accepted, which ends its link and frees the address. Only a head coach can withdraw one to be a coach.
 - Disabling a head coach who has accepted, or giving them another role, withdraws every unaccepted invitation to be a coach or a head coach, whoever sent it. The question that confirms the change says so. Enabling them brings none back.
 - Runners get an email when they have a step to answer, and coaches when everyone has agreed. A chain's runners and its donor get one when its handover's time is set, or if it's called off before that time.
+- An email about a handover waits until that person's earlier ones have been sent, dropped or given up. It doesn't wait for any other kind. The news of a plan is dropped if its chain ends before it can be sent. If it's unknown whether one went, it goes again, before the next.
+- "Your handover is off" is given up when a try fails three days after its first failure. While it waits behind another email, that one's failures count as its own.
 - A reminder is the email about a step to answer, with one more line: "Your coach is waiting for your answer." It's dropped if the runner answers or the chain ends before it can be sent.
 - The emails about a step to answer and a chain that's ready are limited, each separately for each person. One goes at once, unless that person was sent it less than an hour ago, and then it's held. When the hour is up, one email goes in place of all that were held, and starts another hour. None goes unless one of those steps still awaits their answer, or one of those chains is still ready and they're still a coach.
 - A reminder counts as an email about a step to answer, so it's held like one, and starts an hour like one. The email that goes in place of those that were held has the added line only if one of them was a reminder of the step that now awaits an answer.

@@ -87,7 +87,7 @@ The app can't hide who turns up at a handover, or a name that someone writes in 
 - src/matching.stet finds chains, and src/records.stet has the rows that are saved.
 - src/state.stet has the tables. Its parts are rules.stet, access.stet, showing.stet, lookups.stet, totals.stet and those in changes/. The tables are private to that module. They aren't `Private` rows, since those leave a row's owner public, and here that's the secret.
 - src/promises.stet and src/validity.stet, also parts of it, state what's proved of every change. src/privacy.stet has the proof about names, and src/proofs/ has lemmas. None of them runs.
-- src/news.stet sends the mail about chains, including reminders, and src/changes/quiet_hours.stet keeps track of its hourly limit.
+- src/news.stet words the mail about chains, and sends the kinds that have an hourly limit, which src/changes/quiet_hours.stet keeps track of. src/handover_mail.stet sends the rest in order, from each person's outbox in src/changes/outbox.stet.
 - The other files in src/ export what the screens in site/src/ call. share/ is for both sides.
 - test/ has the scripts that run the built server. test/data/ has small stores that the last releases without kinds and without reminders saved.
 

@@ -116,6 +116,21 @@ test "only the news that a handover is off is given up, after three days, and ho
   })
 }
 
+// The scene's own relay takes the email before it stalls, so this plays one that says nothing.
+test "a try that runs out of time is a failure too" with scenarios {
+  play(() => {
+    team = planned_team()
+    scenarios.listen_at("relay", 2525)
+    start(["SMTP=127.0.0.1:2525"])
+    describe_pair(team.ann, "Edited")
+    team.plan()
+    team.wait_until(11 + 74)
+    start(["SMTP={scenarios.mail_relay_address("smtp")}"])
+    team.wait_until(11 + 75)
+    expect team.handover_mail_to("bo") == [new_time, new_time]
+  })
+}
+
 test "those three days begin at the first failure, however long the server was down"
     with scenarios {
   play(() => {

@@ -44,8 +44,11 @@ Notices is jobs.Queue {
   Value = Notice
 }
 
-// The mail is saved with the change, so it's sent only if that is.
+// The mail is saved with the change, so it's sent only if that is. It may go in any order, so the
+// news of a handover takes State.announce instead.
 pub fn tell(edit tx: Tx, user_ids: [Text], news: News, chain_id: Str) {
+  require news.is_limited()
+
   for user_id in user_ids {
     Notices {}.add(edit tx, user_id, Notice { news, user_id, chain_id })
   }
@@ -75,25 +78,30 @@ fn send(mailer: Mailer, site_url: Href, job: jobs.Job<Notice>) -> Fate {
   }
 
   if database.state().is_quiet(user_id, news) { return :held }
-  member = database.members().get(user_id) else return :dropped
-  if member.disabled or (news is :all_agreed and member.role < Role.coach.rank) { return :dropped }
+  message = compose(mailer, site_url, user_id, news, is_reminder: is_reminder) else return :dropped
+  send_limited(mailer.relay, job, message)
+}
+
+// Returns none if the person is no longer someone who gets that news.
+pub fn compose(
+  mailer: Mailer,
+  site_url: Href,
+  user_id: Str,
+  news: News,
+  is_reminder: Bool = false,
+) -> smtp.Mail? {
+  member = try database.members().get(user_id)
+  if member.disabled or (news is :all_agreed and member.role < Role.coach.rank) { return none }
 
   address =
     smtp.Address.parse_international(member.name) else fail jobs.give_up(error.other("bad address"))
   added_line = if is_reminder { "Your coach is waiting for your answer.\n" } else { "" }
-  message = smtp.Mail {
+  smtp.Mail {
     sender: smtp.Mailbox { name: "Spikes Down the Line", address: mailer.sender },
     to: [smtp.Mailbox { name: "", address }],
     subject: news.subject,
     text: "{news.subject}.\n\n{added_line}{news.advice}: {site_url}\n",
   }
-
-  if news.is_limited() { return send_limited(mailer.relay, job, message) }
-  with mail.Transport = mailer.relay {
-    jobs.require_sent(mail.try_send(job.idempotency_key, message))
-  }
-
-  :sent
 }
 
 // The hour is saved just before the relay gets the email's last line, so neither a crash nor
@@ -128,7 +136,7 @@ fn clear_to_send(edit db: State, notice: Notice, now: Moment) -> Bool {
 fn save_fate(edit db: State, edit tx: Tx, notice: Notice, fate: Fate) {
   Notice { news, user_id, .. } = notice
   match fate {
-    :sent => if news.is_limited() { db.record_sent(user_id, news, tx.now) }
+    :sent => db.record_sent(user_id, news, tx.now)
     :held => db.hold_news(user_id, news, notice.chain_ids(), notice.is_reminder, tx.now)
     :dropped => {}
   }

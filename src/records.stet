@@ -1,6 +1,7 @@
 // The kinds of row that the server saves. No row can be made that breaks its `where`.
 import ../share/meeting { Meeting }
 import ../share/shoes { Shoes, ShoeSize, Ticks, all_ticked, suits }
+import ./news { News }
 
 // One real pair, which keeps its id as it's passed on.
 pub data Pair { id: Text, shoes: Shoes }
@@ -113,6 +114,9 @@ pub fn Chain.people(self) -> List<Text> {
 // the chains that they'd otherwise have been told about, and `reminders` of those among them that a
 // coach has reminded them of.
 pub data QuietHour { until: Moment, held: List<Text> = [], reminders: List<Text> = [] }
+
+// An email about a handover that hasn't gone yet. `id` lets a mailbox hide a second copy.
+pub data Letter { id: Text, news: News, chain_id: Text, failing_since: Moment? = none }
 
 // The brief's promises about any chain that exists. If a `where` above is weakened, this fails.
 pub proof fn chains_keep_their_promises(chain: Chain) {

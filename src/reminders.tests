@@ -14,7 +14,6 @@ import ./line
 import ./mailed_team { Team, clock_time, new_team }
 import ./main { play }
 import ./offers
-import ./people { coach, supporter }
 import ./requests
 import ./shown { ShownChain }
 import ./steps

@@ -6,6 +6,7 @@ import ./account_mail
 
 import ./board
 import ./coaching
+import ./handover_mail
 import ./history
 import ./line
 import ./news
@@ -38,6 +39,7 @@ pub fn add(edit router: backend.Router) {
   backend.add_sign_out(edit router, database)
   router.background(() => account_mail.send_codes(database))
   router.background(() => account_mail.send_links(database))
+  router.background(() => handover_mail.send_all())
   router.background(() => news.send_all())
   router.background(() => news.release_held())
 }

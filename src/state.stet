@@ -2,6 +2,7 @@
 // the reply is sent. This module's parts are the only code that can touch its private tables.
 part access
 part changes/chains
+part changes/outbox
 part changes/quiet_hours
 part changes/requests
 part changes/spares
@@ -20,9 +21,10 @@ import server/saved_state
 import server/store
 import ../share/meeting { Meeting }
 import ../share/shoes { Kind, Shoes, ShoeSize, Ticks, suits }
+import ./handover_mail
 import ./matching { Line }
 import ./news { News }
-import ./records { Cause, Chain, Pair, QuietHour, Request, Spare, Status, Step }
+import ./records { Cause, Chain, Letter, Pair, QuietHour, Request, Spare, Status, Step }
 import ./shown { Outcome, Runner, ShownChain, ShownPair, ShownStep }
 import ../share/roles
 import ../share/roles { Role }
@@ -39,6 +41,9 @@ pub type State {
   // The key is a user's id and the name of the news.
   quiet_hours: store.Table<(Text, Text), QuietHour, store.InMemory, QuietHourIndexes> =
     store.Table(),
+
+  // The key is a user's id and the email's number.
+  outbox: store.Table<(Text, Int), Letter> = store.Table(),
 }
 
 pub State is store.Tables
@@ -106,7 +111,7 @@ pub State is saved_state.Stored {
   // rules.stet, validity.stet and promises.stet say what each one means.
   fn rules(before: State, after: State, edit tx: saved_state.Tx) {
     // A new table won't compile until it's listed here.
-    State { names: _, requests: _, spares: _, chains: _, quiet_hours: _ } = after
+    State { names: _, requests: _, spares: _, chains: _, quiet_hours: _, outbox: _ } = after
 
     kept_names =
       tx.keeps_rule("only a coach can set someone else's name", names_are_own(before, after, tx))

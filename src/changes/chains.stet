@@ -193,7 +193,7 @@ pub fn State.set_meeting(
   planned = meeting else fail calls.invalid("A handover's time can be changed, but not cleared.")
   if planned.at <= tx.now { fail calls.invalid("That time has already passed.") }
 
-  news.tell(edit tx, others_in(chain, tx.user_id), :meeting_set, chain_id)
+  @announce(edit tx, others_in(chain, tx.user_id), :meeting_set, chain_id)
   @chains.put(chain_id, Chain { ..chain, meeting })
   meeting
 }
@@ -272,7 +272,7 @@ fn State.call_off(edit self, edit tx: Tx, chain_id: Str, take cause: Cause) {
   var chain = @chains.get(chain_id) else return
   if chain.status is not :open { return }
   if chain.meeting is some(meeting) and meeting.at > tx.now {
-    news.tell(edit tx, others_in(chain, tx.user_id), :meeting_off, chain_id)
+    @announce(edit tx, others_in(chain, tx.user_id), :meeting_off, chain_id)
   }
 
   chain.status = :called_off(tx.now, cause)

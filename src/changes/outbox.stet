@@ -1,0 +1,40 @@
+// The emails about handovers that haven't gone yet. Each person's are numbered in the order that
+// things happened, and handover_mail.stet only ever sends their first.
+part of state
+
+// How long the news that a handover is off is tried for. It never stops being true.
+const give_up_after = 72h
+
+// The mail is saved with the change, so it's sent only if that is.
+fn State.announce(edit self, edit tx: Tx, user_ids: [Text], kind: News, chain_id: Str) {
+  for user_id in user_ids {
+    @add_to_outbox(edit tx, user_id, Letter { id: tx.new_id(), news: kind, chain_id })
+  }
+}
+
+pub fn State.add_to_outbox(edit self, edit tx: Tx, user_id: Str, take letter: Letter) {
+  last = @outbox.all().under(user_id).reversed().limit(1).keys().first()
+  @outbox.insert((user_id, (last?.1 else 0) + 1), letter)
+  handover_mail.keep_sending(edit tx, user_id)
+}
+
+// Returns the email with its number.
+pub fn State.first_in_outbox(self, user_id: Str) -> (Int, Letter)? {
+  @outbox.all().under(user_id).limit(1).map(row => (row.key().1, copy row.value())).first()
+}
+
+pub fn State.remove_from_outbox(edit self, user_id: Str, number: Int) {
+  @outbox.remove((user_id, number))
+}
+
+// A try has failed, which counts against the emails that wait behind it too.
+pub fn State.record_outbox_failure(edit self, user_id: Str, now: Moment) {
+  for key in @outbox.all().under(user_id).keys() {
+    letter = @outbox.get(key) else never
+    if letter.news is not :meeting_off { continue }
+    match letter.failing_since {
+      none => @outbox.put(key, Letter { ..letter, failing_since: now })
+      some(since) => if now - since >= give_up_after { @outbox.remove(key) }
+    }
+  }
+}
