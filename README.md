@@ -76,7 +76,7 @@ These hold for every change that the server saves, including any kind that's add
 - Who may manage accounts, and that someone who is disabled or changes role loses their request or their offers.
 - That removing a head coach withdraws the invitations to be a coach, and no others. That's also tested with generated changes to accounts, and with an invitation that's sent at the same moment.
 - That nothing else, such as an id, an email address or the reply to an action, gives away who has asked for a pair. These tests play a scene with two different people, and compare what outsiders are sent. They don't compare timing or mail.
-- Opening data from before there were kinds or reminders.
+- Opening data from before there were kinds, reminders or an outbox.
 
 Generated seasons also compare the whole server, and its mail, with plain models.
 
@@ -89,7 +89,7 @@ The app can't hide who turns up at a handover, or a name that someone writes in 
 - src/promises.stet and src/validity.stet, also parts of it, state what's proved of every change. src/privacy.stet has the proof about names, and src/proofs/ has lemmas. None of them runs.
 - src/news.stet words the mail about chains, and sends the kinds that have an hourly limit, which src/changes/quiet_hours.stet keeps track of. src/handover_mail.stet sends the rest in order, from each person's outbox in src/changes/outbox.stet.
 - The other files in src/ export what the screens in site/src/ call. share/ is for both sides.
-- test/ has the scripts that run the built server. test/data/ has small stores that the last releases without kinds and without reminders saved.
+- test/ has the scripts that run the built server. test/data/ has small stores that the last releases without kinds, without reminders and without an outbox saved.
 
 The page uses Stet's look, data tables, dialogs, menus, toasts, avatars, icons and relative times. A size is a plain select and not a combobox, since there are only 31 and a phone's own picker suits them. So is a kind, and a runner's ticks are four checkboxes and not a MultiSelect, so that they're all in view. The history is a list that unfolds and not a data table, since each row opens into a drawing.
 

@@ -9,7 +9,7 @@ import server/mail
 import server/rules { no_caller }
 import ../share/roles { Role }
 import ./mail_settings { Mailer }
-import ./records { QuietHour }
+import ./records { Letter, QuietHour }
 import ./state { State, database }
 
 pub table News   | subject: Str                        | advice: Str {
@@ -157,4 +157,40 @@ fn release(edit db: State, edit tx: Tx, key: (Text, Text)) {
 
   chain_id = held.first() else return
   Notices {}.add(edit tx, user_id, Notice { news, user_id, chain_id, other_chain_ids: held[1..] })
+}
+
+// Releases from before the outbox kept the mail about handovers in this queue too. Call this before
+// the server starts, so that nothing new gets ahead of what they left.
+pub fn move_old_mail_to_outbox() {
+  waiting = database.change(no_caller(), (_, tx) => waiting_jobs(edit tx))
+  old_mail = waiting.filter(job => not job.value.news.is_limited()).sorted_by(job => job.added_at)
+  database.change(no_caller(), (db, tx) => {
+    for job in old_mail {
+      Notices {}.cancel(edit tx, job)
+      Notice { news, user_id, chain_id, .. } = job.value
+
+      // Those releases may already have sent the news of the next handover.
+      is_overtaken = news is :meeting_off
+        and db.planned_chains_since(user_id, job.added_at).any(id => {
+          not old_mail.any(it => it.value.user_id == user_id and it.value.chain_id == id)
+        })
+      if is_overtaken { continue }
+      failing_since = if job.earlier_tries > 0 { some(job.added_at) } else { none }
+      db.add_to_outbox(edit tx, user_id, Letter { id: job.idempotency_key, news, chain_id, failing_since })
+    }
+  })
+}
+
+// A queue only shows each owner's first job, so this takes them out one by one, and then undoes that.
+fn waiting_jobs(edit tx: Tx) -> List<jobs.Job<Notice>> {
+  var found = List<jobs.Job<Notice>>()
+  for member in tx.members.list().items {
+    while Notices {}.first_for(tx, member.id) is some(job) {
+      Notices {}.cancel(edit tx, job)
+      found.push(job)
+    }
+  }
+
+  tx.rollback()
+  found
 }

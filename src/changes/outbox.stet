@@ -38,3 +38,13 @@ pub fn State.record_outbox_failure(edit self, user_id: Str, now: Moment) {
     }
   }
 }
+
+// The ids of the person's open chains that began at that time or later, and have a handover planned.
+pub fn State.planned_chains_since(self, user_id: Str, since: Moment) -> List<Text> {
+  @chains.all_by(it => it.open_by_spare).keys().filter(id => {
+    @chains.get(id) is some(chain)
+      and chain.proposed >= since
+      and chain.meeting is not none
+      and chain.people().has(user_id)
+  })
+}
