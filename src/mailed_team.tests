@@ -18,9 +18,13 @@ pub data Team {
   since: Checkpoint,
 }
 
-pub fn new_team() -> Team {
+pub fn new_team() -> Team { new_team_after(() => {}) }
+
+// `set_up` runs just before the offer.
+pub fn new_team_after(set_up: fn()) -> Team {
   (ann, bo) = (in_line("ann", needs: 10.0, has: 9.0), in_line("bo", needs: 9.0, has: 8.0))
   (cy, sam, kim, lee) = (in_line("cy", needs: 8.0), supporter("sam"), coach("kim"), coach("lee"))
+  set_up()
   since = checkpoint()
   offer(sam, 10.0)
   wait(1s)
