@@ -1,8 +1,10 @@
 // An email is tried for as long as it's true, whatever the relay answers and however long it's
 // down.
+import random
 import server/scenarios { Behavior, kill, set_peer, set_peer_behavior, start, wait }
-import ./helpers { agree, chain_id, offer }
-import ./mailed_team { Team, new_team_after }
+import ./coaching
+import ./helpers { agree, describe_pair }
+import ./mailed_team { Team, new_team, new_team_after }
 import ./main { play }
 
 fn refuse(name: Str, status: Int) {
@@ -50,4 +52,77 @@ test "after an outage of 76 hours, each runner who hasn't answered gets one emai
     team.wait_until(3 * 24 + 14)
     expect ["ann", "bo", "cy"].map(name => team.kinds_to(name)) == [["step"], [], ["step"]]
   })
+}
+
+const everyone: List<Text> = ["ann", "bo", "cy", "sam", "kim", "lee"]
+const statuses: List<Int> = [421, 450, 451, 452, 500, 530, 535, 550, 551, 552, 553, 554]
+
+// Each kind of email that can stop being true is set off while some people's mail is failing.
+test "whoever is refused, however and for however long, gets what's true, and delays nobody" (
+  seed: u32,
+) with scenarios {
+  set_time_limit(10m)
+  play(() => {
+    var rng = random.new(seed)
+    (team, is_down) = (new_team(), rng.below(5) == 0)
+    (is_reminded, is_agreed) = (rng.below(2) == 0, rng.below(2) == 0)
+    refused = everyone.filter(_ => is_down or rng.below(3) == 0)
+    team.wait_until(11)
+    for name in refused { refuse(name, statuses[rng.below(statuses.size)]) }
+    if is_down { set_peer("smtp", :down) }
+
+    // They're spaced out, so that each comes after the relay has refused the one before.
+    if is_reminded {
+      team.kim.send(Server.coaching.remind(team.chain))
+    } else {
+      describe_pair(team.ann, "Edited")
+    }
+
+    for hour in [15, 16] {
+      wait(1s)
+      team.plan(hour: hour)
+    }
+
+    wait(1s)
+    if is_agreed {
+      for runner in [copy team.ann, copy team.bo, copy team.cy] { agree(runner) }
+    }
+
+    // By 11:00:10, everyone else has it all.
+    wait(5s)
+    step: Text = if is_reminded { "reminder" } else { "step" }
+    for name in everyone {
+      expected = if refused.has(name) { [] } else { owed_to(name, step, is_agreed) }
+      expect team.latest_kinds_to(name) == expected
+    }
+
+    if rng.below(2) == 0 {
+      kill()
+      start([])
+    }
+
+    wait([1m, 3h, 80h, 1000h][rng.below(4)], jumps: 20)
+    set_peer("smtp", :ok, optional: true)
+    wait(1h, jumps: 20)
+    for name in everyone {
+      is_answered = is_agreed and refused.has(name)
+      expect team.latest_kinds_to(name)
+        == owed_to(name, if is_answered { none } else { step }, is_agreed)
+    }
+  })
+}
+
+// What the person has been sent since the runners' emails at 9:00, in the order of the alphabet.
+fn Team.latest_kinds_to(self, name: Str) -> List<Text> {
+  @mail_to(name).filter(it => it != "9:00 step").map(it => Text(it.cut(' ').1 else never)).sorted()
+}
+
+fn owed_to(name: Str, step: Text?, is_agreed: Bool) -> List<Text> {
+  if name is "kim" | "lee" {
+    return if is_agreed { ["A chain is ready for its handover"] } else { [] }
+  }
+
+  var owed: List<Text> = ["Your handover has a new time", "Your handover has a new time"]
+  if name != "sam" and step is some(kind) { owed.push(kind) }
+  owed
 }

@@ -13,16 +13,6 @@ import ./steps
 const new_time = "Your handover has a new time"
 const off = "Your handover is off"
 
-// Kim plans the handover of the chain that's open, for this hour on Friday.
-fn Team.plan(self, hour: Int = 15, place: Venue = "The shed") {
-  chain = copy @kim.send(Server.coaching.open_chains())[0]
-  at = (Moment.checked_from_ms(@since.at) else never) + 96h + 1h * (hour - 9)
-  _ = @kim.send(Server.coaching.set_meeting(chain.id, Edit.of(chain.meeting, Meeting {
-    at,
-    place,
-  })))
-}
-
 fn Team.handover_mail_to(self, name: Str) -> List<Text> {
   @kinds_to(name).filter(it => it.starts_with("Your handover"))
 }

@@ -1,6 +1,8 @@
 // The team that the scenes about reminders and delivery share, and the mail that it's been sent.
-import calls { Seen }
+import calls { Edit, Seen }
 import server/scenarios { Checkpoint, TestClient, checkpoint, wait }
+import ../share/meeting { Meeting, Venue }
+import ./coaching
 import ./helpers { chain_id, in_line, offer }
 import ./offers
 import ./people { coach, supporter }
@@ -39,6 +41,16 @@ pub fn Team.wait_until(self, hour: Int, minute: Int = 0) {
 pub fn clock_time(ms_since_nine: Int) -> Text {
   minutes = ms_since_nine / 60_000
   "{9 + minutes / 60}:{(minutes % 60).zero_pad(2)}"
+}
+
+// Kim plans the handover of the chain that's open, for this hour on Friday.
+pub fn Team.plan(self, hour: Int = 15, place: Venue = "The shed") {
+  chain = copy @kim.send(Server.coaching.open_chains())[0]
+  at = (Moment.checked_from_ms(@since.at) else never) + 96h + 1h * (hour - 9)
+  _ = @kim.send(Server.coaching.set_meeting(chain.id, Edit.of(chain.meeting, Meeting {
+    at,
+    place,
+  })))
 }
 
 pub fn Team.take_pair_back(self) {
