@@ -126,3 +126,17 @@ fn owed_to(name: Str, step: Text?, is_agreed: Bool) -> List<Text> {
   if name != "sam" and step is some(kind) { owed.push(kind) }
   owed
 }
+
+// The relay's answer may be one that's also used for trouble of its own, such as a missing login.
+test "a runner who's refused again and again doesn't delay the coaches' email" with scenarios {
+  play(() => {
+    team = new_team()
+    team.wait_until(11)
+    refuse("ann", each(421, 451, 530, 552))
+    for _ in 0..20 { team.kim.send(Server.coaching.remind(team.chain)) }
+    wait(1s)
+    for runner in [copy team.ann, copy team.bo, copy team.cy] { agree(runner) }
+    wait(1s)
+    expect team.mail_to("kim") == ["11:00 A chain is ready for its handover"]
+  })
+}

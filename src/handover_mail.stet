@@ -22,13 +22,12 @@ pub fn keep_sending(edit tx: Tx, user_id: Str) {
 // Sends the mail until the server stops. account_mail.stet logs what's wrong with the settings.
 pub fn send_all() {
   (mailer, site_url) = (mail_settings.mailer(), mail_settings.site_url()) catch _ { return }
-  options = jobs.Options { give_up: :not_ever }
   Rounds {}.run(
     database,
-    :one_peer,
+    news.pace,
     job => send_first(mailer, site_url, job.value),
     go_on,
-    options: options,
+    options: news.retries,
   )
 }
 

@@ -62,10 +62,22 @@ pub fn remind(edit tx: Tx, runner_ids: [Text], chain_id: Str) {
   }
 }
 
+// A relay's answer about one address can look like trouble of its own, so each person's tries are
+// paced apart from the others'.
+pub const pace = jobs.Pace.peer_per_owner
+
+// No refusal is final, since a full mailbox gets emptied. A relay takes only a few connections at
+// once, so nobody's backlog may use them all.
+pub const retries = jobs.Options {
+  give_up: :not_ever,
+  max_concurrent: 8,
+  max_concurrent_per_owner: 1,
+}
+
 // Sends the mail until the server stops. account_mail.stet logs what's wrong with the settings.
 pub fn send_all() {
   (mailer, site_url) = (mail_settings.mailer(), mail_settings.site_url()) catch _ { return }
-  Notices {}.run(database, :one_peer, job => send(mailer, site_url, job), save_fate)
+  Notices {}.run(database, pace, job => send(mailer, site_url, job), save_fate, options: retries)
 }
 
 type Fate = sent | held | dropped
@@ -174,14 +186,21 @@ pub fn move_old_mail_to_outbox() {
         and db.planned_chains_since(user_id, job.added_at).any(id => {
           not old_mail.any(it => it.value.user_id == user_id and it.value.chain_id == id)
         })
+
       if is_overtaken { continue }
       failing_since = if job.earlier_tries > 0 { some(job.added_at) } else { none }
-      db.add_to_outbox(edit tx, user_id, Letter { id: job.idempotency_key, news, chain_id, failing_since })
+      db.add_to_outbox(edit tx, user_id, Letter {
+        id: job.idempotency_key,
+        news,
+        chain_id,
+        failing_since,
+      })
     }
   })
 }
 
-// A queue only shows each owner's first job, so this takes them out one by one, and then undoes that.
+// A queue only shows each owner's first job, so this takes them out one by one, and then undoes
+// that.
 fn waiting_jobs(edit tx: Tx) -> List<jobs.Job<Notice>> {
   var found = List<jobs.Job<Notice>>()
   for member in tx.members.list().items {
