@@ -36,7 +36,11 @@ pub view HandoverDialog(chain: ShownChain, on.close) {
         <label class="transfer">
           <input type="checkbox" checked={edit @is_here[i]}/>
           <span>
-            <strong>"{transfer.from} → {transfer.to}"</strong>
+            <strong>
+              <span class="giver">{transfer.from}</span>
+              <span class="arrow">" → "</span>
+              <span class="taker">{transfer.to}</span>
+            </strong>
             <small>
               "Size {size_text(transfer.pair.size)}"
               if transfer.pair.shoes is some(shoes) { ", {shoes.model} ({kind_text(shoes.kind)})" }
