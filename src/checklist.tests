@@ -1,4 +1,5 @@
 // How the handover's checklist is drawn. The page's text can't show that, so these run in Chromium.
+import random
 import test_tabs { BrowserTab, css }
 import server/scenarios { anonymous, checkpoint }
 import ../share/roles { Role }
@@ -59,5 +60,44 @@ test "a pair goes from left to right between names in Arabic or Hebrew" with sce
       tab.resize(width, 800)
       expect_left_to_right(tab, 4)
     }
+  })
+}
+
+// Words in either direction, with the marks that set a direction or end a paragraph, and enough to
+// make a name wrap.
+const pieces: List<Text> = [
+  "ليلى", "חנה", "Ann", "李", "42", " ", "(", "!", "→", "\n", "\u{2029}", "\u{200f}", "\u{202b}",
+  "\u{202c}", "\u{202e}", "\u{2067}", "\u{2069}", "WWWWWWWWWWWWWWWWWWWW", "عبد الرحمن بن محمد ",
+]
+
+fn drawn_name(edit rng: random.Rng) -> UserName {
+  var name: Text = ["عمر", "דוד", "Bo"][rng.below(3)]
+  for _ in 0..rng.below(5) {
+    piece = pieces[rng.below(pieces.size)]
+    name = if rng.below(2) == 0 { name + piece } else { piece + name }
+  }
+
+  UserName(name)
+}
+
+test "every pair goes from left to right, whatever the names hold" with scenarios, test_tabs {
+  set_time_limit(5m)
+  play(() => {
+    var rng = random.new(each(0..8)), names = List<UserName>()
+    for _ in 0..9 { names.push(drawn_name(edit rng)) }
+    tab = open_checklist(names[0], names[1..])
+    for width in [1280, 320] {
+      tab.resize(width, 800)
+      expect_left_to_right(tab, 9)
+    }
+  })
+}
+
+// Otherwise its brackets, its numbers and any word in another script would be out of place.
+test "each name reads in the direction of its own script" with scenarios, test_tabs {
+  play(() => {
+    tab = open_checklist("Sam (דוד)", ["ليلى (Layla)"])
+    expect_left_to_right(tab, 2)
+    expect tab.texts(css(".giver:dir(rtl), .taker:dir(rtl)")) == ["ليلى (Layla)", "ليلى (Layla)"]
   })
 }
