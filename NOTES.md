@@ -65,6 +65,7 @@ Only coaches learn who has asked for a pair. Everyone who's let in sees sizes, a
 - A chain has no deadline. If a runner doesn't answer, a coach can remind them. If they don't answer or turn up, a coach can go on without them, and if a donor doesn't, a coach can withdraw their pair.
 - Remind emails each runner of an open chain who hasn't agreed, even one who is also its donor. It's refused, with the reason, if the chain has ended or everyone has agreed, and then sends and records nothing. Reminders never start by themselves.
 - An open chain shows coaches, and nobody else, when Remind was last pressed, even if its emails are still waiting. The history doesn't show that, and a new chain begins with no reminder.
+- Each row of a handover's checklist has the giver on the left and the taker on the right, whatever their names hold. Each name reads in the direction of its own script.
 - A handover's time is optional, and can't be set in the past.
 - Someone who is disabled loses their request and their offers. Someone who stops being a runner loses their request, and one that's still on its way is refused.
 - Coaches can withdraw an invitation until it's accepted, which ends its link and frees the address. Only a head coach can withdraw one to be a coach.

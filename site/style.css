@@ -52,6 +52,10 @@ main > .alert { max-width: none }
 .past > summary .pair { flex: 1; font-weight: normal }
 .shelved { flex-wrap: wrap }
 .shelved > .pair { flex: 1 1 16rem }
+/* Each name has a box of its own, so no script, mark or line break in one can move it past the arrow. */
+.transfer > span { flex: 1; min-width: 0 }
+.transfer strong { display: block; white-space: nowrap }
+.transfer :is(.giver, .taker) { display: inline-block; max-width: calc(50% - 1em); vertical-align: top; white-space: normal; overflow-wrap: anywhere }
 .transfer small { display: block; color: var(--muted-foreground) }
 .empty .spike { width: 4.5rem; height: auto }
 

@@ -37,9 +37,9 @@ pub view HandoverDialog(chain: ShownChain, on.close) {
           <input type="checkbox" checked={edit @is_here[i]}/>
           <span>
             <strong>
-              <span class="giver">{transfer.from}</span>
+              <span class="giver" dir="auto">{transfer.from}</span>
               <span class="arrow">" → "</span>
-              <span class="taker">{transfer.to}</span>
+              <span class="taker" dir="auto">{transfer.to}</span>
             </strong>
             <small>
               "Size {size_text(transfer.pair.size)}"
