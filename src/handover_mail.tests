@@ -2,6 +2,7 @@
 import calls { Edit }
 import random
 import tasks
+import test_tabs
 import server/scenarios { Behavior, checkpoint, kill, set_peer, set_peer_behavior, start, wait }
 import ../share/meeting { Meeting, Venue }
 import ./coaching
@@ -11,6 +12,7 @@ import ./main { play }
 import ./steps
 
 const new_time = "Your handover has a new time"
+const new_place = "Your handover has a new place"
 const off = "Your handover is off"
 
 fn Team.handover_mail_to(self, name: Str) -> List<Text> {
@@ -135,6 +137,45 @@ test "those three days begin at the first failure, however long the server was d
     set_peer("smtp", :ok)
     team.wait_until(102)
     expect team.handover_mail_to("bo") == [new_time, off]
+  })
+}
+
+test "a change of only the place is announced as that, at once, and names no place" with scenarios {
+  play(() => {
+    team = new_team()
+    plans: List<(Int, Venue)> = [
+      (15, "The shed"), (15, "The gym"), (16, "The track"), (16, "The track"),
+    ]
+    for i, (hour, place) in plans {
+      team.wait_until(10, minute: 5 * i)
+      team.plan(hour: hour, place: place)
+    }
+
+    team.wait_until(12)
+    for name in readers {
+      expect team.mail_to(name).filter(it => it != "9:00 step")
+        == ["10:00 {new_time}", "10:05 {new_place}", "10:10 {new_time}"]
+      for call in team.since.outgoing_calls("MAIL {name}@example.com").reversed()[..3] {
+        expect scenarios.last_as_reply([call]).body.lines()
+          == ["{call.header("subject")}.", "", "See when and where: https://app.example"]
+      }
+    }
+
+    expect team.mail_to("kim").is_empty()
+  })
+}
+
+// The form shows the time only to the minute, and mustn't round the one that's saved.
+test "so is one that's made on the page" with scenarios, test_tabs {
+  play(() => {
+    team = new_team()
+    team.plan()
+    tab = team.kim.open_tab("/chains")
+    tab.click("Change the time")
+    tab.type("Where", "The gym")
+    tab.click("Save")
+    wait(1s)
+    expect team.handover_mail_to("bo") == [new_time, new_place]
   })
 }
 
