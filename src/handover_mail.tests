@@ -211,15 +211,20 @@ test "however plans change and the relay fails, everyone is told what happened, 
   set_time_limit(10m)
   play(() => {
     team = new_team()
-    var rng = random.new(seed), owed = List<Owed>(), hour: Int? = none
+    var rng = random.new(seed), owed = List<Owed>(), planned: (Int, Venue)? = none
     for turn in 0..30 {
       now = checkpoint().since
       failure: scenarios.PeerResponse = :status([421, 451, 530, 550, 552, 554][rng.below(6)])
       match rng.below(12) {
         0..=3 => {
-          hour = turn
-          team.plan(hour: turn)
-          for name in readers { owed.push(Owed { name, subject: new_time, from: now }) }
+          (hour, place) = (15 + rng.below(2), Venue(["The shed", "The gym"][rng.below(2)]))
+          team.plan(hour: hour, place: place)
+          if planned != (hour, place) {
+            subject = if planned?.0 == hour { new_place } else { new_time }
+            for name in readers { owed.push(Owed { name, subject, from: now }) }
+          }
+
+          planned = (hour, place)
         }
         4..=6 => {
           (editor, client) = if rng.below(2) == 0 {
@@ -233,7 +238,7 @@ test "however plans change and the relay fails, everyone is told what happened, 
             if news.subject != off and news.until is none { news.until = now }
           }
 
-          if hour.take() is not none {
+          if planned.take() is not none {
             for name in readers.filter(it => it != editor) {
               owed.push(Owed { name, subject: off, from: now })
             }
