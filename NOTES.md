@@ -70,7 +70,7 @@ Only coaches learn who has asked for a pair. Everyone who's let in sees sizes, a
 - Someone who is disabled loses their request and their offers. Someone who stops being a runner loses their request, and one that's still on its way is refused.
 - Coaches can withdraw an invitation until it's accepted, which ends its link and frees the address. Only a head coach can withdraw one to be a coach.
 - Disabling a head coach who has accepted, or giving them another role, withdraws every unaccepted invitation to be a coach or a head coach, whoever sent it. The question that confirms the change says so. Enabling them brings none back.
-- Runners get an email when they have a step to answer, and coaches when everyone has agreed. A chain's runners and its donor get one when its handover's time is set, or if it's called off before that time.
+- Runners get an email when they have a step to answer, and coaches when everyone has agreed. A chain's runners and its donor get one when its handover is planned or changed, or if it's called off before its time. A change of only the place is announced as "Your handover has a new place", and a first plan or any change of time as "Your handover has a new time". No email names the time or the place.
 - Every email about a chain is tried for as long as it's still true, whatever the relay answered and however long it was down, apart from "Your handover is off". Once the relay takes someone's mail again, what's waiting reaches them within an hour, unless the hourly limit holds it. One person's refused mail delays nobody else's.
 - An email about a handover waits until that person's earlier ones have been sent, dropped or given up. It doesn't wait for any other kind. The news of a plan is dropped if its chain ends before it can be sent. If it's unknown whether one went, it goes again, before the next.
 - "Your handover is off" is given up when a try fails three days after its first failure. While it waits behind another email, that one's failures count as its own.

@@ -93,7 +93,7 @@ pub fn State.is_still_true(self, user_id: Str, kind: News, chain_id: Str) -> Boo
   chain = @chains.get(chain_id) else return false
   match kind {
     :step_to_answer => chain.status is :open and chain.awaited().has(user_id)
-    :all_agreed | :meeting_set => chain.status is :open  // No yes is ever dropped.
+    :all_agreed | :meeting_set | :new_place => chain.status is :open  // No yes is ever dropped.
     :meeting_off => true
   }
 }

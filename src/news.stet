@@ -17,6 +17,7 @@ pub table News   | subject: Str                        | advice: Str {
   all_agreed     | "A chain is ready for its handover" | "Everyone has agreed. Plan it here"
   meeting_set    | "Your handover has a new time"      | "See when and where"
   meeting_off    | "Your handover is off"              | "Its chain was called off. See what's next"
+  new_place      | "Your handover has a new place"     | "See when and where"
 }
 
 pub News is Json

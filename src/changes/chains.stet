@@ -193,7 +193,8 @@ pub fn State.set_meeting(
   planned = meeting else fail calls.invalid("A handover's time can be changed, but not cleared.")
   if planned.at <= tx.now { fail calls.invalid("That time has already passed.") }
 
-  @announce(edit tx, others_in(chain, tx.user_id), :meeting_set, chain_id)
+  kind: News = if chain.meeting?.at == planned.at { :new_place } else { :meeting_set }
+  @announce(edit tx, others_in(chain, tx.user_id), kind, chain_id)
   @chains.put(chain_id, Chain { ..chain, meeting })
   meeting
 }
