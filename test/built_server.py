@@ -2,6 +2,7 @@
 import http.cookiejar
 import json
 import os
+import re
 import subprocess
 import time
 import urllib.request
@@ -42,6 +43,11 @@ def is_serving():
 def count_mail(subject):
     with open("server.log") as log:
         return log.read().count(f"{subject}.")
+
+
+def handover_mail_to(name):
+    with open("server.log") as log:
+        return re.findall(f'to "{name}@example.com": "(Your handover.*?)"', log.read())
 
 
 def signed_in(name):

@@ -3,7 +3,7 @@
 import re
 import time
 
-from built_server import PASSWORD, STEP_MAIL, Person, count_mail, eventually, run, signed_in
+from built_server import PASSWORD, STEP_MAIL, Person, count_mail, eventually, handover_mail_to, run, signed_in
 
 SIZES = range(2, 33)  # in halves
 RUNNERS_PER_SIZE = 5
@@ -36,6 +36,29 @@ def replace_chain(runner, times):
         was = runner.call("requests/mine")["wish"]
         now = was | {"outgrown": was["outgrown"] | {"model": f"Edit {edit}"}}
         runner.call("requests/change", edited={"was": was, "now": now})
+
+
+def replan(coach, chain_id, times):
+    """Changes the time and then the place, turn about. Returns what each runner should be told."""
+    was = None
+    for turn in range(times):
+        now = {"at": f"{2100 + turn // 2}-01-01T15:00:00Z", "place": f"Gate {turn}"}
+        was = coach.call("coaching/set_meeting", chain_id=chain_id, meeting={"was": was, "now": now})
+    return [f"Your handover has a new {['time', 'place'][turn % 2]}" for turn in range(times)]
+
+
+def remove_head_coach(coach, invitations):
+    coach.call("people/invite", name="pat", email="pat@example.com", role="head_coach")
+    code = eventually(lambda: invitation_code("pat@example.com"))
+    Person().call("reset/set_password", code=code, password=PASSWORD)
+    for n in range(invitations):
+        coach.call("people/invite", name=f"c{n}", email=f"c{n}@example.com", role="coach")
+    [pat] = [person for person in coach.call("people/list") if person["name"] == "pat"]
+
+    started = time.monotonic()
+    coach.call("people/set_disabled", id=pat["id"], is_disabled=True)
+    print(f"withdrew {invitations} invitations in {time.monotonic() - started:.3f} s")
+    assert not any(person["is_invited"] for person in coach.call("people/list"))
 
 
 def play():
@@ -71,6 +94,11 @@ def play():
     assert coach.call("coaching/open_chains")[0]["reminded"]
     time.sleep(1)
 
+    started = time.monotonic()
+    told = replan(coach, chain["id"], times=20)
+    eventually(lambda: all(handover_mail_to(name) == told for name in names))
+    print(f"told {len(names)} runners of 20 plans, in order, in {time.monotonic() - started:.3f} s")
+
     for name in names:
         runners[name].call("steps/agree", chain_id=chain["id"])
     coach.call("coaching/confirm_handover", chain_id=chain["id"])
@@ -78,6 +106,7 @@ def play():
     totals = coach.call("board/summary")["totals"]
     assert (totals["runners_moved"], totals["in_line"]) == (31, 124), totals
     assert count_mail(STEP_MAIL) == len(SIZES), "the edits or the reminders sent more mail"
+    remove_head_coach(coach, invitations=100)
 
 
 run(play)

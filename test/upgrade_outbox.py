@@ -9,18 +9,12 @@ and then "a new time", the relay has deferred both to Bo, and only the first to 
 first, which was given up, and deferred his second.
 """
 import pathlib
-import re
 import tarfile
 import time
 
-from built_server import eventually, run, signed_in
+from built_server import eventually, handover_mail_to, run, signed_in
 
 NEW_TIME, OFF = "Your handover has a new time", "Your handover is off"
-
-
-def handover_mail_to(name):
-    log = pathlib.Path("server.log").read_text()
-    return re.findall(f'to "{name}@example.com": "(Your handover.*?)"', log)
 
 
 def play():
