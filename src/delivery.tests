@@ -1,7 +1,7 @@
 // An email is tried for as long as it's true, whatever the relay answers and however long it's
 // down.
 import random
-import server/scenarios { Behavior, kill, set_peer, set_peer_behavior, start, wait }
+import server/scenarios { Behavior, kill, set_disk_fault, set_peer, set_peer_behavior, start, wait }
 import ./coaching
 import ./helpers { agree, describe_pair }
 import ./mailed_team { Team, new_team, new_team_after }
@@ -51,6 +51,23 @@ test "after an outage of 76 hours, each runner who hasn't answered gets one emai
     set_peer("smtp", :ok)
     team.wait_until(3 * 24 + 14)
     expect ["ann", "bo", "cy"].map(name => team.kinds_to(name)) == [["step"], [], ["step"]]
+  })
+}
+
+test "a server that starts on a full disk still answers, and sends its mail once there's room"
+    with scenarios {
+  play(() => {
+    team = new_team_after(() => set_peer("smtp", :down))
+    team.plan()
+    kill()
+    set_disk_fault(:full)
+    start([])
+    expect team.kim.send(Server.coaching.open_chains()).size == 1
+    team.wait_until(10)
+    set_disk_fault(:ok)
+    set_peer("smtp", :ok)
+    team.wait_until(11)
+    expect team.kinds_to("ann").sorted() == ["Your handover has a new time", "step"]
   })
 }
 

@@ -22,6 +22,7 @@ pub fn keep_sending(edit tx: Tx, user_id: Str) {
 // Sends the mail until the server stops. account_mail.stet logs what's wrong with the settings.
 pub fn send_all() {
   (mailer, site_url) = (mail_settings.mailer(), mail_settings.site_url()) catch _ { return }
+  news.move_old_mail_to_outbox()
   Rounds {}.run(
     database,
     news.pace,

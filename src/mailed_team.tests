@@ -20,7 +20,9 @@ pub data Team {
   since: Checkpoint,
 }
 
-pub fn new_team() -> Team { new_team_after(() => {}) }
+pub fn new_team() -> Team {
+  new_team_after(() => {})
+}
 
 // `set_up` runs just before the offer.
 pub fn new_team_after(set_up: fn()) -> Team {

@@ -78,6 +78,7 @@ pub const retries = jobs.Options {
 // Sends the mail until the server stops. account_mail.stet logs what's wrong with the settings.
 pub fn send_all() {
   (mailer, site_url) = (mail_settings.mailer(), mail_settings.site_url()) catch _ { return }
+  move_old_mail_to_outbox()
   Notices {}.run(database, pace, job => send(mailer, site_url, job), save_fate, options: retries)
 }
 
@@ -172,14 +173,14 @@ fn release(edit db: State, edit tx: Tx, key: (Text, Text)) {
   Notices {}.add(edit tx, user_id, Notice { news, user_id, chain_id, other_chain_ids: held[1..] })
 }
 
-// Releases from before the outbox kept the mail about handovers in this queue too. Call this before
-// the server starts, so that nothing new gets ahead of what they left.
+// Releases from before the outbox kept the mail about handovers in this queue too. Each sender
+// calls this before it begins. If it fails, as on a full disk, the server starts that sender again.
 pub fn move_old_mail_to_outbox() {
   waiting = database.change(no_caller(), (_, tx) => waiting_jobs(edit tx))
   old_mail = waiting.filter(job => not job.value.news.is_limited()).sorted_by(job => job.added_at)
   database.change(no_caller(), (db, tx) => {
-    for job in old_mail {
-      Notices {}.cancel(edit tx, job)
+    for i, job in old_mail {
+      if not Notices {}.cancel(edit tx, job) { continue }
       Notice { news, user_id, chain_id, .. } = job.value
 
       // Those releases may already have sent the news of the next handover.
@@ -190,12 +191,10 @@ pub fn move_old_mail_to_outbox() {
 
       if is_overtaken { continue }
       failing_since = if job.earlier_tries > 0 { some(job.added_at) } else { none }
-      db.add_to_outbox(edit tx, user_id, Letter {
-        id: job.idempotency_key,
-        news,
-        chain_id,
-        failing_since,
-      })
+      letter = Letter { id: job.idempotency_key, news, chain_id, failing_since }
+
+      // A number below zero puts it ahead of anything that this release has added.
+      db.add_to_outbox(edit tx, user_id, i - old_mail.size, letter)
     }
   })
 }

@@ -8,13 +8,14 @@ const give_up_after = 72h
 // The mail is saved with the change, so it's sent only if that is.
 fn State.announce(edit self, edit tx: Tx, user_ids: [Text], kind: News, chain_id: Str) {
   for user_id in user_ids {
-    @add_to_outbox(edit tx, user_id, Letter { id: tx.new_id(), news: kind, chain_id })
+    last = @outbox.all().under(user_id).reversed().limit(1).keys().first()
+    letter = Letter { id: tx.new_id(), news: kind, chain_id }
+    @add_to_outbox(edit tx, user_id, (last?.1 else 0) + 1, letter)
   }
 }
 
-pub fn State.add_to_outbox(edit self, edit tx: Tx, user_id: Str, take letter: Letter) {
-  last = @outbox.all().under(user_id).reversed().limit(1).keys().first()
-  @outbox.insert((user_id, (last?.1 else 0) + 1), letter)
+pub fn State.add_to_outbox(edit self, edit tx: Tx, user_id: Str, number: Int, take letter: Letter) {
+  @outbox.insert((user_id, number), letter)
   handover_mail.keep_sending(edit tx, user_id)
 }
 
@@ -39,7 +40,8 @@ pub fn State.record_outbox_failure(edit self, user_id: Str, now: Moment) {
   }
 }
 
-// The ids of the person's open chains that began at that time or later, and have a handover planned.
+// The ids of the person's open chains that began at that time or later, and have a handover
+// planned.
 pub fn State.planned_chains_since(self, user_id: Str, since: Moment) -> List<Text> {
   @chains.all_by(it => it.open_by_spare).keys().filter(id => {
     @chains.get(id) is some(chain)
