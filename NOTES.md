@@ -1,9 +1,5 @@
 # Notes
 
-## Open question
-
-**Should a reminder be let off the hourly limit on mail?** Remind is meant to email runners straight away, but a reminder is "There's a pair of spikes for you", which nobody may be sent twice within an hour, whatever anyone does. Where the two clash, the limit wins: a runner who was sent that email less than an hour ago gets the reminder when their hour is up. Letting reminders off would mean changing the first rule under Mail, and every press of Remind would then be another email.
-
 ## Rules that always hold
 
 ### Chains

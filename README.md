@@ -10,10 +10,10 @@ NOTES.md has the rules, and what each kind of person may see and do.
 
 Open http://127.0.0.1:8081 and sign in with those, as the head coach. Anyone can then join, and waits for a coach to let them in as a runner or a supporter. Coaches can also invite people. `stet run` prints the mail, with its codes and links. The server starts with no settings too, but then there's no coach to let anyone in.
 
-Head coaches can demote or disable each other, which withdraws every unaccepted invitation to be a coach or a head coach. Other invitations stay, and so do accepted accounts. So if the one who's removed already has a second account, it keeps its role: look through People for coaches whom you don't know.
+Head coaches can demote or disable each other, which withdraws every unaccepted invitation to be a coach or a head coach. Other invitations stay, and so do accepted accounts. So if the one who's removed already has a second account, it keeps its role: look through People for coaches whom you don't know. Look there too for any invitation that was left when an earlier release removed a head coach, since updating withdraws none.
 
-    stet test               # needs Node 22.15 or later
-    stet test --scripts     # also runs the built server, and needs Python 3 and Chromium
+    stet test               # needs Node 22.15 or later, and Chromium
+    stet test --scripts     # also runs the built server, and needs Python 3
     stet prove
 
 ## What's proved and what's tested
@@ -70,7 +70,9 @@ These hold for every change that the server saves, including any kind that's add
 
 ### Only tested
 
-- All the mail: that it's sent, when, in what words, that no other goes with it, and that a reminder's last check is made. The hourly limit goes by the server's clock, and is also tested with crashes and a relay that fails. REVIEWS.md has two bugs that such a relay brings out.
+- All the mail: that it's sent, when, in what words, that no other goes with it, and that a reminder's last check is made. The hourly limit goes by the server's clock, and is also tested with crashes and a relay that fails.
+- That the emails about handovers keep their order and say what changed, that an email is tried for as long as it's true, and that one person's refused mail delays nobody else's. Those are tested with generated refusals, outages and restarts. The order is the one in which the relay takes them, and the app can't control what it does next.
+- Which way the rows of a handover's checklist are drawn, which is measured in Chromium with generated names.
 - The screens, and the code between them and the proved actions, which also refuses a press from a screen that's out of date.
 - The totals, the forecasts, and the count of who has waited longer.
 - Who may manage accounts, and that someone who is disabled or changes role loses their request or their offers.
